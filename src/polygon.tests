@@ -1,0 +1,28 @@
+fn shape(corners: [(F64, F64)]) -> List<Point> { corners.map(((x, y)) => point(x, y)) }
+
+fn letter_l() -> List<Point> {
+  shape([(0.0, 0.0), (2.0, 0.0), (2.0, 1.0), (1.0, 1.0), (1.0, 2.0), (0.0, 2.0)])
+}
+
+test "an L's area and center" {
+  expect area(letter_l()) == 3.0
+  expect area(letter_l().reversed()) == -3.0
+  center = point(7.0, 1.0) + mass(letter_l(), point(7.0, 1.0)).center()
+  expect (center - point(5.0 / 6.0, 5.0 / 6.0)).length() < 1e-12
+}
+
+test "an L doesn't contain its notch" {
+  expect contains(letter_l(), point(0.5, 1.0))
+  expect not contains(letter_l(), point(1.5, 1.5))
+  expect not contains(letter_l(), point(-1.0, 1.0))
+}
+
+test "a polygon that crosses, touches or doubles back on itself isn't simple" {
+  expect is_simple(letter_l())
+  expect is_simple(shape([(0.0, 0.0), (1.0, 0.0), (2.0, 0.0), (3.0, 0.0), (1.0, 1.0)]))
+  expect not is_simple(shape([(0.0, 0.0), (1.0, 1.0), (1.0, 0.0), (0.0, 1.0)]))
+  expect not is_simple(shape([(0.0, 0.0), (2.0, 0.0), (2.0, 2.0), (1.0, 0.0), (0.0, 2.0)]))
+  expect not is_simple(shape([(0.0, 0.0), (2.0, 0.0), (1.0, 0.0), (1.0, 1.0)]))
+  expect not is_simple(shape([(0.0, 0.0), (1.0, 0.0), (2.0, 0.0)]))
+  expect not is_simple([])
+}
