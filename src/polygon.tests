@@ -1,7 +1,7 @@
-fn shape(corners: [(F64, F64)]) -> List<Point> { corners.map(((x, y)) => point(x, y)) }
+import ./samples { points }
 
 fn letter_l() -> List<Point> {
-  shape([(0.0, 0.0), (2.0, 0.0), (2.0, 1.0), (1.0, 1.0), (1.0, 2.0), (0.0, 2.0)])
+  points([(0.0, 0.0), (2.0, 0.0), (2.0, 1.0), (1.0, 1.0), (1.0, 2.0), (0.0, 2.0)])
 }
 
 test "an L's area and center" {
@@ -19,10 +19,10 @@ test "an L doesn't contain its notch" {
 
 test "a polygon that crosses, touches or doubles back on itself isn't simple" {
   expect is_simple(letter_l())
-  expect is_simple(shape([(0.0, 0.0), (1.0, 0.0), (2.0, 0.0), (3.0, 0.0), (1.0, 1.0)]))
-  expect not is_simple(shape([(0.0, 0.0), (1.0, 1.0), (1.0, 0.0), (0.0, 1.0)]))
-  expect not is_simple(shape([(0.0, 0.0), (2.0, 0.0), (2.0, 2.0), (1.0, 0.0), (0.0, 2.0)]))
-  expect not is_simple(shape([(0.0, 0.0), (2.0, 0.0), (1.0, 0.0), (1.0, 1.0)]))
-  expect not is_simple(shape([(0.0, 0.0), (1.0, 0.0), (2.0, 0.0)]))
+  expect is_simple(points([(0.0, 0.0), (1.0, 0.0), (2.0, 0.0), (3.0, 0.0), (1.0, 1.0)]))
+  expect not is_simple(points([(0.0, 0.0), (1.0, 1.0), (1.0, 0.0), (0.0, 1.0)]))
+  expect not is_simple(points([(0.0, 0.0), (2.0, 0.0), (2.0, 2.0), (1.0, 0.0), (0.0, 2.0)]))
+  expect not is_simple(points([(0.0, 0.0), (2.0, 0.0), (1.0, 0.0), (1.0, 1.0)]))
+  expect not is_simple(points([(0.0, 0.0), (1.0, 0.0), (2.0, 0.0)]))
   expect not is_simple([])
 }

@@ -1,0 +1,82 @@
+// The polygon that holds the foam. A place on it is given by a station, which is the distance
+// counterclockwise from its first corner.
+import ./arc { Arc }
+import ./polygon { Point }
+
+pub type Outline {
+  pub readonly corners: List<Point>,  // These run counterclockwise.
+  stations: List<F64>,                // There's one for each corner, and then the whole perimeter.
+}
+
+// Takes corners in either direction, and skips repeats. Returns none unless they're a simple
+// polygon with an area.
+pub fn Outline.through(given: [Point]) -> Outline? {
+  var corners = copy given
+  corners.dedup()
+  if corners.size > 1 and corners[0] == corners[corners.size - 1] { _ = corners.pop() }
+  area = polygon.area(corners)
+  if not area.is_finite() or area == 0.0 or not polygon.is_simple(corners) { return none }
+  if area < 0.0 { corners.reverse() }
+
+  var stations: List<F64> = [0.0]
+  for i, corner in corners {
+    stations.push(stations[i] + (corners[(i + 1) % corners.size] - corner).length())
+  }
+
+  Outline { corners, stations }
+}
+
+pub fn Outline.area(self) -> F64 { polygon.area(@corners) }
+
+pub fn Outline.perimeter(self) -> F64 { @stations[@corners.size] }
+
+// The side that begins at a corner. Indexes go on around the outline in both directions.
+pub fn Outline.side(self, index: Int) -> Arc {
+  count = @corners.size
+  Arc { from: @corners[index.floor_mod(count)], to: @corners[(index + 1).floor_mod(count)] }
+}
+
+// The side that a station is on. A corner belongs to the side that begins there.
+fn Outline.side_at(self, station: F64) -> Int {
+  @stations[1..@corners.size].partition_point(start => start <= station)
+}
+
+// The station that's a fraction of the way along a side.
+pub fn Outline.station_on(self, side: Int, fraction: F64) -> F64 {
+  @advanced(@stations[side], (@stations[side + 1] - @stations[side]) * fraction)
+}
+
+pub fn Outline.point_at(self, station: F64) -> Point {
+  side = @side_at(station)
+  @corners[side] + @side(side).heading() * (station - @stations[side])
+}
+
+// The unit direction in which stations rise.
+pub fn Outline.heading_at(self, station: F64) -> Point { @side(@side_at(station)).heading() }
+
+// The station that's `distance` further on, or back if that's negative.
+pub fn Outline.advanced(self, station: F64, distance: F64) -> F64 {
+  further = (station + distance).floor_mod(@perimeter())
+  if further == @perimeter() { 0.0 } else { further }
+}
+
+// How far it is counterclockwise from one station to another.
+pub fn Outline.distance(self, from: F64, to: F64) -> F64 {
+  if to >= from { to - from } else { to - from + @perimeter() }
+}
+
+// The straight pieces that lead counterclockwise from one station to another.
+pub fn Outline.path(self, from: F64, to: F64) -> List<Arc> {
+  first = @side_at(from)
+  last = @side_at(to) + if to < from { @corners.size } else { 0 }
+  end = @point_at(to)
+  var pieces = List<Arc>(), at = @point_at(from)
+  for side in first..last {
+    corner = @side(side).to
+    if corner != at { pieces.push(Arc { from: at, to: corner }) }
+    at = corner
+  }
+
+  if end != at { pieces.push(Arc { from: at, to: end }) }
+  pieces
+}

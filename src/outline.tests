@@ -1,0 +1,31 @@
+import ./samples { points, rectangle }
+import ./polygon { point }
+
+test "either direction will do, and so will a repeated first corner" {
+  clockwise = points([(0.0, 0.0), (0.0, 1.0), (0.0, 1.0), (2.0, 1.0), (2.0, 0.0), (0.0, 0.0)])
+  outline = Outline.through(clockwise) else panic("it's a rectangle")
+  expect outline.corners.size == 4 and outline.area() == 2.0 and outline.perimeter() == 6.0
+}
+
+test "an outline needs an inside" {
+  expect Outline.through([]) is none
+  expect Outline.through(points([(0.0, 0.0), (1.0, 1.0), (2.0, 2.0)])) is none
+  expect Outline.through(points([(0.0, 0.0), (2.0, 2.0), (2.0, 0.0), (0.0, 1.0)])) is none
+  expect Outline.through(points([(0.0, 0.0), (1e200, 0.0), (0.0, 1e200)])) is none
+}
+
+test "stations go around the outline" {
+  outline = rectangle(2.0, 1.0)
+  expect outline.point_at(2.5) == point(2.0, 0.5)
+  expect outline.heading_at(2.0) == point(0.0, 1.0)
+  expect outline.station_on(2, 0.25) == 3.5
+  expect outline.advanced(0.5, -1.0) == 5.5 and outline.advanced(0.0, -1e-20) == 0.0
+  expect outline.distance(5.5, 0.5) == 1.0 and outline.distance(0.5, 5.5) == 5.0
+}
+
+test "a path turns at each corner that it passes" {
+  outline = rectangle(2.0, 1.0)
+  expect outline.path(0.5, 1.0).map(piece => piece.to) == points([(1.0, 0.0)])
+  expect outline.path(5.5, 2.0).map(piece => piece.to) == points([(0.0, 0.0), (2.0, 0.0)])
+  expect outline.path(1.0, 0.5).sum(piece => piece.length()) == 5.5
+}
