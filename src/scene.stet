@@ -1,0 +1,80 @@
+// What the artist asks for, read from JSON and checked.
+import json { Json }
+import ./outline { Outline }
+import ./polygon { Point, point }
+
+pub type Name = Text where is_name(it), "must be some text without control characters"
+type Area = F64 where it > 0.0, "must be more than 0"
+
+// How far an area may be from the one that was asked for, as a fraction of it.
+pub type Tolerance = F64 where 0.0 < it < 1.0, "must be more than 0 and less than 1"
+
+pub const default_tolerance = 0.001
+
+fn is_name(text: Str) -> Bool {
+  not text.is_blank() and not text.chars.any(c => c is '\u{0}'..='\u{1f}' | '\u{fffe}' | '\u{ffff}')
+}
+
+data SceneFile is Json {
+  outline: List<[F64; 2]>,
+  bubbles: List<BubbleEntry>,
+  tolerance: Tolerance = default_tolerance,
+  fit_areas: Bool = false,
+}
+
+data BubbleEntry is Json { name: Name, area: Area, center: [F64; 2] }
+
+pub data Bubble { name: Text, area: F64, center: Point }
+
+// Everywhere else, a bubble is known by its index in `bubbles`.
+pub data Scene { outline: Outline, bubbles: List<Bubble>, tolerance: Tolerance = default_tolerance }
+
+pub type Mistake =
+  | bad_outline
+  | no_bubbles
+  | repeated_name(Text)
+  | center_outside(Text)
+  | areas_differ(total: F64, room: F64)
+
+pub fn Mistake.message(self) -> Text {
+  match self {
+    :bad_outline => "the outline must enclose a finite area, and never cross or touch itself"
+    :no_bubbles => "there must be at least one bubble"
+    :repeated_name(name) => "two bubbles are named {json.quote(name)}"
+    :center_outside(name) => "the center of {json.quote(name)} isn't inside the outline"
+    :areas_differ(total, room) => "the areas add up to {total}, but the outline holds {room}. "
+      + `To scale them, add "fit_areas": true`
+  }
+}
+
+pub fn parse(source: [u8]) -> Scene {
+  file = json.decode_strict<SceneFile>(source, accepts_non_finite: false)
+  corners = file.outline.map(pair => point(pair[0], pair[1]))
+  outline = Outline.through(corners) else fail Mistake.bad_outline
+  if file.bubbles.is_empty() { fail Mistake.no_bubbles }
+
+  total = file.bubbles.sum(entry => F64(entry.area))
+  room = outline.area()
+  if not file.fit_areas and not (room / total - 1.0).abs() <= file.tolerance {
+    fail Mistake.areas_differ(total, room)
+  }
+
+  var bubbles = List<Bubble>(), names = Set<Text>()
+  for entry in file.bubbles {
+    center = point(entry.center[0], entry.center[1])
+    if names.has(entry.name) { fail Mistake.repeated_name(entry.name) }
+    if not polygon.contains(outline.corners, center) { fail Mistake.center_outside(entry.name) }
+    names.add(entry.name)
+    area = if file.fit_areas { entry.area / total * room } else { entry.area }
+    bubbles.push(Bubble { name: entry.name, area, center })
+  }
+
+  Scene { outline, bubbles, tolerance: file.tolerance }
+}
+
+// The areas to aim for. They share out any difference between the bubbles' total and the outline's
+// area, so that they fill it exactly.
+pub fn Scene.filling_areas(self) -> List<F64> {
+  scale = @outline.area() / @bubbles.sum(bubble => bubble.area)
+  @bubbles.map(bubble => bubble.area * scale)
+}
