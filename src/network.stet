@@ -1,0 +1,210 @@
+// Which walls meet where, and which bubbles they separate, with no geometry.
+//
+// The land beyond the outline counts as one more region, and each stretch of outline between two
+// walls as one more edge. Every junction then has three edges, and one kind of swap covers them
+// all. Edge e is a pair of darts, 2e and 2e + 1, which run along it in opposite directions.
+
+// A region is a bubble's index, or this.
+pub const outside = -1
+
+pub fn twin(dart: Int) -> Int {
+  if dart % 2 == 0 { dart + 1 } else { dart - 1 }
+}
+
+// Junction j has the sockets 3j, 3j + 1 and 3j + 2, in counterclockwise order.
+fn socket_after(socket: Int) -> Int {
+  if socket % 3 == 2 { socket - 2 } else { socket + 1 }
+}
+
+// A dart starts from a socket, and has a region on its left.
+data Dart { socket: Int, region: Int }
+
+pub type Network {
+  darts: List<Dart>,
+  plugged: List<Int>,  // The dart that's in each socket.
+  entries: List<Int>,  // One dart of each bubble's border.
+}
+  claim is_wired(@darts, @plugged)
+  claim regions_agree(@darts, @plugged, @entries.size)
+
+  // Every bubble has a border.
+  claim every bubble, dart in @entries { 0 <= dart < @darts.size and @darts[dart].region == bubble }
+
+// Each dart is in one socket, and each socket holds one dart.
+fn is_wired(darts: [Dart], plugged: [Int]) -> Bool {
+  darts.size == plugged.size
+    and darts.size % 6 == 0
+    and every d, dart in darts {
+      0 <= dart.socket < plugged.size and plugged[dart.socket] == d
+    }
+    and every socket, d in plugged { 0 <= d < darts.size and darts[d].socket == socket }
+}
+
+// Each edge separates two regions, and darts that are side by side agree on what's between them.
+fn regions_agree(darts: [Dart], plugged: [Int], bubble_count: Int) -> Bool {
+  require is_wired(darts, plugged)
+
+  every d, dart in darts {
+    outside <= dart.region < bubble_count
+      and dart.region != darts[twin(d)].region
+      and agrees_at(darts, plugged, d)
+  }
+}
+
+fn agrees_at(darts: [Dart], plugged: [Int], d: Int) -> Bool {
+  darts[d].region == darts[twin(plugged[socket_after(darts[d].socket)])].region
+}
+
+pub data Edge { from: Int, to: Int, left: Int, right: Int }
+
+// Returns none unless the edges meet in threes that agree about their regions, and every bubble has
+// some. An edge's even dart runs from `from` to `to`.
+pub fn Network.of(edges: [Edge], bubble_count: Size) -> Network? {
+  claim if result is some(network) { network.bubble_count() == bubble_count }
+
+  var darts = List<Dart>(), arrivals = List.filled(edges.size * 2 / 3, List<Int>())
+  for edge in edges {
+    for (junction, region) in [(edge.from, edge.left), (edge.to, edge.right)] {
+      edit here = arrivals.get(junction) else return none
+      here.push(darts.size)
+      darts.push(Dart { socket: 0, region })
+    }
+  }
+
+  var plugged = List<Int>()
+  for here in arrivals {
+    [a, b, c] = here else return none
+    for d in if darts[a].region == darts[twin(b)].region { [a, b, c] } else { [a, c, b] } {
+      darts[d].socket = plugged.size
+      plugged.push(d)
+    }
+  }
+
+  var entries = List.filled(bubble_count, -1)
+  for d, dart in darts {
+    if 0 <= dart.region < bubble_count { entries[dart.region] = d }
+  }
+
+  if not is_wired(darts, plugged) or not regions_agree(darts, plugged, bubble_count) { return none }
+  if not every bubble, d in entries { 0 <= d < darts.size and darts[d].region == bubble } {
+    return none
+  }
+
+  Network { darts, plugged, entries }
+}
+
+pub fn Network.bubble_count(self) -> Size { @entries.size }
+pub fn Network.junction_count(self) -> Size { @plugged.size / 3 }
+pub fn Network.edge_count(self) -> Size { @darts.size / 2 }
+pub fn Network.has(self, dart: Int) -> Bool { 0 <= dart < @darts.size }
+
+pub fn Network.start(self, dart: Int) -> Int { @darts[dart].socket / 3 }
+pub fn Network.end(self, dart: Int) -> Int { @start(twin(dart)) }
+pub fn Network.left(self, dart: Int) -> Int { @darts[dart].region }
+pub fn Network.right(self, dart: Int) -> Int { @left(twin(dart)) }
+
+// Whether this is a film between two bubbles, and not a stretch of the outline.
+pub fn Network.is_wall(self, dart: Int) -> Bool {
+  @left(dart) != outside and @right(dart) != outside
+}
+
+// The next dart counterclockwise from the same junction.
+pub fn Network.turn(self, dart: Int) -> Int { @plugged[socket_after(@darts[dart].socket)] }
+
+// The next dart around the region on the left.
+pub fn Network.next(self, dart: Int) -> Int { @turn(@turn(twin(dart))) }
+
+// The region that touches only a dart's start, and is on neither side of it.
+pub fn Network.behind(self, dart: Int) -> Int { @left(@turn(dart)) }
+
+// The darts that start from a junction.
+pub fn Network.darts_at(self, junction: Int) -> [Int; 3] {
+  require 0 <= junction < @junction_count()
+
+  // Exactly three edges meet at each junction: these three, and no others.
+  claim result[0] != result[1] and result[1] != result[2] and result[0] != result[2]
+  claim every dart: Int {
+    (@has(dart) and @start(dart) == junction) == result.has(dart)
+  }
+
+  // No edge is counted twice by coming back to the same junction.
+  claim every dart in result { @end(dart) != junction }
+
+  [@plugged[3 * junction], @plugged[3 * junction + 1], @plugged[3 * junction + 2]]
+}
+
+// The darts around the region on a dart's left, starting with that one.
+pub fn Network.loop_from(self, first: Int) -> List<Int> {
+  var around: List<Int> = [first], dart = @next(first)
+  while dart != first {
+    around.push(dart)
+    dart = @next(dart)
+  }
+
+  around
+}
+
+// The darts around a bubble, counterclockwise.
+pub fn Network.border(self, bubble: Int) -> List<Int> { @loop_from(@entries[bubble]) }
+
+// A swap would put the regions at the edge's two ends on its two sides, so they have to differ.
+pub fn Network.can_swap(self, dart: Int) -> Bool { @behind(dart) != @behind(twin(dart)) }
+
+// Gives an edge a quarter turn counterclockwise, so that the regions at its ends become neighbors.
+//
+//                           a \   / d
+//   a \         / d            \ /
+//      >--dart-->      to       ^ dart
+//   b /         \ c            / \
+//                           b /   \ c
+pub fn Network.swap(edit self, dart: Int) {
+  require @has(dart), @can_swap(dart)
+
+  // No bubble, junction or edge is lost or created.
+  claim @bubble_count() == (old self).bubble_count()
+  claim @junction_count() == (old self).junction_count()
+  claim @edge_count() == (old self).edge_count()
+
+  // This edge now separates the regions that were at its ends. Every other keeps its own two.
+  claim @left(dart) == (old self).behind(dart) and @right(dart) == (old self).behind(twin(dart))
+  claim every other: Int {
+    if @has(other) and other / 2 != dart / 2 { @left(other) == (old self).left(other) }
+  }
+
+  back = twin(dart)
+  (a, c) = (@turn(dart), @turn(back))
+  (b, d) = (@turn(a), @turn(c))
+  (upper, lower) = (@left(dart), @left(back))
+  spec before = self
+  prove @turn(b) == dart and @turn(d) == back
+  prove @start(dart) != @start(back)
+  prove @right(a) == upper and @left(d) == upper and @right(c) == lower and @left(b) == lower
+  prove @right(b) == @left(a) and @right(d) == @left(c)
+
+  if upper != outside { @entries[upper] = d }
+  if lower != outside { @entries[lower] = b }
+
+  @darts[dart].region = @darts[a].region
+  @darts[back].region = @darts[c].region
+
+  // The four darts around the edge each move into the socket of the one before.
+  (at_a, at_b, at_c, at_d) =
+    (@darts[a].socket, @darts[b].socket, @darts[c].socket, @darts[d].socket)
+  (@darts[b].socket, @plugged[at_a]) = (at_a, b)
+  (@darts[c].socket, @plugged[at_b]) = (at_b, c)
+  (@darts[d].socket, @plugged[at_c]) = (at_c, d)
+  (@darts[a].socket, @plugged[at_d]) = (at_d, a)
+
+  prove is_wired(@darts, @plugged)
+  prove every x in [dart, back, a, b, c, d] { agrees_at(@darts, @plugged, x) }
+  prove every x in 0..@darts.size { agrees_at(@darts, @plugged, x) } by {
+    if not [dart, back, a, b, c, d].has(x) {
+      spec beside = socket_after(before.darts[x].socket)
+      prove @darts[x] == before.darts[x]
+      prove beside / 3 != before.start(dart) and beside / 3 != before.start(back)
+      prove @plugged[beside] == before.plugged[beside]
+      prove @plugged[beside] != dart and @plugged[beside] != back
+      prove agrees_at(before.darts, before.plugged, x)
+    }
+  }
+}
