@@ -1,6 +1,8 @@
 // Outlines and scenes that several modules' tests share.
+import random
 import ./outline { Outline }
 import ./polygon { Point, point }
+import ./scene { Bubble, Scene }
 
 pub fn points(pairs: [(F64, F64)]) -> List<Point> { pairs.map(((x, y)) => point(x, y)) }
 
@@ -10,4 +12,25 @@ pub fn outline_of(corners: [(F64, F64)]) -> Outline {
 
 pub fn rectangle(width: F64, height: F64) -> Outline {
   outline_of([(0.0, 0.0), (width, 0.0), (width, height), (0.0, height)])
+}
+
+// A square of side 2 with one quarter missing.
+pub fn letter_l() -> Outline {
+  outline_of([(0.0, 0.0), (2.0, 0.0), (2.0, 1.0), (1.0, 1.0), (1.0, 2.0), (0.0, 2.0)])
+}
+
+// Bubbles scattered at random, whose areas differ by a factor of up to `spread`.
+pub fn scattered(outline: Outline, count: Int, spread: F64, seed: Int) -> Scene {
+  var rng = random.new(seed), bubbles = List<Bubble>()
+  bounds = polygon.bounds(outline.corners)
+  while bubbles.size < count {
+    center = bounds.low + (bounds.high - bounds.low).times(point(rng.float(), rng.float()))
+    if polygon.contains(outline.corners, center) {
+      bubbles.push(Bubble { name: "b{bubbles.size}", area: spread.pow(rng.float()), center })
+    }
+  }
+
+  scale = outline.area() / bubbles.sum(bubble => bubble.area)
+  for edit bubble in bubbles { bubble.area *= scale }
+  Scene { outline, bubbles }
 }
