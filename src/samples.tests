@@ -34,3 +34,13 @@ pub fn scattered(outline: Outline, count: Int, spread: F64, seed: Int) -> Scene 
   for edit bubble in bubbles { bubble.area *= scale }
   Scene { outline, bubbles }
 }
+
+// Bubbles of one size, at these centers.
+pub fn scene_of(outline: Outline, centers: [(F64, F64)]) -> Scene {
+  area = outline.area() / F64(centers.size)
+  bubbles = List.filled_by(centers.size, i => {
+    Bubble { name: "b{i}", area, center: point(centers[i].0, centers[i].1) }
+  })
+
+  Scene { outline, bubbles }
+}

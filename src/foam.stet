@@ -1,0 +1,115 @@
+// A network of walls with its geometry: where each junction is, and how far each wall bulges.
+import ./arc { Arc }
+import ./network { Network, outside, twin }
+import ./outline { Outline }
+import ./polygon { Point }
+
+// An edge has shrunk to nothing when it's shorter than this share of a bubble's width.
+const vanishing_share = 0.01
+
+// A junction has a station if it's where a wall ends on the outline.
+pub data Place { at: Point, station: F64? = none }
+
+pub fn Place.on(outline: Outline, station: F64) -> Place {
+  Place { at: outline.point_at(station), station }
+}
+
+pub data Foam {
+  outline: Frozen<Outline>,
+  network: Network,
+  places: List<Place>,  // There's one for each junction.
+  bulges: List<F64>,    // There's one for each edge's even dart. A stretch of outline's is unused.
+}
+
+pub fn Foam.wall(self, dart: Int) -> Arc {
+  bulge = @bulges[dart / 2]
+  Arc {
+    from: @places[@network.start(dart)].at,
+    to: @places[@network.end(dart)].at,
+    bulge: if dart % 2 == 0 { bulge } else { -bulge },
+  }
+}
+
+// The stations at the ends of a stretch of outline, in counterclockwise order.
+pub fn Foam.stretch(self, dart: Int) -> (F64, F64) {
+  inner = if @network.left(dart) == outside { twin(dart) } else { dart }
+  (@station(@network.start(inner)), @station(@network.end(inner)))
+}
+
+pub fn Foam.station(self, junction: Int) -> F64 {
+  @places[junction].station else panic("a junction beside the outside is on the outline")
+}
+
+pub fn Foam.length(self, dart: Int) -> F64 {
+  if @network.is_wall(dart) { return @wall(dart).length() }
+  (from, to) = @stretch(dart)
+  @outline.distance(from, to)
+}
+
+// The total length of the walls, which leaves out the outline.
+pub fn Foam.wall_length(self) -> F64 {
+  var total = 0.0
+  for edge in 0..@network.edge_count() {
+    if @network.is_wall(2 * edge) { total += @wall(2 * edge).length() }
+  }
+
+  total
+}
+
+// The arcs along a loop of darts that has a bubble on its left.
+pub fn Foam.trace(self, darts: [Int]) -> List<Arc> {
+  var arcs = List<Arc>()
+  for dart in darts {
+    if @network.is_wall(dart) {
+      arcs.push(@wall(dart))
+    } else {
+      (from, to) = @stretch(dart)
+      arcs.append(@outline.path(from, to))
+    }
+  }
+
+  arcs
+}
+
+pub fn Foam.border(self, bubble: Int) -> List<Arc> { @trace(@network.border(bubble)) }
+
+pub fn Foam.is_whole(self, bubble: Int) -> Bool { arc.encloses_one_piece(@border(bubble)) }
+
+// Whether the bubbles tile the outline. If each one is whole, none can overlap another: their
+// borders add up to the outline, so they wind once in all around any point inside it.
+pub fn Foam.is_sound(self) -> Bool {
+  var traced = 0
+  for bubble in 0..@network.bubble_count() {
+    if not @is_whole(bubble) { return false }
+    traced += @network.border(bubble).size
+  }
+
+  // A dart that wasn't reached would belong to a second piece of some bubble.
+  var inner = 0
+  for dart in 0..2 * @network.edge_count() { inner += Int(@network.left(dart) != outside) }
+  traced == inner
+}
+
+// The bubbles on an edge's two sides and at its two ends.
+pub fn Foam.bubbles_around(self, dart: Int) -> List<Int> {
+  regions = [
+    @network.left(dart),
+    @network.right(dart),
+    @network.behind(dart),
+    @network.behind(twin(dart)),
+  ]
+  regions.filter(region => region != outside)
+}
+
+// The width of the smallest bubble around an edge, taken as the square root of its area.
+pub fn Foam.width_around(self, dart: Int, areas: [F64]) -> F64 {
+  smallest = @bubbles_around(dart).map(bubble => areas[bubble]).min()
+  (smallest else panic("an edge has a bubble on at least one side")).sqrt()
+}
+
+// Whether an edge is due to be swapped. A wall that runs from outline to outline never is, since
+// it's short only where the outline is narrow.
+pub fn Foam.has_vanished(self, dart: Int, areas: [F64]) -> Bool {
+  spans_outline = @network.behind(dart) == outside and @network.behind(twin(dart)) == outside
+  not spans_outline and @length(dart) < vanishing_share * @width_around(dart, areas)
+}

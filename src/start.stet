@@ -1,0 +1,123 @@
+// Makes the foam that relaxing starts from, out of a power diagram of the artist's centers.
+import random
+import ./foam { Foam, Place }
+import ./network { Edge, Network, outside }
+import ./outline { Outline }
+import ./polygon { Point, point }
+import ./power { Site }
+import ./scene { Scene }
+
+// Each round moves the sites to their cells' centers, which turns slivers into rounder cells.
+const rounding_rounds = 2
+
+// Sites are shaken by this share of their bubble's width. Otherwise centers on a grid or a circle
+// would make four or more walls meet at a point.
+const shake_share = 0.01
+
+// Returns none if the diagram isn't a sound foam. Another seed gives a slightly different one.
+pub fn first_guess(scene: Scene, seed: Int) -> Foam? {
+  require scene.bubbles.size >= 2
+
+  sketch = Sketch.of(scene.outline, choose_sites(scene, seed))
+  foam = try sketch.foam(Frozen.of(scene.outline), scene.bubbles.size)
+  if foam.is_sound() { foam } else { none }
+}
+
+fn choose_sites(scene: Scene, seed: Int) -> List<Site> {
+  areas = scene.filling_areas()
+  var rng = random.new(seed), places = scene.bubbles.map(bubble => bubble.center), round = 0
+  loop {
+    for i, edit place in places {
+      shaken = place + point(rng.normal(), rng.normal()) * (shake_share * areas[i].sqrt())
+      if polygon.contains(scene.outline.corners, shaken) { place = shaken }
+    }
+
+    diagram = power.fit(scene.outline, places, areas)
+    if round == rounding_rounds { return diagram.sites }
+    for i, edit place in places {
+      if polygon.contains(scene.outline.corners, diagram.center(i)) { place = diagram.center(i) }
+    }
+
+    round += 1
+  }
+}
+
+// Straight walls between places. Unlike a Foam, it has no edges along the outline.
+data Sketch { places: List<Place> = [], walls: List<Edge> = [] }
+
+// The parts of a power diagram's sides that are inside the outline.
+fn Sketch.of(outline: Outline, sites: [Site]) -> Sketch {
+  var sketch = Sketch {}, junctions = Map<List<Int>, Int>()
+  for own, ring in power.cells(outline, sites) {
+    for i, corner in ring {
+      if corner.neighbor < own { continue }
+      previous = ring[(i + ring.size - 1) % ring.size]
+      next = ring[(i + 1) % ring.size]
+
+      // The side goes in and out of the outline at each stop. A junction is known by its three
+      // cells, since each of them rounds its position differently.
+      var stops = crossings(outline, corner.at, next.at)
+        .map(station => { sketch.add(Place.on(outline, station)) })
+      for (at, third, is_first) in [
+        (corner.at, previous.neighbor, true),
+        (next.at, next.neighbor, false),
+      ] {
+        if not polygon.contains(outline.corners, at) { continue }
+        cells = [own, corner.neighbor, third].sorted()
+        junction = junctions.get_or_insert_by(cells, () => sketch.add(Place { at }))
+        stops.insert(if is_first { 0 } else { stops.size }, junction)
+      }
+
+      for k in 0..stops.size - 1 by 2 {
+        sketch.walls.push(Edge {
+          from: stops[k],
+          to: stops[k + 1],
+          left: own,
+          right: corner.neighbor,
+        })
+      }
+    }
+  }
+
+  sketch
+}
+
+fn Sketch.add(edit self, place: Place) -> Int {
+  @places.push(place)
+  @places.size - 1
+}
+
+// The stations at which a segment crosses the outline, in the order that it meets them.
+fn crossings(outline: Outline, from: Point, to: Point) -> List<F64> {
+  var found = List<(F64, F64)>()
+  for index in 0..outline.corners.size {
+    side = outline.side(index)
+    (first, second) = ((to - from).cross(side.from - from), (to - from).cross(side.to - from))
+    if (first > 0.0) == (second > 0.0) { continue }
+    fraction = first / (first - second)
+    progress = (side.from.mix(side.to, fraction) - from).dot(to - from)
+    if 0.0 <= progress <= (to - from).length_squared() {
+      found.push((progress, outline.station_on(index, fraction)))
+    }
+  }
+
+  found.sorted_by(((progress, _)) => progress).map(((_, station)) => station)
+}
+
+// Joins the walls' ends along the outline. Returns none if they don't make a network.
+fn Sketch.foam(self, outline: Frozen<Outline>, bubble_count: Size) -> Foam? {
+  var ends = List<(F64, Int, Int)>()  // Each has a station, a junction and the bubble after it.
+  for wall in @walls {
+    if @places[wall.from].station is some(station) { ends.push((station, wall.from, wall.right)) }
+    if @places[wall.to].station is some(station) { ends.push((station, wall.to, wall.left)) }
+  }
+
+  ends.sort_by(((station, _, _)) => station)
+  var edges = copy @walls
+  for i, (_, from, bubble) in ends {
+    edges.push(Edge { from, to: ends[(i + 1) % ends.size].1, left: bubble, right: outside })
+  }
+
+  network = try Network.of(edges, bubble_count)
+  Foam { outline, network, places: @places, bulges: List.filled(edges.size, 0.0) }
+}
