@@ -1,0 +1,51 @@
+// Decides whether a foam may be called settled. It measures the shapes that will be drawn, and
+// doesn't take the solver's word for their areas.
+import json
+import ./arc
+import ./layout { Layout }
+import ./network { outside }
+import ./scene { Scene }
+
+pub type Flaw = wrong_area(Int) | swap_due(Int, Int) | still_moving
+
+pub type Verdict { pub readonly flaws: List<Flaw> }
+
+pub fn Verdict.is_settled(self) -> Bool { @flaws.is_empty() }
+
+pub fn judge(scene: Scene, layout: Layout, is_at_rest: Bool) -> Verdict {
+  require layout.cells.size == scene.bubbles.size
+
+  claim result.is_settled()
+    == (is_at_rest and layout.swaps_due.is_empty() and holds_areas(scene, layout))
+
+  var flaws = List<Flaw>()
+  for i, bubble in scene.bubbles {
+    // A NaN fails this test, as it should.
+    is_held =
+      (arc.area(layout.cells[i].border) - bubble.area).abs() <= scene.tolerance * bubble.area
+    if not is_held { flaws.push(:wrong_area(i)) }
+  }
+
+  for (left, right) in layout.swaps_due { flaws.push(:swap_due(left, right)) }
+  if not is_at_rest { flaws.push(:still_moving) }
+  Verdict { flaws }
+}
+
+pub spec fn holds_areas(scene: Scene, layout: Layout) -> Bool {
+  layout.cells.size == scene.bubbles.size and every i, bubble in scene.bubbles {
+    (arc.area(layout.cells[i].border) - bubble.area).abs() <= scene.tolerance * bubble.area
+  }
+}
+
+pub fn Flaw.message(self, scene: Scene) -> Text {
+  match self {
+    :wrong_area(bubble) => "the area of {name(scene, bubble)} isn't within tolerance"
+    :swap_due(left, right) =>
+      "the wall between {name(scene, left)} and {name(scene, right)} is still due to be swapped"
+    :still_moving => "the walls haven't come to rest"
+  }
+}
+
+fn name(scene: Scene, region: Int) -> Text {
+  if region == outside { "the outline" } else { json.quote(scene.bubbles[region].name) }
+}
