@@ -25,6 +25,13 @@ pub fn Arc.curvature(self) -> F64 { 2.0 * @bulge.sin() / @chord() }
 // The unit direction in which the arc leaves `from`.
 pub fn Arc.heading(self) -> Point { turned((@to - @from).normalize_or_zero(), -@bulge) }
 
+// The point that's a fraction of the way along the arc.
+pub fn Arc.point_along(self, fraction: F64) -> Point {
+  if fraction == 0.0 or @bulge == 0.0 { return @from.mix(@to, fraction) }
+  angle = @bulge * fraction
+  @from + turned(@to - @from, angle - @bulge) * (angle.sin() / @bulge.sin())
+}
+
 fn turned(direction: Point, angle: F64) -> Point {
   direction.rotate(point(angle.cos(), angle.sin()))
 }
@@ -72,13 +79,8 @@ pub fn center(border: [Arc]) -> Point {
 pub fn flatten(border: [Arc]) -> List<Point> {
   var corners = List<Point>()
   for side in border {
-    corners.push(side.from)
     pieces = (2.0 * side.bulge.abs() / flattening_turn).ceil().to_int_clamped(1, 64)
-    for piece in 1..pieces {
-      angle = side.bulge * F64(piece) / F64(pieces)
-      reach = angle.sin() / side.bulge.sin()
-      corners.push(side.from + turned(side.to - side.from, angle - side.bulge) * reach)
-    }
+    for piece in 0..pieces { corners.push(side.point_along(F64(piece) / F64(pieces))) }
   }
 
   corners

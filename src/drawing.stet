@@ -1,0 +1,139 @@
+// Draws a foam as SVG, in the artist's own coordinates.
+import markup
+import ./arc { Arc }
+import ./layout { Cell }
+import ./polygon { Point }
+import ./scene { Scene }
+import ./settle { Outcome }
+
+const longer_side_pixels = 1000.0
+
+// Arcs are drawn as Bézier curves, since renderers lose precision on SVG's own arcs when they're
+// nearly straight. One with at most this bulge is within a millionth of its radius of the arc.
+const largest_curve_bulge = 0.3
+
+const low_pressure_color = [214.0, 238.0, 248.0]
+const high_pressure_color = [246.0, 178.0, 208.0]
+
+// Writes coordinates to a fixed number of decimal places.
+data Pen { places: Int }
+
+// The places are enough for a millionth of the smallest bubble's width.
+fn Pen.for_scene(scene: Scene) -> Pen {
+  smallest = scene.bubbles.map(bubble => bubble.area).min() else panic("a scene has bubbles")
+  Pen { places: (6.0 - smallest.sqrt().log10()).ceil().to_int_clamped(0, 100) }
+}
+
+fn Pen.number(self, x: F64) -> Text { trimmed(x, @places) }
+
+fn Pen.point(self, at: Point) -> Text { "{@number(at.x)} {@number(at.y)}" }
+
+fn trimmed(x: F64, places: Int) -> Text {
+  var text = x.to_fixed(places)
+  while text.has('.') and (text.ends_with("0") or text.ends_with(".")) { _ = text.pop() }
+  text
+}
+
+// Path data for a chain of arcs.
+fn Pen.path(self, arcs: [Arc]) -> Text {
+  var path = "M{@point(arcs[0].from)}"
+  for whole in arcs {
+    count = (whole.bulge.abs() / largest_curve_bulge).ceil().to_int_clamped(0)
+    if count == 0 { path.add("L{@point(whole.to)}") }
+    for i in 0..count {
+      piece = Arc {
+        from: whole.point_along(F64(i) / F64(count)),
+        to: whole.point_along(F64(i + 1) / F64(count)),
+        bulge: whole.bulge / F64(count),
+      }
+
+      handle = piece.chord() / (3.0 * (piece.bulge / 2.0).cos().powi(2))
+      first = piece.from + piece.heading() * handle
+      second = piece.to + piece.reversed().heading() * handle
+      path.add("C{@point(first)} {@point(second)} {@point(piece.to)}")
+    }
+  }
+
+  path
+}
+
+// `share` goes from 0 at the lowest pressure to 1 at the highest.
+fn color(share: F64) -> Text {
+  var text = "#"
+  for i, low in low_pressure_color {
+    text.add((low + (high_pressure_color[i] - low) * share).round().to_int_clamped(0, 255).hex(2))
+  }
+
+  text
+}
+
+// A bubble's name, pressure and neighbors.
+fn captions(scene: Scene, index: Int, cell: Cell) -> [Text; 3] {
+  // Pressures are about one over a bubble's width, so this shows three digits or so.
+  typical_width = (scene.outline.area() / F64(scene.bubbles.size)).sqrt()
+  places = (3.0 + typical_width.log10()).round().to_int_clamped(0, 100)
+  names = cell.neighbors.map(neighbor => scene.bubbles[neighbor].name)
+  [
+    scene.bubbles[index].name,
+    "pressure {trimmed(cell.pressure, places)}",
+    if names.is_empty() { "no neighbors" } else { "next to {names.join(", ")}" },
+  ]
+}
+
+// A label is laid out for a bubble 100 units wide, and then scaled to its own.
+fn label(pen: Pen, cell: Cell, captions: [Text; 3]) -> Html {
+  var lines = List<Html>()
+  for i, (y, size) in [(-6, 20.0), (9, 10.0), (20, 7.0)] {
+    fitted = trimmed(min(size, 150.0 / F64(captions[i].char_count())), 2)
+    lines.push("<text y='{y}' font-size='{fitted}'>{captions[i]}</text>")
+  }
+
+  center = pen.point(arc.center(cell.border))
+  scale = pen.number(arc.area(cell.border).sqrt() / 100.0)
+  "<g transform='translate({center}) scale({scale})'>{lines}</g>\n"
+}
+
+pub fn svg(scene: Scene, outcome: Outcome) -> Text {
+  pen = Pen.for_scene(scene)
+  cells = outcome.layout.cells
+  line_width = (scene.outline.area() / F64(cells.size)).sqrt() / 70.0
+
+  // Differences that are far below a bubble's own curvature shouldn't fill the range of colors.
+  top_pressure =
+    max(cells.map(cell => cell.pressure).max() else 0.0, 1.0 / scene.outline.area().sqrt())
+  var bubbles = List<Html>(), labels = List<Html>()
+  for i, cell in cells {
+    lines = captions(scene, i, cell)
+    fill = color(cell.pressure / top_pressure)
+    bubbles.push("""
+      <path id='bubble-{i}' fill='{fill}' d='{pen.path(cell.border)}Z'><title>{lines.join("; ")}</title></path>
+
+      """)
+    labels.push(label(pen, cell, lines))
+  }
+
+  var walls = List<Html>()
+  for wall in outcome.layout.walls { walls.push("<path d='{pen.path([wall.arc])}'/>\n") }
+
+  bounds = polygon.bounds(scene.outline.corners)
+  corner = bounds.low - polygon.point(line_width, line_width) * 4.0
+  size = bounds.high - bounds.low + polygon.point(line_width, line_width) * 8.0
+  pixels = size * (longer_side_pixels / size.max_abs_component())
+  outline = scene.outline.corners.map(at => pen.point(at)).join(" ")
+  title = if outcome.verdict.is_settled() { "Settled foam" } else { "Foam that did not settle" }
+  ink = if outcome.verdict.is_settled() { "#27506b" } else { "#c62828" }
+  page: Html = """
+    <svg xmlns='http://www.w3.org/2000/svg' width='{trimmed(pixels.x, 2)}' height='{trimmed(pixels.y, 2)}' viewBox='{pen.point(corner)} {pen.point(size)}'>
+    <title>{title}</title>
+    <g id='bubbles'>
+    {bubbles}</g>
+    <g id='walls' fill='none' stroke='{ink}' stroke-width='{pen.number(line_width)}' stroke-linecap='round'>
+    {walls}</g>
+    <polygon id='outline' fill='none' stroke='{ink}' stroke-width='{pen.number(2.0 * line_width)}' stroke-linejoin='round' points='{outline}'/>
+    <g id='labels' fill='#16303f' font-family='sans-serif' text-anchor='middle' pointer-events='none'>
+    {labels}</g>
+    </svg>
+
+    """
+  page.xml()
+}
