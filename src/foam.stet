@@ -73,6 +73,14 @@ pub fn Foam.trace(self, darts: [Int]) -> List<Arc> {
 
 pub fn Foam.border(self, bubble: Int) -> List<Arc> { @trace(@network.border(bubble)) }
 
+// The average of a bubble's junctions.
+pub fn Foam.middle(self, bubble: Int) -> Point {
+  darts = @network.border(bubble)
+  var total = polygon.point(0.0, 0.0)
+  for dart in darts { total += @places[@network.start(dart)].at }
+  total / F64(darts.size)
+}
+
 pub fn Foam.is_whole(self, bubble: Int) -> Bool { arc.encloses_one_piece(@border(bubble)) }
 
 // Whether the bubbles tile the outline. If each one is whole, none can overlap another: their

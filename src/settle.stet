@@ -1,5 +1,6 @@
 // Takes a scene all the way to a foam and a verdict on it.
 import ./layout { Layout }
+import ./relax
 import ./scene { Scene }
 import ./start
 import ./verdict { Verdict }
@@ -13,7 +14,7 @@ pub fn settle(scene: Scene) -> Outcome? {
     return Outcome { layout, verdict: verdict.judge(scene, layout, true) }
   }
 
-  foam = try start.first_guess(scene, 0)
-  layout = Layout.of(foam, scene.filling_areas(), scene.bubbles.map(_ => 0.0))
-  Outcome { layout, verdict: verdict.judge(scene, layout, false) }
+  relaxed = relax.relax(scene, try start.first_guess(scene, 0))
+  layout = Layout.of(relaxed.foam, scene.filling_areas(), relaxed.pressures)
+  Outcome { layout, verdict: verdict.judge(scene, layout, relaxed.is_at_rest) }
 }

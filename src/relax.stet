@@ -1,0 +1,187 @@
+// Shortens a foam's walls by damped Newton steps, while it holds the goal.
+import ./foam { Foam }
+import ./goal { Goal }
+import ./newton { Equations, Step }
+import ./scene { Scene }
+import ./sparse { Factors }
+import ./network
+
+// A foam is at rest when no force is further out of balance than this share of a wall's tension.
+const resting_imbalance = 1e-6
+
+const least_drag = 1e-6
+const most_drag = 1e6
+
+// Relaxing gives up after this many steps in a row that get nowhere.
+const patience = 40
+
+pub data Relaxed { foam: Foam, pressures: List<F64>, is_at_rest: Bool }
+
+type Relaxation {
+  goal: Goal,
+  foam: Foam,
+  multipliers: List<F64>,
+  drag: F64 = 0.1,  // This acts on every edge.
+  // Each edge has its own extra drag, so that one hard spot can't stall the rest.
+  cautions: List<F64>,
+}
+
+// The foam has to be sound, and it stays so.
+pub fn relax(scene: Scene, take foam: Foam) -> Relaxed {
+  goal = Goal(scene)
+  var state = Relaxation {
+    multipliers: List.filled(goal.hold_count(), 0.0),
+    cautions: List.filled(foam.bulges.size, 0.0),
+    goal,
+    foam,
+  }
+
+  is_at_rest = state.run(scene.tolerance)
+  Relaxed { pressures: state.multipliers[..scene.bubbles.size], foam: state.foam, is_at_rest }
+}
+
+// The best that's been reached so far, to tell slow progress from none.
+data Progress { error: F64 = F64.infinity(), merit: F64 = F64.infinity(), idle_steps: Int = 0 }
+
+fn Progress.note(edit self, error: F64, merit: F64) {
+  @idle_steps += 1
+  if error < 0.9 * @error { (@error, @idle_steps) = (error, 0) }
+  if error < 0.01 and merit + 1e-10 * merit.abs() < @merit { (@merit, @idle_steps) = (merit, 0) }
+}
+
+// Returns whether the foam came to rest.
+fn Relaxation.run(edit self, tolerance: F64) -> Bool {
+  var progress = Progress {}
+  while progress.idle_steps < patience {
+    equations = Equations(@foam, @goal, @multipliers)
+    error = @goal.worst(equations.errors)
+    is_balanced = equations.imbalance(@foam) <= resting_imbalance and error <= tolerance / 1000.0
+    if is_balanced and @is_stable(equations) { return true }
+    progress.note(error, @goal.merit(@foam, equations.errors, @multipliers))
+    if not @advance(equations) { break }
+  }
+
+  false
+}
+
+// A balanced foam may still be at a saddle, from which the least push would shorten its walls.
+fn Relaxation.is_stable(self, equations: Equations) -> Bool {
+  equations.factor(@foam, @cautions.map(_ => 1e-3)) is not none
+}
+
+// Takes one step, or learns to be more careful next time. Returns false if no care would help.
+fn Relaxation.advance(edit self, equations: Equations) -> Bool {
+  factors = @factor(equations) else return false
+  step = equations.solve(factors)
+  var share = @trusted_share(equations, step)
+  multipliers = List.filled_by(@multipliers.size, hold => {
+    @multipliers[hold] + step.multiplier_change(@foam, hold)
+  })
+
+  merit = @goal.merit(@foam, equations.errors, multipliers)
+  for attempt in 0..4 {
+    (trial, errors) = @corrected(equations, factors, step.scaled(share), share)
+    broken = List.filled_by(@goal.areas.size, bubble => bubble).filter(b => not trial.is_whole(b))
+
+    // The slack is for rounding, which hides the last and smallest gains.
+    if broken.is_empty()
+        and @goal.merit(trial, errors, multipliers) <= merit + 1e-13 * merit.abs() {
+      for hold, edit multiplier in @multipliers {
+        multiplier += share * (multipliers[hold] - multiplier)
+      }
+
+      @foam = trial
+      if attempt == 0 { @drag = max(@drag / 3.0, least_drag) }
+      return true
+    }
+
+    if broken.is_empty() { @drag = max(2.0 * @drag, 1e-3) }
+    for bubble in broken {
+      for dart in @foam.network.border(bubble) { @raise_caution(dart / 2, 3.0) }
+    }
+
+    share /= 3.0
+  }
+
+  true
+}
+
+fn Relaxation.factor(edit self, equations: Equations) -> Factors? {
+  while @drag < most_drag {
+    if equations.factor(@foam, @cautions.map(caution => @drag + caution)) is some(factors) {
+      return factors
+    }
+
+    @drag = max(4.0 * @drag, 1e-3)
+  }
+
+  none
+}
+
+fn Relaxation.raise_caution(edit self, edge: Int, factor: F64) {
+  @cautions[edge] = min(max(@cautions[edge] + @drag, 0.1) * factor, most_drag)
+}
+
+// How much of a step the equations can be trusted for. It also sets each edge's caution, so that
+// more of the next step can be.
+fn Relaxation.trusted_share(edit self, equations: Equations, step: Step) -> F64 {
+  var worst = 1.0
+  for edge in 0..@cautions.size {
+    strain = @strain(equations, step, edge)
+    worst = max(worst, strain)
+    if strain > 1.0 { @raise_caution(edge, min(strain, 10.0)) }
+    if strain < 0.4 { @cautions[edge] /= 3.0 }
+  }
+
+  1.0 / worst
+}
+
+// How much a step changes an edge, where 1 is the most that's trusted. In one step, no edge loses
+// more than 70% of its length, so none can pass through nothing and come out backward.
+fn Relaxation.strain(self, equations: Equations, step: Step, edge: Int) -> F64 {
+  dart = 2 * edge
+  (from, to) = (@foam.network.start(dart), @foam.network.end(dart))
+  length = @foam.length(dart)
+  reach = max(length, @foam.width_around(dart, @goal.areas)) / 2.0
+  if not @foam.network.is_wall(dart) {
+    gain = step.slide(@foam, to) - step.slide(@foam, from)
+    growth = if @foam.network.left(dart) == network.outside { -gain } else { gain }
+    return max(growth / reach, -growth / (0.7 * length))
+  }
+
+  wall = @foam.wall(dart)
+  direction = (wall.to - wall.from) / wall.chord()
+  change = equations.shift(@foam, step, to) - equations.shift(@foam, step, from)
+  growth = direction.dot(change)
+  swing = direction.cross(change).abs() / (wall.chord() + max(growth, 0.0))
+  max(
+    max(growth / reach, -growth / (0.7 * wall.chord())),
+    max(swing / 0.5, step.bulge_change(edge).abs() / 0.4),
+  )
+}
+
+// Takes a step, and then corrects it for the way that the errors curve away from their linear
+// forecast. Returns the foam and its errors.
+fn Relaxation.corrected(
+  self,
+  equations: Equations,
+  factors: Factors,
+  take step: Step,
+  share: F64,
+) -> (Foam, List<F64>) {
+  forecast = equations.errors.map(error => error * (1.0 - share))
+  var foam = equations.moved(@foam, step), errors = @goal.errors(foam)
+  for _ in 0..4 {
+    excess = difference(errors, forecast)
+    if @goal.worst(excess) < 1e-10 { break }
+    step.add(equations.correction(@foam, @goal, factors, excess))
+    closer = equations.moved(@foam, step)
+    closer_errors = @goal.errors(closer)
+    if not @goal.worst(difference(closer_errors, forecast)) < @goal.worst(excess) { break }
+    (foam, errors) = (closer, closer_errors)
+  }
+
+  (foam, errors)
+}
+
+fn difference(a: [F64], b: [F64]) -> List<F64> { List.filled_by(a.size, i => a[i] - b[i]) }

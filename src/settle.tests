@@ -1,0 +1,36 @@
+import math { pi }
+import ./arc
+import ./polygon { point }
+import ./samples { outline_of, rectangle, scene_of }
+
+fn settled(scene: Scene) -> Layout {
+  outcome = settle(scene) else panic("there's no first guess")
+  expect outcome.verdict.flaws == []
+  outcome.layout
+}
+
+fn with_areas(take scene: Scene, areas: [F64]) -> Scene {
+  for i, area in areas { scene.bubbles[i].area = area }
+  scene
+}
+
+test "a slanting wall across a strip straightens" {
+  layout = settled(with_areas(scene_of(rectangle(4.0, 1.0), [(1.0, 0.2), (2.0, 0.8)]), [1.5, 2.5]))
+  expect layout.wall_length().is_near(1.0, 1e-9)
+  expect (arc.center(layout.cells[0].border) - point(0.75, 0.5)).length() < 1e-5
+}
+
+test "a small bubble in a corner becomes a quarter of a disc" {
+  area = pi * 0.5 * 0.5 / 4.0
+  layout =
+    settled(with_areas(scene_of(rectangle(2.0, 2.0), [(0.2, 0.3), (1.0, 1.0)]), [area, 4.0 - area]))
+  expect layout.wall_length().is_near(pi * 0.5 / 2.0, 1e-6)
+  expect layout.cells[0].pressure.is_near(1.0 / 0.5, 1e-5) and layout.cells[1].pressure == 0.0
+}
+
+test "three equal bubbles divide a triangle from its center to the middles of its sides" {
+  height = 3.0.sqrt()
+  triangle = outline_of([(0.0, 0.0), (2.0, 0.0), (1.0, height)])
+  layout = settled(scene_of(triangle, [(0.4, 0.2), (1.5, 0.4), (0.9, 1.2)]))
+  expect layout.wall_length().is_near(height, 1e-6)
+}
