@@ -57,7 +57,7 @@ fn write(file: Path?, text: Str) {
 
 fn summary(scene: Scene, outcome: Outcome) -> Text {
   if outcome.verdict.is_settled() {
-    return "settled {scene.bubbles.size.with_noun("bubble", "bubbles")}"
+    return "settled {scene.bubbles.size.with_noun("bubble", "bubbles")} after {outcome.swaps.with_noun("swap", "swaps")}"
   }
 
   "not settled: {outcome.verdict.flaws.map(flaw => flaw.message(scene)).join("; ")}"

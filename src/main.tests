@@ -16,7 +16,7 @@ test "the drawing is printed, or saved" with scenarios {
     printed = run_command("-", input: one_bubble)
     expect printed.exit_code == 0 and printed.stdout.starts_with("<svg")
     expect run_command("one.json -o one.svg")
-      == CommandResult { stderr: "foam: settled 1 bubble\n" }
+      == CommandResult { stderr: "foam: settled 1 bubble after 0 swaps\n" }
     expect read_file("one.svg") == printed.stdout
   })
 }

@@ -4,6 +4,7 @@ import ./goal { Goal }
 import ./newton { Equations, Step }
 import ./scene { Scene }
 import ./sparse { Factors }
+import ./swapping
 import ./network
 
 // A foam is at rest when no force is further out of balance than this share of a wall's tension.
@@ -15,12 +16,13 @@ const most_drag = 1e6
 // Relaxing gives up after this many steps in a row that get nowhere.
 const patience = 40
 
-pub data Relaxed { foam: Foam, pressures: List<F64>, is_at_rest: Bool }
+pub data Relaxed { foam: Foam, pressures: List<F64>, is_at_rest: Bool, swaps: Int }
 
 type Relaxation {
   goal: Goal,
   foam: Foam,
   multipliers: List<F64>,
+  swaps: Int = 0,
   drag: F64 = 0.1,  // This acts on every edge.
   // Each edge has its own extra drag, so that one hard spot can't stall the rest.
   cautions: List<F64>,
@@ -37,7 +39,12 @@ pub fn relax(scene: Scene, take foam: Foam) -> Relaxed {
   }
 
   is_at_rest = state.run(scene.tolerance)
-  Relaxed { pressures: state.multipliers[..scene.bubbles.size], foam: state.foam, is_at_rest }
+  Relaxed {
+    pressures: state.multipliers[..scene.bubbles.size],
+    foam: state.foam,
+    is_at_rest,
+    swaps: state.swaps,
+  }
 }
 
 // The best that's been reached so far, to tell slow progress from none.
@@ -56,12 +63,34 @@ fn Relaxation.run(edit self, tolerance: F64) -> Bool {
     equations = Equations(@foam, @goal, @multipliers)
     error = @goal.worst(equations.errors)
     is_balanced = equations.imbalance(@foam) <= resting_imbalance and error <= tolerance / 1000.0
-    if is_balanced and @is_stable(equations) { return true }
     progress.note(error, @goal.merit(@foam, equations.errors, @multipliers))
-    if not @advance(equations) { break }
+    if is_balanced and @is_stable(equations) {
+      if not @swap_vanished(_ => true) { return true }
+    } else {
+      // An edge that was just swapped is still short, but it's growing, and should be left to.
+      before = List.filled_by(@cautions.size, edge => @foam.length(2 * edge))
+      if not @advance(equations) { break }
+      after = List.filled_by(@cautions.size, edge => @foam.length(2 * edge))
+      _ = @swap_vanished(edge => after[edge] < before[edge])
+    }
   }
 
   false
+}
+
+// Returns whether any edge was swapped.
+fn Relaxation.swap_vanished(edit self, is_ready: fn(Int) -> Bool) -> Bool {
+  before = @swaps
+  for edge in 0..@cautions.size {
+    if is_ready(edge)
+        and @foam.has_vanished(2 * edge, @goal.areas)
+        and swapping.try_swap(edit @foam, edge) {
+      @cautions[edge] = 0.0
+      @swaps += 1
+    }
+  }
+
+  @swaps > before
 }
 
 // A balanced foam may still be at a saddle, from which the least push would shorten its walls.

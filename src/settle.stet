@@ -5,7 +5,7 @@ import ./scene { Scene }
 import ./start
 import ./verdict { Verdict }
 
-pub data Outcome { layout: Layout, verdict: Verdict }
+pub data Outcome { layout: Layout, verdict: Verdict, swaps: Int = 0 }
 
 // Returns none if no way was found to divide the outline among the bubbles.
 pub fn settle(scene: Scene) -> Outcome? {
@@ -16,5 +16,9 @@ pub fn settle(scene: Scene) -> Outcome? {
 
   relaxed = relax.relax(scene, try start.first_guess(scene, 0))
   layout = Layout.of(relaxed.foam, scene.filling_areas(), relaxed.pressures)
-  Outcome { layout, verdict: verdict.judge(scene, layout, relaxed.is_at_rest) }
+  Outcome {
+    layout,
+    verdict: verdict.judge(scene, layout, relaxed.is_at_rest),
+    swaps: relaxed.swaps,
+  }
 }

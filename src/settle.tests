@@ -1,11 +1,15 @@
 import math { pi }
 import ./arc
+import ./laws
 import ./polygon { point }
-import ./samples { outline_of, rectangle, scene_of }
+import ./samples { outline_of, rectangle, scattered, scene_of }
 
 fn settled(scene: Scene) -> Layout {
   outcome = settle(scene) else panic("there's no first guess")
   expect outcome.verdict.flaws == []
+  laws.expect_tiling(scene, outcome.layout)
+  laws.expect_areas(scene, outcome.layout)
+  laws.expect_soap(scene, outcome.layout)
   outcome.layout
 }
 
@@ -33,4 +37,41 @@ test "three equal bubbles divide a triangle from its center to the middles of it
   triangle = outline_of([(0.0, 0.0), (2.0, 0.0), (1.0, height)])
   layout = settled(scene_of(triangle, [(0.4, 0.2), (1.5, 0.4), (0.9, 1.2)]))
   expect layout.wall_length().is_near(height, 1e-6)
+}
+
+test "centers on a grid settle, though four walls would meet at each junction" {
+  centers = List.filled_by(16, i => (F64(i % 4) + 0.5, F64(i / 4) + 0.5))
+  expect settled(scene_of(rectangle(4.0, 4.0), centers)).wall_length() < 24.0
+}
+
+test "centers on a circle settle, though every wall would meet in the middle" {
+  centers = List.filled_by(
+    12,
+    i => (1.0 + (F64(i) * pi / 6.0).cos() / 2.0, 1.0 + (F64(i) * pi / 6.0).sin() / 2.0),
+  )
+  _ = settled(scene_of(rectangle(2.0, 2.0), centers))
+}
+
+type Count = Int where 1 <= it <= 20
+
+test "any bubbles settle in a convex outline" (
+  count: Count,
+  is_uneven: Bool,
+  is_box: Bool,
+  seed: u16,
+) {
+  outline = if is_box {
+    rectangle(3.0, 2.0)
+  } else {
+    outline_of([(0.0, 0.0), (4.0, 0.0), (1.0, 2.0)])
+  }
+
+  _ = settled(scattered(outline, count, if is_uneven { 1000.0 } else { 2.0 }, seed))
+}
+
+test "the artist's units don't matter" {
+  scale = each(1e-9, 1e9)
+  plain = settled(scattered(rectangle(3.0, 2.0), 10, 10.0, 1))
+  scaled = settled(scattered(rectangle(3.0 * scale, 2.0 * scale), 10, 10.0, 1))
+  expect (scaled.wall_length() / scale).is_near(plain.wall_length(), 1e-6)
 }

@@ -1,0 +1,88 @@
+// Checks a layout against what's known of soap films, using only the shapes that would be drawn.
+import random
+import ./arc { Arc }
+import ./layout { Layout }
+import ./polygon { Point, point }
+import ./scene { Scene }
+
+// A polygon that's close enough to a border to measure it without the formulas for arcs.
+pub fn traced(border: [Arc]) -> List<Point> {
+  border.flat_map(side => List.filled_by(64, i => side.point_along(F64(i) / 64.0)))
+}
+
+fn distance_to(side: Arc, spot: Point) -> F64 {
+  along = (spot - side.from).dot(side.heading()).clamp(0.0, side.chord())
+  (spot - side.from - side.heading() * along).length()
+}
+
+// The sides of the outline that a spot is on.
+fn sides_through(scene: Scene, spot: Point) -> List<Arc> {
+  sides = List.filled_by(scene.outline.corners.size, i => scene.outline.side(i))
+  sides.filter(side => distance_to(side, spot) < 1e-9 * scene.outline.perimeter())
+}
+
+// For each wall's end, all the walls that leave from there.
+fn meetings(layout: Layout) -> List<List<Arc>> {
+  var leaving = Map<(u64, u64), List<Arc>>()
+  for wall in layout.walls {
+    for arc in [wall.arc, wall.arc.reversed()] {
+      leaving.get_or_insert((arc.from.x.bits(), arc.from.y.bits()), []).push(arc)
+    }
+  }
+
+  leaving.values()
+}
+
+// These hold whether or not the foam settled.
+pub fn expect_tiling(scene: Scene, layout: Layout) {
+  expect layout.cells.size == scene.bubbles.size
+  for walls in meetings(layout) {
+    expect walls.size == if sides_through(scene, walls[0].from).is_empty() { 3 } else { 1 }
+  }
+
+  for i, cell in layout.cells {
+    for other in 0..layout.cells.size {
+      shares_wall =
+        layout.walls.any(w => (w.left, w.right) == (i, other) or (w.right, w.left) == (i, other))
+      expect cell.neighbors.has(other) == shares_wall
+    }
+  }
+
+  var rng = random.new(1)
+  shapes = layout.cells.map(cell => traced(cell.border))
+  bounds = polygon.bounds(scene.outline.corners)
+  for _ in 0..40 {
+    spot = bounds.low + (bounds.high - bounds.low).times(point(rng.float(), rng.float()))
+    expect shapes.count(shape => polygon.contains(shape, spot))
+      == Int(polygon.contains(scene.outline.corners, spot))
+  }
+}
+
+pub fn expect_areas(scene: Scene, layout: Layout) {
+  for i, bubble in scene.bubbles {
+    expect (polygon.area(traced(layout.cells[i].border)) / bubble.area).is_near(
+      1.0,
+      scene.tolerance,
+    )
+  }
+}
+
+// Plateau's and Laplace's laws.
+pub fn expect_soap(scene: Scene, layout: Layout) {
+  for walls in meetings(layout) {
+    var pull = point(0.0, 0.0)
+    for wall in walls { pull += wall.heading() }
+
+    // Three unit pulls cancel only at 120 degrees. On the outline, a wall pulls along no side.
+    spot = walls[0].from
+    if walls.size == 3 { expect pull.length() < 1e-4 }
+    for side in sides_through(scene, spot) {
+      for end in [side.from, side.to] { expect pull.dot(end - spot) < 1e-4 * side.chord() }
+    }
+  }
+
+  for wall in layout.walls {
+    difference = layout.cells[wall.left].pressure - layout.cells[wall.right].pressure
+    expect (wall.arc.curvature() - difference).abs() * wall.arc.chord() < 1e-4
+  }
+}

@@ -1,0 +1,60 @@
+// Swaps neighbors where an edge has shrunk to nothing.
+import ./foam { Foam, Place }
+import ./network { outside, twin }
+import ./polygon { Point }
+
+// Swaps an edge, and lays the new one across the old one's middle. Returns false, and leaves the
+// foam as it was, if there's no room for that.
+pub fn try_swap(edit foam: Foam, edge: Int) -> Bool {
+  claim foam.network.bubble_count() == (old foam).network.bubble_count()
+
+  // This dart has the outside on its right or behind it, if anywhere.
+  is_reversed =
+    foam.network.left(2 * edge) == outside or foam.network.behind(2 * edge + 1) == outside
+  dart = 2 * edge + Int(is_reversed)
+  if not foam.network.can_swap(dart) { return false }
+
+  around = foam.bubbles_around(dart)
+  for share in [1.0, 0.3, 0.1] {
+    var trial = copy foam
+    (start, end) = new_places(foam, dart, foam.length(dart) * share)
+    trial.network.swap(dart)
+    trial.places[trial.network.start(dart)] = start
+    trial.places[trial.network.end(dart)] = end
+    trial.bulges[edge] = 0.0
+    if around.all(bubble => trial.is_whole(bubble)) {
+      foam = trial
+      return true
+    }
+  }
+
+  false
+}
+
+// Where a dart's start and end go when it's swapped. Its end moves off to the old dart's left.
+fn new_places(foam: Foam, dart: Int, length: F64) -> (Place, Place) {
+  outline = foam.outline
+  if foam.network.behind(dart) == outside {
+    // A junction has run into the outline, and two walls now end there.
+    station = foam.station(foam.network.start(dart))
+    return (
+      Place.on(outline, outline.advanced(station, length / 2.0)),
+      Place.on(outline, outline.advanced(station, -length / 2.0)),
+    )
+  }
+
+  if foam.network.right(dart) == outside {
+    // Two walls have met on the outline, and lift off it as a junction.
+    foot = Place.on(outline, outline.advanced(foam.stretch(dart).0, foam.length(dart) / 2.0))
+    return (foot, Place { at: foot.at + pull_to_left(foam, dart).normalize_or_zero() * length })
+  }
+
+  middle = foam.wall(dart).point_along(0.5)
+  opening = (pull_to_left(foam, dart) - pull_to_left(foam, twin(dart))).normalize_or_zero()
+  (Place { at: middle - opening * (length / 2.0) }, Place { at: middle + opening * (length / 2.0) })
+}
+
+// The combined pull of the two walls that come before and after a dart, around its left bubble.
+fn pull_to_left(foam: Foam, dart: Int) -> Point {
+  foam.wall(foam.network.turn(dart)).heading() + foam.wall(foam.network.next(dart)).heading()
+}

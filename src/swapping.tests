@@ -1,0 +1,44 @@
+import ./laws
+import ./layout { Layout }
+import ./relax
+import ./samples { rectangle, scattered, scene_of }
+import ./start
+
+test "a swap of any kind leaves a sound foam, and moves only the edge's own junctions" {
+  scene = scattered(rectangle(3.0, 2.0), 12, 3.0, 1)
+  before = start.first_guess(scene, 0) else panic("there's no first guess")
+  var kinds = Set<(Bool, Int)>()
+  for edge in 0..before.bulges.size {
+    var foam = copy before
+    if not try_swap(edit foam, edge) {
+      expect foam.places == before.places
+      continue
+    }
+
+    kinds.add((before.network.is_wall(2 * edge), before.bubbles_around(2 * edge).size))
+    expect foam.is_sound()
+    expect foam.length(2 * edge) <= before.length(2 * edge) * 1.000001
+    ends = [before.network.start(2 * edge), before.network.end(2 * edge)]
+    for junction, place in before.places {
+      expect ends.has(junction) or foam.places[junction] == place
+    }
+  }
+
+  // These are a wall inside the foam, a wall that ends on the outline, and a stretch of outline.
+  expect kinds.has((true, 4)) and kinds.has((true, 3)) and kinds.has((false, 3))
+}
+
+test "a wall that shrinks to nothing is swapped" {
+  // Bubbles 0 and 1 start out touching, between 2 and 3. As they shrink, 2 and 3 meet.
+  var scene = scene_of(rectangle(2.0, 2.0), [(0.7, 1.0), (1.3, 1.0), (1.0, 0.1), (1.0, 1.9)])
+  foam = start.first_guess(scene, 0) else panic("there's no first guess")
+  for i, area in [0.2, 0.2, 1.8, 1.8] { scene.bubbles[i].area = area }
+  relaxed = relax.relax(scene, foam)
+  before = Layout.of(foam, scene.filling_areas(), relaxed.pressures)
+  after = Layout.of(relaxed.foam, scene.filling_areas(), relaxed.pressures)
+  expect before.cells[0].neighbors == [1, 2, 3] and before.cells[2].neighbors == [0, 1]
+  expect after.cells[0].neighbors == [2, 3] and after.cells[2].neighbors == [0, 1, 3]
+  expect relaxed.is_at_rest and relaxed.swaps == 1
+  laws.expect_areas(scene, after)
+  laws.expect_soap(scene, after)
+}
