@@ -70,9 +70,8 @@ pub fn mass(border: [Arc], origin: Point) -> Mass {
 pub fn area(border: [Arc]) -> F64 { mass(border, (border.first() else return 0.0).from).area }
 
 pub fn center(border: [Arc]) -> Point {
-  require border.size > 0
-
-  border[0].from + mass(border, border[0].from).center()
+  origin = (border.first() else panic("a border has sides")).from
+  origin + mass(border, origin).center()
 }
 
 // A polygon that follows a closed chain of arcs closely.

@@ -1,4 +1,4 @@
-import ./polygon { point }
+import ./polygon { Mass, point }
 
 const from_axes: Axes = [point(0.6, 0.8), point(-1.0, 0.0)]
 const to_axes: Axes = [point(1.0, 0.0), point(0.0, 1.0)]
@@ -31,16 +31,22 @@ fn expect_derivatives(found: Jet, arc: Arc, plain: fn(Arc) -> F64) {
   }
 }
 
+fn expect_mass(found: MovingMass, arc: Arc, plain: fn(Arc) -> Mass) {
+  expect_derivatives(found.area, arc, moved => plain(moved).area)
+  expect_derivatives(found.moment_x, arc, moved => plain(moved).moment.x)
+  expect_derivatives(found.moment_y, arc, moved => plain(moved).moment.y)
+}
+
 test "a wall's derivatives match finite differences" {
   arc = sample(each(0.0, 0.015, -0.03, 0.7, -1.8))
   edge = MovingEdge(arc, from_axes, to_axes)
   expect_derivatives(edge.wall_length(), arc, moved => moved.length())
-  expect_derivatives(edge.wall_area(origin), arc, moved => moved.mass(origin).area)
+  expect_mass(edge.wall_mass(origin), arc, moved => moved.mass(origin))
 }
 
 test "a stretch's derivatives match finite differences" {
   arc = sample(0.0)
-  expect_derivatives(MovingEdge(arc, from_axes, to_axes).stretch_area(origin), arc, moved => {
-    polygon.mass([origin, moved.from, arc.from, origin, arc.to, moved.to], origin).area
+  expect_mass(MovingEdge(arc, from_axes, to_axes).stretch_mass(origin), arc, moved => {
+    polygon.mass([origin, moved.from, arc.from, origin, arc.to, moved.to], origin)
   })
 }

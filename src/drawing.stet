@@ -74,7 +74,7 @@ fn captions(scene: Scene, index: Int, cell: Cell) -> [Text; 3] {
   places = (3.0 + typical_width.log10()).round().to_int_clamped(0, 100)
   names = cell.neighbors.map(neighbor => scene.bubbles[neighbor].name)
   [
-    scene.bubbles[index].name,
+    scene.bubbles[index].name + if scene.bubbles[index].is_pinned { " (pinned)" } else { "" },
     "pressure {trimmed(cell.pressure, places)}",
     if names.is_empty() { "no neighbors" } else { "next to {names.join(", ")}" },
   ]

@@ -10,17 +10,15 @@ import ./network { outside }
 import ./polygon { Point, point }
 import ./sparse { Factors, Matrix }
 
-// A little give in each area, so that no order of elimination meets a zero pivot.
-const area_give = 1e-10
-
 // The share of an edge's drag that resists it moving as a whole. Without it, a wall that's free to
-// drift along a straight strip would be a zero pivot too.
+// drift along a straight strip would be a zero pivot.
 const drift_drag = 1e-4
 
 const unmoving = point(0.0, 0.0)
 
 pub type Equations {
   pub readonly errors: List<F64>,
+  gives: List<F64>,
   axes: List<Axes>,
   matrix: Matrix,
   right_side: List<F64>,
@@ -45,21 +43,27 @@ fn free_axes(foam: Foam, place: Place) -> Axes {
 
 pub fn Equations.new(foam: Foam, goal: Goal, multipliers: [F64]) -> Equations {
   size = hold_unknown(foam, goal.hold_count())
+  errors = goal.errors(foam)
   var equations = Equations {
-    errors: goal.errors(foam),
+    errors,
+    gives: goal.gives(errors),
     axes: foam.places.map(place => free_axes(foam, place)),
     matrix: Matrix(size),
     right_side: List.filled(size, 0.0),
     order: [],
   }
 
-  // Each bubble is measured from a point of its own, to keep rounding errors small.
-  origins = List.filled_by(goal.areas.size, bubble => foam.middle(bubble))
+  // Each bubble is measured from its pin or else a point of its own, which keeps rounding errors
+  // small.
+  origins =
+    List.filled_by(goal.areas.size, bubble => goal.pins.get(bubble)?.at else foam.middle(bubble))
   for edge in 0..foam.bulges.size { equations.add_edge(foam, goal, multipliers, origins, edge) }
-  for bubble, area in goal.areas {
-    hold = hold_unknown(foam, bubble)
-    equations.matrix.add(hold, hold, -area_give * area * area.sqrt())
-    if bubble != goal.unheld { equations.right_side[hold] = equations.errors[bubble] }
+  for hold, give in equations.gives {
+    // An area has to end up with no error, but a pin with as much as its pull calls for.
+    unknown = hold_unknown(foam, hold)
+    allowed = if hold < goal.areas.size { 0.0 } else { -give * multipliers[hold] }
+    equations.matrix.add(unknown, unknown, -give)
+    if hold != goal.unheld { equations.right_side[unknown] = errors[hold] - allowed }
   }
 
   var places = List.filled_by(foam.bulges.size, edge => foam.wall(2 * edge).point_along(0.5))
@@ -71,7 +75,9 @@ pub fn Equations.new(foam: Foam, goal: Goal, multipliers: [F64]) -> Equations {
     }
   }
 
-  equations.order = equations.matrix.elimination_order(places + origins)
+  places.extend(origins)
+  for _, pin in goal.pins { places.grow_by(2, pin.at) }
+  equations.order = equations.matrix.elimination_order(places)
   equations
 }
 
@@ -90,16 +96,20 @@ fn Equations.add_edge(
     MovingEdge(foam.wall(dart), @axes[foam.network.start(dart)], @axes[foam.network.end(dart)])
   var lagrangian = if is_wall { moving.wall_length() } else { Jet {} }
   for (bubble, sign) in [(foam.network.left(dart), 1.0), (foam.network.right(dart), -1.0)] {
-    if bubble == outside or bubble == goal.unheld { continue }
-    area = if is_wall {
-      moving.wall_area(origins[bubble])
-    } else {
-      moving.stretch_area(origins[bubble])
+    if bubble == outside { continue }
+    origin = origins[bubble]
+    mass = (if is_wall { moving.wall_mass(origin) } else { moving.stretch_mass(origin) }) * sign
+    var held = List<(Int, Jet)>()
+    if bubble != goal.unheld { held.push((bubble, mass.area)) }
+    if goal.pins.get(bubble) is some(pin) {
+      held.extend([(pin.first_hold, mass.moment_x), (pin.first_hold + 1, mass.moment_y)])
     }
 
-    lagrangian -= area * (sign * multipliers[bubble])
-    for i, unknown in unknowns {
-      @matrix.add(unknown, hold_unknown(foam, bubble), -sign * area.slope[i])
+    for (hold, amount) in held {
+      lagrangian -= amount * multipliers[hold]
+      for i, unknown in unknowns {
+        @matrix.add(unknown, hold_unknown(foam, hold), -amount.slope[i])
+      }
     }
   }
 
@@ -113,11 +123,18 @@ fn Equations.add_edge(
 }
 
 // The largest force that's out of balance, as a share of one wall's tension.
-pub fn Equations.imbalance(self, foam: Foam) -> F64 {
+pub fn Equations.imbalance(self, foam: Foam, goal: Goal) -> F64 {
   var largest = 0.0
   for unknown in 0..hold_unknown(foam, 0) {
     lever = if unknown < foam.bulges.size { foam.length(2 * unknown) } else { 1.0 }
     largest = max(largest, @right_side[unknown].abs() / lever)
+  }
+
+  for bubble, pin in goal.pins {
+    for hold in [pin.first_hold, pin.first_hold + 1] {
+      missing_pull = @right_side[hold_unknown(foam, hold)] / @gives[hold] * goal.areas[bubble]
+      largest = max(largest, missing_pull.abs())
+    }
   }
 
   largest
@@ -151,6 +168,15 @@ pub type Step { changes: List<F64> }
 
 pub fn Equations.solve(self, factors: Factors) -> Step {
   Step { changes: factors.solve(@right_side) }
+}
+
+// What the errors would be after a share of a step, if they changed linearly.
+pub fn Equations.forecast(self, foam: Foam, goal: Goal, step: Step, share: F64) -> List<F64> {
+  List.filled_by(@errors.size, hold => {
+    if hold == goal.unheld { return @errors[hold] * (1.0 - share) }
+    unknown = hold_unknown(foam, hold)
+    @errors[hold] - share * (@right_side[unknown] + @gives[hold] * step.changes[unknown])
+  })
 }
 
 // The step that takes these amounts off the holds' errors, and otherwise disturbs the foam least.

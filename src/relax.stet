@@ -62,7 +62,8 @@ fn Relaxation.run(edit self, tolerance: F64) -> Bool {
   while progress.idle_steps < patience {
     equations = Equations(@foam, @goal, @multipliers)
     error = @goal.worst(equations.errors)
-    is_balanced = equations.imbalance(@foam) <= resting_imbalance and error <= tolerance / 1000.0
+    is_balanced =
+      equations.imbalance(@foam, @goal) <= resting_imbalance and error <= tolerance / 1000.0
     progress.note(error, @goal.merit(@foam, equations.errors, @multipliers))
     if is_balanced and @is_stable(equations) {
       if not @swap_vanished(_ => true) { return true }
@@ -109,7 +110,7 @@ fn Relaxation.advance(edit self, equations: Equations) -> Bool {
 
   merit = @goal.merit(@foam, equations.errors, multipliers)
   for attempt in 0..4 {
-    (trial, errors) = @corrected(equations, factors, step.scaled(share), share)
+    (trial, errors) = @corrected(equations, factors, step, share)
     broken = List.filled_by(@goal.areas.size, bubble => bubble).filter(b => not trial.is_whole(b))
 
     // The slack is for rounding, which hides the last and smallest gains.
@@ -195,10 +196,11 @@ fn Relaxation.corrected(
   self,
   equations: Equations,
   factors: Factors,
-  take step: Step,
+  whole_step: Step,
   share: F64,
 ) -> (Foam, List<F64>) {
-  forecast = equations.errors.map(error => error * (1.0 - share))
+  forecast = equations.forecast(@foam, @goal, whole_step, share)
+  var step = whole_step.scaled(share)
   var foam = equations.moved(@foam, step), errors = @goal.errors(foam)
   for _ in 0..4 {
     excess = difference(errors, forecast)

@@ -22,9 +22,9 @@ data SceneFile is Json {
   fit_areas: Bool = false,
 }
 
-data BubbleEntry is Json { name: Name, area: Area, center: [F64; 2] }
+data BubbleEntry is Json { name: Name, area: Area, center: [F64; 2], pinned: Bool = false }
 
-pub data Bubble { name: Text, area: F64, center: Point }
+pub data Bubble { name: Text, area: F64, center: Point, is_pinned: Bool = false }
 
 // Everywhere else, a bubble is known by its index in `bubbles`.
 pub data Scene { outline: Outline, bubbles: List<Bubble>, tolerance: Tolerance = default_tolerance }
@@ -66,7 +66,7 @@ pub fn parse(source: [u8]) -> Scene {
     if not polygon.contains(outline.corners, center) { fail Mistake.center_outside(entry.name) }
     names.add(entry.name)
     area = if file.fit_areas { entry.area / total * room } else { entry.area }
-    bubbles.push(Bubble { name: entry.name, area, center })
+    bubbles.push(Bubble { name: entry.name, area, center, is_pinned: entry.pinned })
   }
 
   Scene { outline, bubbles, tolerance: file.tolerance }

@@ -12,6 +12,11 @@ test "a scene is read" {
   expect scene.bubbles[1] == Bubble { name: "b", area: 3.0, center: point(3.0, 0.5) }
 }
 
+test "a bubble can be pinned" {
+  scene = parse_with(`"area": 3`, `"area": 3, "pinned": true`)
+  expect scene.bubbles.map(bubble => bubble.is_pinned) == [false, true]
+}
+
 test "areas have to fill the outline, unless they're to be scaled" {
   expect parse_with(`"area": 3`, `"area": 7`) fails Mistake.areas_differ(_, _)
   expect parse_with(`"area": 3`, `"area": 2`) fails Mistake.areas_differ(_, _)

@@ -75,3 +75,30 @@ test "the artist's units don't matter" {
   scaled = settled(scattered(rectangle(3.0 * scale, 2.0 * scale), 10, 10.0, 1))
   expect (scaled.wall_length() / scale).is_near(plain.wall_length(), 1e-6)
 }
+
+test "pinned bubbles stay where they would otherwise drift from" {
+  var scene = scattered(rectangle(3.0, 2.0), 30, 3.0, each(0..3))
+  spots = [point(1.0, 0.8), point(2.1, 1.2)]
+  for i, spot in spots { scene.bubbles[i].center = spot }
+  free = settled(scene)
+  expect (arc.center(free.cells[0].border) - spots[0]).length() > 0.02
+
+  for i in 0..2 { scene.bubbles[i].is_pinned = true }
+  outcome = settle(scene) else panic("there's no first guess")
+  expect outcome.verdict.is_settled()
+  laws.expect_tiling(scene, outcome.layout)
+  laws.expect_areas(scene, outcome.layout)
+  for i, spot in spots {
+    offset = polygon.mass(laws.traced(outcome.layout.cells[i].border), spot).center()
+    expect offset.length() < 0.01 * scene.bubbles[i].area.sqrt()
+  }
+}
+
+test "a pin that asks for the impossible gives way, and the areas still hold" {
+  var scene = scene_of(rectangle(4.0, 1.0), [(0.2, 0.5), (3.0, 0.5)])
+  scene.bubbles[0].is_pinned = true
+  outcome = settle(scene) else panic("there's no first guess")
+  expect outcome.verdict.flaws == [:off_pin(0)]
+  laws.expect_tiling(scene, outcome.layout)
+  laws.expect_areas(scene, outcome.layout)
+}

@@ -10,6 +10,11 @@ import ./scene { Scene }
 // Each round moves the sites to their cells' centers, which turns slivers into rounder cells.
 const rounding_rounds = 2
 
+// A pinned bubble's site moves instead by a share of its cell's distance from the pin. It takes
+// more rounds for the other cells to make way, but then the pin has less to pull against.
+const pinning_rounds = 10
+const pinning_share = 0.7
+
 // Sites are shaken by this share of their bubble's width. Otherwise centers on a grid or a circle
 // would make four or more walls meet at a point.
 const shake_share = 0.01
@@ -25,6 +30,12 @@ pub fn first_guess(scene: Scene, seed: Int) -> Foam? {
 
 fn choose_sites(scene: Scene, seed: Int) -> List<Site> {
   areas = scene.filling_areas()
+  rounds = if scene.bubbles.any(bubble => bubble.is_pinned) {
+    pinning_rounds
+  } else {
+    rounding_rounds
+  }
+
   var rng = random.new(seed), places = scene.bubbles.map(bubble => bubble.center), round = 0
   loop {
     for i, edit place in places {
@@ -33,9 +44,16 @@ fn choose_sites(scene: Scene, seed: Int) -> List<Site> {
     }
 
     diagram = power.fit(scene.outline, places, areas)
-    if round == rounding_rounds { return diagram.sites }
+    if round == rounds { return diagram.sites }
     for i, edit place in places {
-      if polygon.contains(scene.outline.corners, diagram.center(i)) { place = diagram.center(i) }
+      (bubble, center) = (scene.bubbles[i], diagram.center(i))
+      next = if bubble.is_pinned {
+        place + (bubble.center - center) * pinning_share
+      } else {
+        center
+      }
+
+      if polygon.contains(scene.outline.corners, next) { place = next }
     }
 
     round += 1

@@ -6,7 +6,10 @@ import ./layout { Layout }
 import ./network { outside }
 import ./scene { Scene }
 
-pub type Flaw = wrong_area(Int) | swap_due(Int, Int) | still_moving
+// A pinned bubble's center may be this share of its width from the pin.
+const pin_tolerance = 0.01
+
+pub type Flaw = wrong_area(Int) | off_pin(Int) | swap_due(Int, Int) | still_moving
 
 pub type Verdict { pub readonly flaws: List<Flaw> }
 
@@ -16,14 +19,21 @@ pub fn judge(scene: Scene, layout: Layout, is_at_rest: Bool) -> Verdict {
   require layout.cells.size == scene.bubbles.size
 
   claim result.is_settled()
-    == (is_at_rest and layout.swaps_due.is_empty() and holds_areas(scene, layout))
+    == (is_at_rest
+      and layout.swaps_due.is_empty()
+      and holds_areas(scene, layout)
+      and holds_pins(scene, layout))
 
   var flaws = List<Flaw>()
   for i, bubble in scene.bubbles {
-    // A NaN fails this test, as it should.
+    // A NaN fails these tests, as it should.
     is_held =
       (arc.area(layout.cells[i].border) - bubble.area).abs() <= scene.tolerance * bubble.area
     if not is_held { flaws.push(:wrong_area(i)) }
+    if bubble.is_pinned {
+      offset = arc.center(layout.cells[i].border) - bubble.center
+      if not offset.length() <= pin_tolerance * bubble.area.sqrt() { flaws.push(:off_pin(i)) }
+    }
   }
 
   for (left, right) in layout.swaps_due { flaws.push(:swap_due(left, right)) }
@@ -37,9 +47,18 @@ pub spec fn holds_areas(scene: Scene, layout: Layout) -> Bool {
   }
 }
 
+pub spec fn holds_pins(scene: Scene, layout: Layout) -> Bool {
+  layout.cells.size == scene.bubbles.size and every i, bubble in scene.bubbles {
+    if bubble.is_pinned {
+      (arc.center(layout.cells[i].border) - bubble.center).length() <= 0.01 * bubble.area.sqrt()
+    }
+  }
+}
+
 pub fn Flaw.message(self, scene: Scene) -> Text {
   match self {
     :wrong_area(bubble) => "the area of {name(scene, bubble)} isn't within tolerance"
+    :off_pin(bubble) => "{name(scene, bubble)} couldn't be held on its pin"
     :swap_due(left, right) =>
       "the wall between {name(scene, left)} and {name(scene, right)} is still due to be swapped"
     :still_moving => "the walls haven't come to rest"
