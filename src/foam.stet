@@ -81,7 +81,13 @@ pub fn Foam.middle(self, bubble: Int) -> Point {
   total / F64(darts.size)
 }
 
-pub fn Foam.is_whole(self, bubble: Int) -> Bool { arc.encloses_one_piece(@border(bubble)) }
+// Whether a loop of darts goes counterclockwise around one piece of the foam, with no edge of
+// length 0.
+pub fn Foam.encloses(self, darts: [Int]) -> Bool {
+  darts.all(dart => @length(dart) > 0.0) and arc.encloses_one_piece(@trace(darts))
+}
+
+pub fn Foam.is_whole(self, bubble: Int) -> Bool { @encloses(@network.border(bubble)) }
 
 // Whether the bubbles tile the outline. If each one is whole, none can overlap another: their
 // borders add up to the outline, so they wind once in all around any point inside it.

@@ -19,7 +19,7 @@ const unmoving = point(0.0, 0.0)
 pub type Equations {
   pub readonly errors: List<F64>,
   gives: List<F64>,
-  axes: List<Axes>,
+  freedoms: List<Freedom>,
   matrix: Matrix,
   right_side: List<F64>,
   order: List<Int>,
@@ -36,28 +36,82 @@ fn edge_unknowns(foam: Foam, edge: Int) -> [Int; jet.size] {
   [edge, from, from + 1, to, to + 1]
 }
 
-fn free_axes(foam: Foam, place: Place) -> Axes {
-  station = place.station else return [point(1.0, 0.0), point(0.0, 1.0)]
-  [foam.outline.heading_at(station), unmoving]
+// How a junction may move in this step.
+type Freedom =
+  | roams
+  | slides(Point)
+  | leaves_corner(heading: Point, sign: F64)  // It may only go the way that `sign` says.
+  | stays
+
+fn Freedom.axes(self) -> Axes {
+  match self {
+    :roams => [point(1.0, 0.0), point(0.0, 1.0)]
+    :slides(heading) | :leaves_corner(heading, _) => [heading, unmoving]
+    :stays => [unmoving, unmoving]
+  }
+}
+
+// The wall length, less each hold's error times its multiplier.
+data Lagrangian { foam: read Foam, goal: read Goal, multipliers: [F64], origins: [Point] }
+
+// An edge's part of the Lagrangian, and of the error of each hold that it affects.
+data Terms { total: Jet, holds: List<(Int, Jet)> }
+
+fn Lagrangian.terms(self, dart: Int, from: Axes, to: Axes) -> Terms {
+  is_wall = @foam.network.is_wall(dart)
+  moving = MovingEdge(@foam.wall(dart), from, to)
+  var holds = List<(Int, Jet)>()
+  for (bubble, sign) in [(@foam.network.left(dart), 1.0), (@foam.network.right(dart), -1.0)] {
+    if bubble == outside { continue }
+    origin = @origins[bubble]
+    mass = (if is_wall { moving.wall_mass(origin) } else { moving.stretch_mass(origin) }) * sign
+    if bubble != @goal.unheld { holds.push((bubble, mass.area)) }
+    if @goal.pins.get(bubble) is some(pin) {
+      holds.extend([(pin.first_hold, mass.moment_x), (pin.first_hold + 1, mass.moment_y)])
+    }
+  }
+
+  var total = if is_wall { moving.wall_length() } else { Jet {} }
+  for (hold, amount) in holds { total -= amount * @multipliers[hold] }
+  Terms { total, holds }
+}
+
+// A wall's end stays on a corner that juts in, unless it's being pulled off along one of its sides.
+fn Lagrangian.freedom(self, junction: Int) -> Freedom {
+  station = @foam.places[junction].station else return :roams
+  onward = @foam.outline.heading_at(station)
+  incoming = @foam.outline.heading_into_corner(station) else return :slides(onward)
+  var here = Jet {}
+  for dart in @foam.network.darts_at(junction) {
+    here += @terms(dart, [onward, -incoming], [unmoving, unmoving]).total
+  }
+
+  (forward, backward) = (here.slope[1], here.slope[2])
+  if min(forward, backward) >= 0.0 { return :stays }
+  if forward < backward { :leaves_corner(onward, 1.0) } else { :leaves_corner(incoming, -1.0) }
 }
 
 pub fn Equations.new(foam: Foam, goal: Goal, multipliers: [F64]) -> Equations {
+  // Each bubble is measured from its pin or else a point of its own, to keep rounding errors small.
+  origins =
+    List.filled_by(goal.areas.size, bubble => goal.pins.get(bubble)?.at else foam.middle(bubble))
+  lagrangian = Lagrangian { foam, goal, multipliers, origins }
   size = hold_unknown(foam, goal.hold_count())
   errors = goal.errors(foam)
   var equations = Equations {
     errors,
     gives: goal.gives(errors),
-    axes: foam.places.map(place => free_axes(foam, place)),
+    freedoms: List.filled_by(foam.places.size, junction => lagrangian.freedom(junction)),
     matrix: Matrix(size),
     right_side: List.filled(size, 0.0),
     order: [],
   }
 
-  // Each bubble is measured from its pin or else a point of its own, which keeps rounding errors
-  // small.
-  origins =
-    List.filled_by(goal.areas.size, bubble => goal.pins.get(bubble)?.at else foam.middle(bubble))
-  for edge in 0..foam.bulges.size { equations.add_edge(foam, goal, multipliers, origins, edge) }
+  for edge in 0..foam.bulges.size {
+    (from, to) = equations.end_axes(foam, edge)
+    equations.add_edge(foam, edge, lagrangian.terms(2 * edge, from, to))
+  }
+
   for hold, give in equations.gives {
     // An area has to end up with no error, but a pin with as much as its pull calls for.
     unknown = hold_unknown(foam, hold)
@@ -68,7 +122,7 @@ pub fn Equations.new(foam: Foam, goal: Goal, multipliers: [F64]) -> Equations {
 
   var places = List.filled_by(foam.bulges.size, edge => foam.wall(2 * edge).point_along(0.5))
   for junction, place in foam.places {
-    for i, axis in equations.axes[junction] {
+    for i, axis in equations.freedoms[junction].axes() {
       unknown = junction_unknown(foam, junction) + i
       if axis == unmoving { equations.matrix.add(unknown, unknown, 1.0) }
       places.push(place.at)
@@ -81,43 +135,21 @@ pub fn Equations.new(foam: Foam, goal: Goal, multipliers: [F64]) -> Equations {
   equations
 }
 
-fn Equations.add_edge(
-  edit self,
-  foam: Foam,
-  goal: Goal,
-  multipliers: [F64],
-  origins: [Point],
-  edge: Int,
-) {
-  dart = 2 * edge
-  is_wall = foam.network.is_wall(dart)
+fn Equations.end_axes(self, foam: Foam, edge: Int) -> (Axes, Axes) {
+  (@freedoms[foam.network.start(2 * edge)].axes(), @freedoms[foam.network.end(2 * edge)].axes())
+}
+
+fn Equations.add_edge(edit self, foam: Foam, edge: Int, terms: Terms) {
+  if not foam.network.is_wall(2 * edge) { @matrix.add(edge, edge, 1.0) }
   unknowns = edge_unknowns(foam, edge)
-  moving =
-    MovingEdge(foam.wall(dart), @axes[foam.network.start(dart)], @axes[foam.network.end(dart)])
-  var lagrangian = if is_wall { moving.wall_length() } else { Jet {} }
-  for (bubble, sign) in [(foam.network.left(dart), 1.0), (foam.network.right(dart), -1.0)] {
-    if bubble == outside { continue }
-    origin = origins[bubble]
-    mass = (if is_wall { moving.wall_mass(origin) } else { moving.stretch_mass(origin) }) * sign
-    var held = List<(Int, Jet)>()
-    if bubble != goal.unheld { held.push((bubble, mass.area)) }
-    if goal.pins.get(bubble) is some(pin) {
-      held.extend([(pin.first_hold, mass.moment_x), (pin.first_hold + 1, mass.moment_y)])
-    }
-
-    for (hold, amount) in held {
-      lagrangian -= amount * multipliers[hold]
-      for i, unknown in unknowns {
-        @matrix.add(unknown, hold_unknown(foam, hold), -amount.slope[i])
-      }
-    }
-  }
-
-  if not is_wall { @matrix.add(edge, edge, 1.0) }
   for i, unknown in unknowns {
-    @right_side[unknown] -= lagrangian.slope[i]
+    @right_side[unknown] -= terms.total.slope[i]
     for j in 0..=i {
-      @matrix.add(unknown, unknowns[j], lagrangian.curvature[i * jet.size + j])
+      @matrix.add(unknown, unknowns[j], terms.total.curvature[i * jet.size + j])
+    }
+
+    for (hold, amount) in terms.holds {
+      @matrix.add(unknown, hold_unknown(foam, hold), -amount.slope[i])
     }
   }
 }
@@ -145,10 +177,9 @@ pub fn Equations.imbalance(self, foam: Foam, goal: Goal) -> F64 {
 pub fn Equations.factor(self, foam: Foam, drags: [F64]) -> Factors? {
   var matrix = copy @matrix
   for edge, drag in drags {
-    dart = 2 * edge
     unknowns = edge_unknowns(foam, edge)
-    length = foam.length(dart)
-    (from, to) = (@axes[foam.network.start(dart)], @axes[foam.network.end(dart)])
+    length = foam.length(2 * edge)
+    (from, to) = @end_axes(foam, edge)
     pulls = [-from[0], -from[1], to[0], to[1]]
     matrix.add(edge, edge, drag * length)
     for i in 0..4 {
@@ -200,7 +231,8 @@ pub fn Step.bulge_change(self, edge: Int) -> F64 { @changes[edge] }
 
 pub fn Equations.shift(self, foam: Foam, step: Step, junction: Int) -> Point {
   unknown = junction_unknown(foam, junction)
-  @axes[junction][0] * step.changes[unknown] + @axes[junction][1] * step.changes[unknown + 1]
+  axes = @freedoms[junction].axes()
+  axes[0] * step.changes[unknown] + axes[1] * step.changes[unknown + 1]
 }
 
 // How far a step takes a wall's end counterclockwise along the outline.
@@ -213,7 +245,9 @@ pub fn Equations.moved(self, foam: Foam, step: Step) -> Foam {
   for edge, edit bulge in moved.bulges { bulge += step.bulge_change(edge) }
   for junction, edit place in moved.places {
     if place.station is some(station) {
-      place = Place.on(foam.outline, foam.outline.advanced(station, step.slide(foam, junction)))
+      slide = step.slide(foam, junction)
+      if @freedoms[junction] is :leaves_corner(_, sign) and slide * sign < 0.0 { continue }
+      place = Place.on(foam.outline, foam.outline.slid(station, slide))
     } else {
       place.at += @shift(foam, step, junction)
     }

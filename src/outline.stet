@@ -60,6 +60,34 @@ pub fn Outline.advanced(self, station: F64, distance: F64) -> F64 {
   if further == @perimeter() { 0.0 } else { further }
 }
 
+// Whether the outline turns clockwise at a corner, which then juts into the foam.
+fn Outline.juts_in(self, corner: Int) -> Bool {
+  @side(corner - 1).heading().cross(@side(corner).heading()) < -1e-9
+}
+
+// If a station is exactly on a corner that juts in, returns the heading that leads up to it.
+pub fn Outline.heading_into_corner(self, station: F64) -> Point? {
+  side = @side_at(station)
+  if station == @stations[side] and @juts_in(side) { @side(side - 1).heading() } else { none }
+}
+
+// Like `advanced`, but stops at the last corner that juts in, if it passes any. A wall's end is
+// often shortest exactly there, and would otherwise keep stepping over it.
+pub fn Outline.slid(self, station: F64, distance: F64) -> F64 {
+  end = @advanced(station, distance)
+  if distance == 0.0 or end == station { return station }
+  (from, to) = if distance > 0.0 { (station, end) } else { (end, station) }
+  var stop: F64? = none
+  for index in @side_at(from) + 1..=@side_at(to) + if to < from { @corners.size } else { 0 } {
+    corner = index % @corners.size
+    if @juts_in(corner) and @stations[corner] != station and (stop is none or distance > 0.0) {
+      stop = @stations[corner]
+    }
+  }
+
+  stop else end
+}
+
 // How far it is counterclockwise from one station to another.
 pub fn Outline.distance(self, from: F64, to: F64) -> F64 {
   if to >= from { to - from } else { to - from + @perimeter() }

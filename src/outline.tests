@@ -1,4 +1,4 @@
-import ./samples { points, rectangle }
+import ./samples { letter_l, points, rectangle }
 import ./polygon { point }
 
 test "either direction will do, and so will a repeated first corner" {
@@ -28,4 +28,13 @@ test "a path turns at each corner that it passes" {
   expect outline.path(0.5, 1.0).map(piece => piece.to) == points([(1.0, 0.0)])
   expect outline.path(5.5, 2.0).map(piece => piece.to) == points([(0.0, 0.0), (2.0, 0.0)])
   expect outline.path(1.0, 0.5).sum(piece => piece.length()) == 5.5
+}
+
+test "a slide stops at a corner that juts in, but not at any other" {
+  outline = letter_l()  // Its inner corner is at station 4.
+  expect outline.slid(3.5, 1.0) == 4.0 and outline.slid(4.25, -2.0) == 4.0
+  expect outline.slid(4.0, 1.5) == 5.5 and outline.slid(4.0, -1.5) == 2.5
+  expect outline.slid(7.5, 1.0) == 0.5 and outline.slid(0.5, -5.0) == 4.0
+  expect outline.heading_into_corner(4.0) == point(-1.0, 0.0)
+  expect outline.heading_into_corner(3.0) is none and outline.heading_into_corner(4.5) is none
 }

@@ -2,7 +2,7 @@ import math { pi }
 import ./arc
 import ./laws
 import ./polygon { point }
-import ./samples { outline_of, rectangle, scattered, scene_of }
+import ./samples { letter_l, outline_of, rectangle, scattered, scene_of }
 
 fn settled(scene: Scene) -> Layout {
   outcome = settle(scene) else panic("there's no first guess")
@@ -101,4 +101,20 @@ test "a pin that asks for the impossible gives way, and the areas still hold" {
   expect outcome.verdict.flaws == [:off_pin(0)]
   laws.expect_tiling(scene, outcome.layout)
   laws.expect_areas(scene, outcome.layout)
+}
+
+test "a wall's end catches on a corner that juts in" {
+  layout = settled(with_areas(scene_of(letter_l(), [(1.5, 0.5), (0.5, 1.2)]), [1.1, 1.9]))
+  [wall] = layout.walls else panic("two bubbles have one wall")
+  expect [wall.arc.from, wall.arc.to].has(point(1.0, 1.0))
+}
+
+test "bubbles settle in an outline with a curved bay" {
+  corners = List.filled_by(60, i => {
+    angle = F64(i) * pi / 30.0
+    radius = 1.0 + 0.3 * (3.0 * angle).cos()
+    (radius * angle.cos(), radius * angle.sin())
+  })
+
+  _ = settled(scattered(outline_of(corners), 10, 5.0, each(0..3)))
 }
