@@ -44,3 +44,17 @@ pub fn scene_of(outline: Outline, centers: [(F64, F64)]) -> Scene {
 
   Scene { outline, bubbles }
 }
+
+// A square of side 3 with a narrow slot cut most of the way across it.
+pub fn slotted() -> Outline {
+  outline_of([
+    (0.0, 0.0),
+    (3.0, 0.0),
+    (3.0, 3.0),
+    (1.6, 3.0),
+    (1.6, 1.0),
+    (1.4, 1.0),
+    (1.4, 3.0),
+    (0.0, 3.0),
+  ])
+}

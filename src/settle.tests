@@ -2,7 +2,7 @@ import math { pi }
 import ./arc
 import ./laws
 import ./polygon { point }
-import ./samples { letter_l, outline_of, rectangle, scattered, scene_of }
+import ./samples { letter_l, outline_of, rectangle, scattered, scene_of, slotted }
 
 fn settled(scene: Scene) -> Layout {
   outcome = settle(scene) else panic("there's no first guess")
@@ -117,4 +117,8 @@ test "bubbles settle in an outline with a curved bay" {
   })
 
   _ = settled(scattered(outline_of(corners), 10, 5.0, each(0..3)))
+}
+
+test "bubbles settle on both sides of a slot" {
+  _ = settled(scattered(slotted(), 20, 3.0, each(0..3)))
 }

@@ -6,6 +6,7 @@ import ./outline { Outline }
 import ./polygon { Point, point }
 import ./power { Site }
 import ./scene { Scene }
+import ./arc
 
 // Each round moves the sites to their cells' centers, which turns slivers into rounder cells.
 const rounding_rounds = 2
@@ -24,7 +25,7 @@ pub fn first_guess(scene: Scene, seed: Int) -> Foam? {
   require scene.bubbles.size >= 2
 
   sketch = Sketch.of(scene.outline, choose_sites(scene, seed))
-  foam = try sketch.foam(Frozen.of(scene.outline), scene.bubbles.size)
+  foam = try without_strays(sketch, Frozen.of(scene.outline), scene.bubbles.size)
   if foam.is_sound() { foam } else { none }
 }
 
@@ -138,4 +139,78 @@ fn Sketch.foam(self, outline: Frozen<Outline>, bubble_count: Size) -> Foam? {
 
   network = try Network.of(edges, bubble_count)
   Foam { outline, network, places: @places, bulges: List.filled(edges.size, 0.0) }
+}
+
+// The loops of darts around each piece of each bubble.
+fn pieces(foam: Foam) -> List<List<Int>> {
+  var found = List<List<Int>>(), is_seen = List.filled(2 * foam.network.edge_count(), false)
+  for first in 0..is_seen.size {
+    if is_seen[first] or foam.network.left(first) == outside { continue }
+    darts = foam.network.loop_from(first)
+    for dart in darts { is_seen[dart] = true }
+    found.push(darts)
+  }
+
+  found
+}
+
+// All the pieces but each bubble's largest.
+fn strays(foam: Foam) -> List<List<Int>> {
+  var has_piece = List.filled(foam.network.bubble_count(), false)
+  largest_first = pieces(foam).sorted_by(darts => -arc.area(foam.trace(darts)))
+  largest_first.filter(darts => replace(edit has_piece[foam.network.left(darts[0])], true))
+}
+
+// A cell that reaches across a notch in the outline comes out in pieces. This gives each stray
+// piece to a neighbor, and leaves the areas for relaxing to mend.
+fn without_strays(take sketch: Sketch, outline: Frozen<Outline>, bubble_count: Size) -> Foam? {
+  loop {
+    foam = try sketch.foam(outline, bubble_count)
+    left_over = strays(foam)
+    if left_over.is_empty() { return foam }
+    sketch = try sketch.without_one_of(left_over, foam)
+  }
+}
+
+fn Sketch.without_one_of(self, left_over: [List<Int>], foam: Foam) -> Sketch? {
+  for stray in left_over {
+    for opening in stray.filter(d => foam.network.is_wall(d)).sorted_by(d => -foam.length(d)) {
+      merged = @merged(stray, opening, foam.network)
+      trial = merged.foam(foam.outline, foam.network.bubble_count()) else continue
+      if pieces(trial).all(darts => trial.encloses(darts)) { return merged }
+    }
+  }
+
+  none
+}
+
+// Takes out one wall of a stray piece, so that the bubble beyond it takes the piece over. The
+// sketch's walls have the same numbers as the network's edges.
+fn Sketch.merged(self, stray: [Int], opening: Int, network: Network) -> Sketch {
+  var walls = copy @walls
+  for dart in stray.filter(d => network.is_wall(d)) {
+    edit region = if dart % 2 == 0 { walls[dart / 2].left } else { walls[dart / 2].right }
+    region = network.right(opening)
+  }
+
+  // Where it met two other walls, those become one.
+  removed = walls.remove(opening / 2)
+  for junction in [removed.from, removed.to] {
+    first = walls.find_where(wall => wall.from == junction or wall.to == junction) else continue
+    joined = walls.remove(first)
+    far_end = if joined.from == junction { joined.to } else { joined.from }
+    for edit wall in walls {
+      if wall.from == junction { wall.from = far_end }
+      if wall.to == junction { wall.to = far_end }
+    }
+  }
+
+  var sketch = Sketch {}, numbers = Map<Int, Int>()
+  for wall in walls {
+    from = numbers.get_or_insert_by(wall.from, () => sketch.add(@places[wall.from]))
+    to = numbers.get_or_insert_by(wall.to, () => sketch.add(@places[wall.to]))
+    sketch.walls.push(Edge { ..wall, from, to })
+  }
+
+  sketch
 }

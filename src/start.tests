@@ -1,5 +1,5 @@
 import ./arc
-import ./samples { rectangle, scattered, scene_of }
+import ./samples { rectangle, scattered, scene_of, slotted }
 
 fn guess(scene: Scene) -> Foam { first_guess(scene, 0) else panic("there's no first guess") }
 
@@ -31,4 +31,12 @@ test "a foam whose wall pokes out of the outline isn't sound" {
   expect foam.is_sound()
   foam.bulges[0] = 1.0
   expect not foam.is_sound()
+}
+
+test "a cell that reaches across a slot keeps only one piece" {
+  scene = scattered(slotted(), each(2, 6, 20), 3.0, each(0..3))
+  sketch = Sketch.of(scene.outline, choose_sites(scene, 0))
+  split = sketch.foam(Frozen.of(scene.outline), scene.bubbles.size) else panic("it's a network")
+  expect split.is_sound() == strays(split).is_empty()
+  expect pieces(guess(scene)).size == scene.bubbles.size
 }
