@@ -7,6 +7,10 @@ import ./polygon { Point }
 // An edge has shrunk to nothing when it's shorter than this share of a bubble's width.
 const vanishing_share = 0.01
 
+// Two walls that spread by 120 degrees pull with a combined force of 1. The margin keeps a pair at
+// just that angle from being joined and parted forever.
+const wedging_pull = 1.1
+
 // A junction has a station if it's where a wall ends on the outline.
 pub data Place { at: Point, station: F64? = none }
 
@@ -30,9 +34,14 @@ pub fn Foam.wall(self, dart: Int) -> Arc {
   }
 }
 
+// The dart along a stretch of outline that has the bubble on its left.
+fn Foam.inner(self, dart: Int) -> Int {
+  if @network.left(dart) == outside { twin(dart) } else { dart }
+}
+
 // The stations at the ends of a stretch of outline, in counterclockwise order.
 pub fn Foam.stretch(self, dart: Int) -> (F64, F64) {
-  inner = if @network.left(dart) == outside { twin(dart) } else { dart }
+  inner = @inner(dart)
   (@station(@network.start(inner)), @station(@network.end(inner)))
 }
 
@@ -121,9 +130,26 @@ pub fn Foam.width_around(self, dart: Int, areas: [F64]) -> F64 {
   (smallest else panic("an edge has a bubble on at least one side")).sqrt()
 }
 
+// The combined pull of the two walls that come before and after a dart, around its left bubble.
+pub fn Foam.pull_to_left(self, dart: Int) -> Point {
+  @wall(@network.turn(dart)).heading() + @wall(@network.next(dart)).heading()
+}
+
+fn Foam.is_short(self, dart: Int, areas: [F64]) -> Bool {
+  @length(dart) < vanishing_share * @width_around(dart, areas)
+}
+
+// Whether this is a short stretch of outline between two walls that spread widely, as they can from
+// the tip of a sharp notch. Joining those wouldn't make the walls any shorter.
+pub fn Foam.is_wedged(self, dart: Int, areas: [F64]) -> Bool {
+  not @network.is_wall(dart)
+    and @is_short(dart, areas)
+    and @pull_to_left(@inner(dart)).length() <= wedging_pull
+}
+
 // Whether an edge is due to be swapped. A wall that runs from outline to outline never is, since
 // it's short only where the outline is narrow.
 pub fn Foam.has_vanished(self, dart: Int, areas: [F64]) -> Bool {
   spans_outline = @network.behind(dart) == outside and @network.behind(twin(dart)) == outside
-  not spans_outline and @length(dart) < vanishing_share * @width_around(dart, areas)
+  @is_short(dart, areas) and not spans_outline and not @is_wedged(dart, areas)
 }

@@ -77,16 +77,26 @@ fn Lagrangian.terms(self, dart: Int, from: Axes, to: Axes) -> Terms {
 }
 
 // A wall's end stays on a corner that juts in, unless it's being pulled off along one of its sides.
+// It never slides any further into a stretch that's wedged.
 fn Lagrangian.freedom(self, junction: Int) -> Freedom {
   station = @foam.places[junction].station else return :roams
+  darts = @foam.network.darts_at(junction)
+  wedged = darts.filter(dart => @foam.is_wedged(dart, @goal.areas))
   onward = @foam.outline.heading_at(station)
-  incoming = @foam.outline.heading_into_corner(station) else return :slides(onward)
+  corner = @foam.outline.heading_into_corner(station)
+  if corner is none and wedged.is_empty() { return :slides(onward) }
+
+  incoming = corner else onward
   var here = Jet {}
-  for dart in @foam.network.darts_at(junction) {
+  for dart in darts {
     here += @terms(dart, [onward, -incoming], [unmoving, unmoving]).total
   }
 
-  (forward, backward) = (here.slope[1], here.slope[2])
+  var forward = here.slope[1], backward = here.slope[2]
+  for dart in wedged {
+    if @foam.network.right(dart) == outside { forward = 0.0 } else { backward = 0.0 }
+  }
+
   if min(forward, backward) >= 0.0 { return :stays }
   if forward < backward { :leaves_corner(onward, 1.0) } else { :leaves_corner(incoming, -1.0) }
 }

@@ -122,3 +122,20 @@ test "bubbles settle in an outline with a curved bay" {
 test "bubbles settle on both sides of a slot" {
   _ = settled(scattered(slotted(), 20, 3.0, each(0..3)))
 }
+
+test "two walls can leave the tip of a sharp notch side by side" {
+  notched = outline_of([
+    (0.0, 0.0),
+    (3.0, 0.0),
+    (3.0, 2.0),
+    (1.55, 2.0),
+    (1.5, 1.0),
+    (1.45, 2.0),
+    (0.0, 2.0),
+  ])
+  scene = with_areas(scene_of(notched, [(0.7, 1.6), (2.3, 1.6), (1.5, 0.5)]), [1.475, 1.475, 3.0])
+  outcome = settle(scene) else panic("there's no first guess")
+  expect outcome.verdict.is_settled() and outcome.layout.wall_length().is_near(3.0, 0.01)
+  expect outcome.layout.cells.map(cell => cell.neighbors) == [[2], [2], [0, 1]]
+  laws.expect_tiling(scene, outcome.layout)
+}

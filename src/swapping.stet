@@ -1,7 +1,6 @@
 // Swaps neighbors where an edge has shrunk to nothing.
 import ./foam { Foam, Place }
 import ./network { outside, twin }
-import ./polygon { Point }
 
 // Swaps an edge, and lays the new one across the old one's middle. Returns false, and leaves the
 // foam as it was, if there's no room for that.
@@ -46,15 +45,10 @@ fn new_places(foam: Foam, dart: Int, length: F64) -> (Place, Place) {
   if foam.network.right(dart) == outside {
     // Two walls have met on the outline, and lift off it as a junction.
     foot = Place.on(outline, outline.advanced(foam.stretch(dart).0, foam.length(dart) / 2.0))
-    return (foot, Place { at: foot.at + pull_to_left(foam, dart).normalize_or_zero() * length })
+    return (foot, Place { at: foot.at + foam.pull_to_left(dart).normalize_or_zero() * length })
   }
 
   middle = foam.wall(dart).point_along(0.5)
-  opening = (pull_to_left(foam, dart) - pull_to_left(foam, twin(dart))).normalize_or_zero()
+  opening = (foam.pull_to_left(dart) - foam.pull_to_left(twin(dart))).normalize_or_zero()
   (Place { at: middle - opening * (length / 2.0) }, Place { at: middle + opening * (length / 2.0) })
-}
-
-// The combined pull of the two walls that come before and after a dart, around its left bubble.
-fn pull_to_left(foam: Foam, dart: Int) -> Point {
-  foam.wall(foam.network.turn(dart)).heading() + foam.wall(foam.network.next(dart)).heading()
 }
