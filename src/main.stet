@@ -1,4 +1,4 @@
-// foam SCENE [--out FILE]
+// foam SCENE [--out FILE] [--attempts N]
 //
 // Reads a scene, settles its foam and writes the drawing.
 import cli
@@ -9,11 +9,17 @@ import ./drawing
 import ./scene { Mistake, Scene }
 import ./settle { Outcome }
 
+const flaws_to_list = 5
+
 // Relaxes a sheet of soap bubbles to least wall length, and draws it as SVG.
 data Options {
   scene: cli.FileOrDash,  // the outline and the bubbles, as JSON, or - for standard input
   out: cli.File?,         // save the drawing here, instead of printing it
+  // start at most N times, if the foam doesn't settle
+  attempts: Attempts = settle.default_attempts,
 }
+
+type Attempts = Int where it >= 1
 
 Options is cli.Cli { scene as "SCENE", out as "-o --out FILE" }
 
@@ -60,13 +66,16 @@ fn summary(scene: Scene, outcome: Outcome) -> Text {
     return "settled {scene.bubbles.size.with_noun("bubble", "bubbles")} after {outcome.swaps.with_noun("swap", "swaps")}"
   }
 
-  "not settled: {outcome.verdict.flaws.map(flaw => flaw.message(scene)).join("; ")}"
+  flaws = outcome.verdict.flaws
+  var reasons = flaws.first_items(flaws_to_list).map(flaw => flaw.message(scene))
+  if flaws.size > flaws_to_list { reasons.push("and {flaws.size - flaws_to_list} more") }
+  "not settled: {reasons.join("; ")}"
 }
 
 fn run(options: Options) -> u8 {
   scene = read_scene(options)
   refuse_to_overwrite_scene(options)
-  outcome = settle.settle(scene) else fail Stop {
+  outcome = settle.settle(scene, options.attempts) else fail Stop {
     exit: :unsettled,
     message: "found no way to divide the outline among these bubbles, so nothing was written",
   }

@@ -47,3 +47,14 @@ test "a drawing that can't be saved is reported" with scenarios {
     expect run_command("one.json -o nowhere/one.svg").exit_code == 3
   })
 }
+
+test "a foam that doesn't settle is drawn, but never called settled" with scenarios {
+  with_tool(() => {
+    result =
+      run_command("- --attempts 2", input: one_bubble.replace("0.3]", `0.3], "pinned": true`))
+    expect result.exit_code == 1
+    expect result.stderr == "foam: not settled: \"a\" couldn't be held on its pin\n"
+    expect result.stdout.contains("<title>Foam that did not settle</title>")
+    expect run_command("one.json --attempts 0").exit_code == 2
+  })
+}

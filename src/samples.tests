@@ -58,3 +58,16 @@ pub fn slotted() -> Outline {
     (0.0, 3.0),
   ])
 }
+
+// Eight petals, with a sharp notch between each two.
+pub fn flower() -> Outline {
+  var corners = List<(F64, F64)>()
+  for petal in 0..8 {
+    for (radius, along) in [(0.55, 0.0), (1.0, 0.12), (1.08, 0.5), (1.0, 0.88)] {
+      angle = (45.0 * (F64(petal) + along)).to_radians()
+      corners.push((radius * angle.cos(), radius * angle.sin()))
+    }
+  }
+
+  outline_of(corners)
+}

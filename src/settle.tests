@@ -2,7 +2,7 @@ import math { pi }
 import ./arc
 import ./laws
 import ./polygon { point }
-import ./samples { letter_l, outline_of, rectangle, scattered, scene_of, slotted }
+import ./samples { flower, letter_l, outline_of, rectangle, scattered, scene_of, slotted }
 
 fn settled(scene: Scene) -> Layout {
   outcome = settle(scene) else panic("there's no first guess")
@@ -138,4 +138,21 @@ test "two walls can leave the tip of a sharp notch side by side" {
   expect outcome.verdict.is_settled() and outcome.layout.wall_length().is_near(3.0, 0.01)
   expect outcome.layout.cells.map(cell => cell.neighbors) == [[2], [2], [0, 1]]
   laws.expect_tiling(scene, outcome.layout)
+}
+
+test "a foam that jams is still a tiling, and settles from another start" {
+  var jams = 0
+  for seed in 0..4 {
+    scene = scattered(flower(), 12, 2.0, seed)
+    first = settle(scene, attempts: 1) else panic("there's no first guess")
+    laws.expect_tiling(scene, first.layout)
+    jams += Int(not first.verdict.is_settled())
+
+    last = settle(scene) else panic("there's no first guess")
+    expect last.verdict.is_settled()
+    laws.expect_tiling(scene, last.layout)
+    laws.expect_areas(scene, last.layout)
+  }
+
+  expect jams > 0
 }

@@ -20,16 +20,20 @@ const pinning_share = 0.7
 // would make four or more walls meet at a point.
 const shake_share = 0.01
 
-// Returns none if the diagram isn't a sound foam. Another seed gives a slightly different one.
-pub fn first_guess(scene: Scene, seed: Int) -> Foam? {
+// Each later attempt shakes them harder by this share, up to the most.
+const extra_shake_share = 0.03
+const most_shake_share = 0.4
+
+// Returns none if the diagram isn't a sound foam. Each attempt gives a different one.
+pub fn first_guess(scene: Scene, attempt: Int) -> Foam? {
   require scene.bubbles.size >= 2
 
-  sketch = Sketch.of(scene.outline, choose_sites(scene, seed))
+  sketch = Sketch.of(scene.outline, choose_sites(scene, attempt))
   foam = try without_strays(sketch, Frozen.of(scene.outline), scene.bubbles.size)
   if foam.is_sound() { foam } else { none }
 }
 
-fn choose_sites(scene: Scene, seed: Int) -> List<Site> {
+fn choose_sites(scene: Scene, attempt: Int) -> List<Site> {
   areas = scene.filling_areas()
   rounds = if scene.bubbles.any(bubble => bubble.is_pinned) {
     pinning_rounds
@@ -37,10 +41,11 @@ fn choose_sites(scene: Scene, seed: Int) -> List<Site> {
     rounding_rounds
   }
 
-  var rng = random.new(seed), places = scene.bubbles.map(bubble => bubble.center), round = 0
+  shake = min(shake_share + extra_shake_share * F64(attempt), most_shake_share)
+  var rng = random.new(attempt), places = scene.bubbles.map(bubble => bubble.center), round = 0
   loop {
     for i, edit place in places {
-      shaken = place + point(rng.normal(), rng.normal()) * (shake_share * areas[i].sqrt())
+      shaken = place + point(rng.normal(), rng.normal()) * (shake * areas[i].sqrt())
       if polygon.contains(scene.outline.corners, shaken) { place = shaken }
     }
 

@@ -15,6 +15,12 @@ pub type Verdict { pub readonly flaws: List<Flaw> }
 
 pub fn Verdict.is_settled(self) -> Bool { @flaws.is_empty() }
 
+// Lower is better. Wrong areas count first, and then walls that are still moving, which look worse
+// than a bubble that's off its pin.
+pub fn Verdict.badness(self) -> (Int, Bool, Int) {
+  (@flaws.count(flaw => flaw is :wrong_area(_)), @flaws.has(:still_moving), @flaws.size)
+}
+
 pub fn judge(scene: Scene, layout: Layout, is_at_rest: Bool) -> Verdict {
   require layout.cells.size == scene.bubbles.size
 
