@@ -9,14 +9,17 @@ pub type Outline {
 }
 
 // Takes corners in either direction, and skips repeats. Returns none unless they're a simple
-// polygon with an area.
+// polygon that can be measured.
 pub fn Outline.through(given: [Point]) -> Outline? {
   var corners = copy given
   corners.dedup()
   if corners.size > 1 and corners[0] == corners[corners.size - 1] { _ = corners.pop() }
-  area = polygon.area(corners)
-  if not area.is_finite() or area == 0.0 or not polygon.is_simple(corners) { return none }
-  if area < 0.0 { corners.reverse() }
+  mass = polygon.mass(corners, try corners.first())
+  if not mass.moment.is_finite() or mass.area == 0.0 or not polygon.is_simple(corners) {
+    return none
+  }
+
+  if mass.area < 0.0 { corners.reverse() }
 
   var stations: List<F64> = [0.0]
   for i, corner in corners {

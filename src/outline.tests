@@ -9,6 +9,7 @@ test "either direction will do, and so will a repeated first corner" {
 
 test "an outline needs an inside" {
   expect Outline.through([]) is none
+  expect Outline.through(points([(0.0, 0.0), (1e150, 0.0), (0.0, 1e150)])) is none
   expect Outline.through(points([(0.0, 0.0), (1.0, 1.0), (2.0, 2.0)])) is none
   expect Outline.through(points([(0.0, 0.0), (2.0, 2.0), (2.0, 0.0), (0.0, 1.0)])) is none
   expect Outline.through(points([(0.0, 0.0), (1e200, 0.0), (0.0, 1e200)])) is none

@@ -63,7 +63,7 @@ fn Relaxation.run(edit self, tolerance: F64) -> Bool {
     equations = Equations(@foam, @goal, @multipliers)
     error = @goal.worst(equations.errors)
     is_balanced =
-      equations.imbalance(@foam, @goal) <= resting_imbalance and error <= tolerance / 1000.0
+      equations.imbalance(@foam, @goal) <= resting_imbalance and error <= tolerance / 10.0
     progress.note(error, @goal.merit(@foam, equations.errors, @multipliers))
     if is_balanced and @is_stable(equations) {
       if not @swap_vanished(_ => true) { return true }

@@ -34,6 +34,7 @@ pub type Mistake =
   | no_bubbles
   | repeated_name(Text)
   | center_outside(Text)
+  | area_out_of_range(Text)
   | areas_differ(total: F64, room: F64)
 
 pub fn Mistake.message(self) -> Text {
@@ -42,6 +43,7 @@ pub fn Mistake.message(self) -> Text {
     :no_bubbles => "there must be at least one bubble"
     :repeated_name(name) => "two bubbles are named {json.quote(name)}"
     :center_outside(name) => "the center of {json.quote(name)} isn't inside the outline"
+    :area_out_of_range(name) => "the area of {json.quote(name)} can't be scaled to fit"
     :areas_differ(total, room) => "the areas add up to {total}, but the outline holds {room}. "
       + `To scale them, add "fit_areas": true`
   }
@@ -66,6 +68,7 @@ pub fn parse(source: [u8]) -> Scene {
     if not polygon.contains(outline.corners, center) { fail Mistake.center_outside(entry.name) }
     names.add(entry.name)
     area = if file.fit_areas { entry.area / total * room } else { entry.area }
+    if area == 0.0 { fail Mistake.area_out_of_range(entry.name) }
     bubbles.push(Bubble { name: entry.name, area, center, is_pinned: entry.pinned })
   }
 

@@ -46,3 +46,10 @@ test "a bad value is refused with its place in the file" {
 
   expect parse_with(`"bubbles"`, `"tolerence": 0.1, "bubbles"`) fails json.Error { .. }
 }
+
+test "areas whose total overflows aren't scaled to nothing" {
+  huge = two_bubbles.replace(`"area": 1`, `"area": 1e308`).replace(`"area": 3`, `"area": 1e308`)
+  expect parse(
+    huge.replace(`"bubbles"`, `"fit_areas": true, "bubbles"`)
+  ) fails Mistake.area_out_of_range("a")
+}

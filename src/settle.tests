@@ -156,3 +156,11 @@ test "a foam that jams is still a tiling, and settles from another start" {
 
   expect jams > 0
 }
+
+test "a very tight tolerance is met, and one that floats can't meet is owned up to" {
+  scene = scattered(rectangle(3.0, 2.0), 12, 10.0, 1)
+  tight = settle(Scene { ..scene, tolerance: 1e-13 }, attempts: 1) else panic("it has a layout")
+  expect tight.verdict.is_settled()
+  hopeless = settle(Scene { ..scene, tolerance: 1e-20 }, attempts: 1) else panic("it has a layout")
+  expect hopeless.verdict.flaws.any(flaw => flaw is :wrong_area(_))
+}

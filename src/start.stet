@@ -45,8 +45,7 @@ fn choose_sites(scene: Scene, attempt: Int) -> List<Site> {
   var rng = random.new(attempt), places = scene.bubbles.map(bubble => bubble.center), round = 0
   loop {
     for i, edit place in places {
-      shaken = place + point(rng.normal(), rng.normal()) * (shake * areas[i].sqrt())
-      if polygon.contains(scene.outline.corners, shaken) { place = shaken }
+      place = shaken(place, shake * areas[i].sqrt(), scene.outline, edit rng)
     }
 
     diagram = power.fit(scene.outline, places, areas)
@@ -64,6 +63,16 @@ fn choose_sites(scene: Scene, attempt: Int) -> List<Site> {
 
     round += 1
   }
+}
+
+// A site has to stay inside the outline, and from a corner most directions lead out of it.
+fn shaken(place: Point, distance: F64, outline: Outline, edit rng: random.Rng) -> Point {
+  for _ in 0..100 {
+    nearby = place + point(rng.normal(), rng.normal()) * distance
+    if polygon.contains(outline.corners, nearby) { return nearby }
+  }
+
+  place
 }
 
 // Straight walls between places. Unlike a Foam, it has no edges along the outline.

@@ -23,6 +23,7 @@ test "centers may be in a row, or all in one spot" {
   row = guess(scene_of(rectangle(3.0, 1.0), [(0.5, 0.5), (1.5, 0.5), (2.5, 0.5)]))
   expect row.wall_length().is_near(2.0, 0.01)
   expect guess(scene_of(rectangle(2.0, 2.0), [(1.0, 1.0); 7])).network.bubble_count() == 7
+  expect guess(scene_of(rectangle(2.0, 2.0), [(1e-9, 1e-9); 40])).network.bubble_count() == 40
 }
 
 test "a foam whose wall pokes out of the outline isn't sound" {
