@@ -1,4 +1,4 @@
-// foam SCENE [--out FILE] [--attempts N]
+// foam SCENE [--out FILE] [--report FILE] [--attempts N]
 //
 // Reads a scene, settles its foam and writes the drawing.
 import cli
@@ -6,6 +6,7 @@ import io
 import json
 import system
 import ./drawing
+import ./report { Report }
 import ./scene { Mistake, Scene }
 import ./settle { Outcome }
 
@@ -15,13 +16,16 @@ const flaws_to_list = 5
 data Options {
   scene: cli.FileOrDash,  // the outline and the bubbles, as JSON, or - for standard input
   out: cli.File?,         // save the drawing here, instead of printing it
+  report: cli.File?,      // also save the bubbles and walls here, as JSON
   // start at most N times, if the foam doesn't settle
   attempts: Attempts = settle.default_attempts,
 }
 
 type Attempts = Int where it >= 1
 
-Options is cli.Cli { scene as "SCENE", out as "-o --out FILE" }
+Options is cli.Cli {
+  scene as "SCENE", out as "-o --out FILE", report as "--report FILE"
+}
 
 table Exit    | code: u8 {
   settled     | 0
@@ -44,15 +48,10 @@ fn read_scene(options: Options) -> Scene {
   }
 }
 
-fn refuse_to_overwrite_scene(options: Options) {
-  (some(input), some(output)) = (options.scene.path(), options.out?.path()) else return
-  is_same = io.is_same_file(input, output) catch e {
-    fail Stop { exit: :lost_output, message: "{e}" }
-  }
-
-  if is_same {
-    fail Stop { exit: :bad_input, message: "the drawing would overwrite the scene" }
-  }
+fn refuse_if_same(first: Path?, second: Path?, message: Str) {
+  (some(one), some(other)) = (first, second) else return
+  is_same = io.is_same_file(one, other) catch e { fail Stop { exit: :lost_output, message: "{e}" } }
+  if is_same { fail Stop { exit: :bad_input, message } }
 }
 
 fn write(file: Path?, text: Str) {
@@ -74,13 +73,24 @@ fn summary(scene: Scene, outcome: Outcome) -> Text {
 
 fn run(options: Options) -> u8 {
   scene = read_scene(options)
-  refuse_to_overwrite_scene(options)
+  refuse_if_same(options.scene.path(), options.out?.path(), "the drawing would overwrite the scene")
+  refuse_if_same(
+    options.scene.path(),
+    options.report?.path(),
+    "the report would overwrite the scene",
+  )
   outcome = settle.settle(scene, options.attempts) else fail Stop {
     exit: :unsettled,
     message: "found no way to divide the outline among these bubbles, so nothing was written",
   }
 
   write(options.out?.path(), drawing.svg(scene, outcome))
+  if options.report is some(file) {
+    // Two names can only be compared once the file exists.
+    refuse_if_same(options.out?.path(), file.path(), "the report would overwrite the drawing")
+    write(file.path(), Report.of(scene, outcome).json())
+  }
+
   finish(if outcome.verdict.is_settled() { :settled } else { :unsettled }, summary(scene, outcome))
 }
 

@@ -1,4 +1,5 @@
 // These tests run the real main on a simulated machine.
+import math
 import server/scenarios { CommandResult, read_file, run_command, write_file }
 
 const one_bubble = `{"outline": [[0, 0], [2, 0], [0, 1]], "bubbles": [{"name": "a", "area": 1, "center": [0.5, 0.3]}]}`
@@ -38,6 +39,8 @@ test "a bad scene is refused, and an earlier drawing is left alone" with scenari
 test "the scene is never overwritten" with scenarios {
   with_tool(() => {
     expect run_command("one.json -o ./one.json") == refusal("the drawing would overwrite the scene")
+    expect run_command("one.json --report one.json")
+      == refusal("the report would overwrite the scene")
     expect read_file("one.json") == one_bubble
   })
 }
@@ -56,5 +59,38 @@ test "a foam that doesn't settle is drawn, but never called settled" with scenar
     expect result.stderr == "foam: not settled: \"a\" couldn't be held on its pin\n"
     expect result.stdout.contains("<title>Foam that did not settle</title>")
     expect run_command("one.json --attempts 0").exit_code == 2
+  })
+}
+
+const three_bubbles = """
+  \{"outline": [[0, 0], [4, 0], [4, 2], [0, 2]], "tolerance": 0.0001, "fit_areas": true, "bubbles": [
+    \{"name": "small", "area": 1, "center": [0.3, 0.3]},
+    \{"name": "left", "area": 7, "center": [1, 1], "pinned": false},
+    \{"name": "right", "area": 8, "center": [3, 1]}]}
+  """
+
+test "the report has each bubble's area, pressure and neighbors" with scenarios {
+  with_tool(() => {
+    expect run_command("- -o foam.svg --report foam.json", input: three_bubbles).exit_code == 0
+    found = json.decode<Report>(read_file("foam.json") else panic("it was saved"))
+    expect found.settled and found.problems == []
+    expect found.bubbles.map(bubble => bubble.neighbors) == [["left"], ["small", "right"], ["left"]]
+
+    // The small bubble is a quarter of a disc, and the other wall is straight.
+    radius = (2.0 / math.pi).sqrt()
+    expect found.bubbles[0].area.is_near(0.5, 1e-6)
+    expect found.bubbles[0].pressure.is_near(1.0 / radius, 1e-5)
+    expect found.bubbles[2].center[0].is_near(3.0, 1e-5)
+    expect found.wall_length.is_near(2.0 + radius * math.pi / 2.0, 1e-5)
+    expect found.walls[0].between == ["small", "left"]
+      and found.walls[0].bulge.is_near(math.pi / 4.0, 1e-5)
+  })
+}
+
+test "the report doesn't overwrite the drawing" with scenarios {
+  with_tool(() => {
+    expect run_command("one.json -o both --report both")
+      == refusal("the report would overwrite the drawing")
+    expect (read_file("both") else "").starts_with("<svg")
   })
 }

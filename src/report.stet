@@ -1,0 +1,63 @@
+// The foam's numbers as JSON, for scripts that animate it.
+import json { Json }
+import ./arc
+import ./polygon { Point }
+import ./scene { Scene }
+import ./settle { Outcome }
+
+pub data Report is Json {
+  settled: Bool,
+  problems: List<Text>,
+  swaps: Int,
+  wall_length: F64,
+  bubbles: List<BubbleReport>,
+  walls: List<WallReport>,
+}
+
+pub data BubbleReport is Json {
+  name: Text,
+  area: F64,
+  center: [F64; 2],
+  pressure: F64,
+  neighbors: List<Text>,
+  touches_outline: Bool,
+}
+
+// `bulge` is positive if the wall bulges out of the first of the two bubbles.
+pub data WallReport is Json { between: [Text; 2], from: [F64; 2], to: [F64; 2], bulge: F64 }
+
+fn pair(at: Point) -> [F64; 2] { [at.x, at.y] }
+
+pub fn Report.of(scene: Scene, outcome: Outcome) -> Report {
+  require outcome.layout.cells.size == scene.bubbles.size
+
+  claim result.settled == outcome.verdict.is_settled()
+  claim result.bubbles.size == scene.bubbles.size
+  claim every i, bubble in scene.bubbles { result.bubbles[i].name == bubble.name }
+
+  Report {
+    settled: outcome.verdict.is_settled(),
+    problems: outcome.verdict.flaws.map(flaw => flaw.message(scene)),
+    swaps: outcome.swaps,
+    wall_length: outcome.layout.wall_length(),
+    bubbles: List.filled_by(scene.bubbles.size, i => {
+      cell = outcome.layout.cells[i]
+      BubbleReport {
+        name: scene.bubbles[i].name,
+        area: arc.area(cell.border),
+        center: pair(arc.center(cell.border)),
+        pressure: cell.pressure,
+        neighbors: cell.neighbors.map(neighbor => scene.bubbles[neighbor].name),
+        touches_outline: cell.touches_outline,
+      }
+    }),
+    walls: outcome.layout.walls.map(wall => WallReport {
+      between: [scene.bubbles[wall.left].name, scene.bubbles[wall.right].name],
+      from: pair(wall.arc.from),
+      to: pair(wall.arc.to),
+      bulge: wall.arc.bulge,
+    }),
+  }
+}
+
+pub fn Report.json(self) -> Text { json.pretty(json.encode(self)) + "\n" }
