@@ -4,6 +4,8 @@ import ./laws
 import ./polygon { point }
 import ./samples { flower, letter_l, outline_of, rectangle, scattered, scene_of, slotted }
 
+const example: [u8] = embed "../examples/suds.json"
+
 fn settled(scene: Scene) -> Layout {
   outcome = settle(scene) else panic("there's no first guess")
   expect outcome.verdict.flaws == []
@@ -163,4 +165,19 @@ test "a very tight tolerance is met, and one that floats can't meet is owned up 
   expect tight.verdict.is_settled()
   hopeless = settle(Scene { ..scene, tolerance: 1e-20 }, attempts: 1) else panic("it has a layout")
   expect hopeless.verdict.flaws.any(flaw => flaw is :wrong_area(_))
+}
+
+test "a layout that's already close keeps every bubble near its center" {
+  var scene = scene.parse(example)
+  first = settle(scene) else panic("there's no first guess")
+  expect first.verdict.is_settled()
+  for i, edit bubble in scene.bubbles {
+    center = arc.center(first.layout.cells[i].border)
+    expect (center - bubble.center).length() < bubble.area.sqrt()
+    bubble.center = center
+  }
+
+  again = settle(scene) else panic("there's no first guess")
+  expect again.layout.cells.map(cell => cell.neighbors)
+    == first.layout.cells.map(cell => cell.neighbors)
 }

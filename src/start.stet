@@ -1,12 +1,12 @@
 // Makes the foam that relaxing starts from, out of a power diagram of the artist's centers.
 import random
+import ./arc
 import ./foam { Foam, Place }
 import ./network { Edge, Network, outside }
 import ./outline { Outline }
 import ./polygon { Point, point }
-import ./power { Site }
+import ./power { Diagram, Site }
 import ./scene { Scene }
-import ./arc
 
 // Each round moves the sites to their cells' centers, which turns slivers into rounder cells.
 const rounding_rounds = 2
@@ -15,6 +15,11 @@ const rounding_rounds = 2
 // more rounds for the other cells to make way, but then the pin has less to pull against.
 const pinning_rounds = 10
 const pinning_share = 0.7
+
+// Rounding changes who is next to whom, so the first attempt skips it once the cells are within
+// these shares of their widths from their sites, on average, and from their pins.
+const round_enough = 0.25
+const pinned_enough = 0.1
 
 // Sites are shaken by this share of their bubble's width. Otherwise centers on a grid or a circle
 // would make four or more walls meet at a point.
@@ -49,7 +54,10 @@ fn choose_sites(scene: Scene, attempt: Int) -> List<Site> {
     }
 
     diagram = power.fit(scene.outline, places, areas)
-    if round == rounds { return diagram.sites }
+    if round == rounds or (attempt == 0 and needs_no_rounding(scene, diagram)) {
+      return diagram.sites
+    }
+
     for i, edit place in places {
       (bubble, center) = (scene.bubbles[i], diagram.center(i))
       next = if bubble.is_pinned {
@@ -63,6 +71,20 @@ fn choose_sites(scene: Scene, attempt: Int) -> List<Site> {
 
     round += 1
   }
+}
+
+fn needs_no_rounding(scene: Scene, diagram: Diagram) -> Bool {
+  var total = 0.0
+  for i, bubble in scene.bubbles {
+    (center, width) = (diagram.center(i), bubble.area.sqrt())
+    if bubble.is_pinned and (center - bubble.center).length() > pinned_enough * width {
+      return false
+    }
+
+    total += (center - diagram.sites[i].at).length() / width
+  }
+
+  total <= round_enough * F64(scene.bubbles.size)
 }
 
 // A site has to stay inside the outline, and from a corner most directions lead out of it.
