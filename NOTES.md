@@ -19,3 +19,25 @@
 5. A settled foam looks like soap: away from pins, walls meet at 120 degrees, and each one curves
    by the difference between the pressures on its two sides.
 6. Bubbles never overlap or leave the outline, even in a foam that didn't settle.
+
+## Other rules that a user would notice
+- A bubble's width is the square root of its area.
+- A wall is due to be swapped when it's shorter than 1% of the width of the smallest bubble at its
+  sides and ends. So is a bubble's contact with the outline.
+- Two things that short are not due: a wall that runs from outline to outline, and the contact
+  between two walls that spread by about 120 degrees or more from the tip of a sharp notch.
+- Settled also means at rest: the forces balance to a millionth of a wall's tension, and the foam
+  isn't poised on a saddle.
+- Walls have a tension of 1, so a difference in pressure is the curvature of the wall between. The
+  lowest pressure is called 0.
+- A pinned bubble's pressure is the one at its pin. Its walls are still arcs, so they may miss 120
+  degrees.
+- A pin pulls with at most six walls' tension. Past that it gives way, and the foam isn't settled.
+- A wall meets the outline at a right angle, unless it's caught on a corner that juts in.
+- A wall never bends around a corner. If it presses on one, that attempt has jammed.
+- Centers that are far from any even arrangement are spread out before relaxing starts. The count
+  of swaps doesn't include the neighbors that this changes.
+- The same scene always gives the same foam. Each scene is settled afresh, so two that differ a
+  little may end with different neighbors.
+- Neighbors are the bubbles that share a wall, listed in the scene's order.
+- An unknown field in a scene is refused, and so is an output that would overwrite the scene.
