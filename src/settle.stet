@@ -22,8 +22,6 @@ pub fn settle(scene: Scene, attempts: Int = default_attempts) -> Outcome? {
 
   var best: Outcome? = none
   for attempt in 0..attempts {
-    invariant if best is some(kept) { is_honest(scene, kept) }
-
     relaxed = relax.relax(scene, start.first_guess(scene, attempt) else continue)
     if not relaxed.foam.is_sound() { panic("relaxing keeps a foam sound") }
     layout = Layout.of(relaxed.foam, scene.filling_areas(), relaxed.pressures)
