@@ -16,6 +16,11 @@ const most_drag = 1e6
 // Relaxing gives up after this many steps in a row that get nowhere.
 const patience = 40
 
+// A jammed foam can creep on almost forever. So a gain counts only once it comes to this share of
+// the smallest bubble's width, and there's a limit that's far above the steps a foam needs.
+const least_gain_share = 1e-4
+const most_steps = 2000
+
 pub data Relaxed { foam: Foam, pressures: List<F64>, is_at_rest: Bool, swaps: Int }
 
 type Relaxation {
@@ -48,18 +53,26 @@ pub fn relax(scene: Scene, take foam: Foam) -> Relaxed {
 }
 
 // The best that's been reached so far, to tell slow progress from none.
-data Progress { error: F64 = F64.infinity(), merit: F64 = F64.infinity(), idle_steps: Int = 0 }
+data Progress {
+  least_gain: F64,
+  error: F64 = F64.infinity(),
+  merit: F64 = F64.infinity(),
+  steps: Int = 0,
+  idle_steps: Int = 0,
+}
 
 fn Progress.note(edit self, error: F64, merit: F64) {
+  @steps += 1
   @idle_steps += 1
   if error < 0.9 * @error { (@error, @idle_steps) = (error, 0) }
-  if error < 0.01 and merit + 1e-10 * merit.abs() < @merit { (@merit, @idle_steps) = (merit, 0) }
+  if error < 0.01 and merit + @least_gain < @merit { (@merit, @idle_steps) = (merit, 0) }
 }
 
 // Returns whether the foam came to rest.
 fn Relaxation.run(edit self, tolerance: F64) -> Bool {
-  var progress = Progress {}
-  while progress.idle_steps < patience {
+  smallest = @goal.areas.min() else panic("a foam has bubbles")
+  var progress = Progress { least_gain: least_gain_share * smallest.sqrt() }
+  while progress.idle_steps < patience and progress.steps < most_steps {
     equations = Equations(@foam, @goal, @multipliers)
     error = @goal.worst(equations.errors)
     is_balanced =

@@ -181,3 +181,12 @@ test "a layout that's already close keeps every bubble near its center" {
   expect again.layout.cells.map(cell => cell.neighbors)
     == first.layout.cells.map(cell => cell.neighbors)
 }
+
+const creeping: [u8] = embed "../test/creeping.json"
+
+test "a jam that keeps creeping forward is given up on" {
+  scene = scene.parse(creeping)
+  outcome = settle(scene) else panic("there's no first guess")
+  laws.expect_tiling(scene, outcome.layout)
+  laws.expect_areas(scene, outcome.layout)
+}
