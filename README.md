@@ -70,8 +70,8 @@ for that bubble and its neighbors.
   swapped. The formulas that measure these are only tested.
 
 **Checked on every run**
-- Each bubble is in one piece, and none overlaps another or leaves the outline. This follows each
-  arc in short straight steps, so it could miss a graze.
+- Each bubble is in one piece, and none overlaps another or leaves the outline. This solves for
+  where the arcs cross, so it's exact but for rounding.
 
 **Only tested**
 - That foams do settle, and that away from pins their walls meet at 120 degrees and curve by the

@@ -1,5 +1,6 @@
 // Circular arcs, which are the shape of a soap film between two junctions.
-import ./polygon { Mass, Point, point }
+import math { pi }
+import ./polygon { Bounds, Mass, Point, point }
 
 // `bulge` is the angle between the chord and the arc at either end, in radians. A positive one
 // bulges to the right, which is outward for a shape that's traced counterclockwise.
@@ -7,9 +8,6 @@ pub data Arc { from: Point, to: Point, bulge: F64 = 0.0 }
 
 // Below this bulge the exact formulas lose digits, so their series take over.
 pub const shallow_bulge = 0.02
-
-// The largest turn between two pieces of a flattened arc, in radians.
-const flattening_turn = 0.1
 
 pub fn Arc.reversed(self) -> Arc { Arc { from: @to, to: @from, bulge: -@bulge } }
 
@@ -74,18 +72,45 @@ pub fn center(border: [Arc]) -> Point {
   origin + mass(border, origin).center()
 }
 
-// A polygon that follows a closed chain of arcs closely.
-pub fn flatten(border: [Arc]) -> List<Point> {
-  var corners = List<Point>()
-  for side in border {
-    pieces = (2.0 * side.bulge.abs() / flattening_turn).ceil().to_int_clamped(1, 64)
-    for piece in 0..pieces { corners.push(side.point_along(F64(piece) / F64(pieces))) }
-  }
-
-  corners
+// A box that holds the arc, which is nowhere further from its chord than in the middle.
+fn Arc.bounds(self) -> Bounds {
+  height = @chord() / 2.0 * (@bulge.abs() / 2.0).tan()
+  margin = point(height, height)
+  Bounds { low: @from.min(@to) - margin, high: @from.max(@to) + margin }
 }
 
-// Whether a closed chain of arcs runs counterclockwise without crossing itself.
+// Whether `other` meets this arc anywhere but at an end that they share.
+//
+// As complex numbers, a point z is on an arc when (z - from) / (to - z) has the angle -bulge, and
+// that ratio's size t rises from 0 to infinity along the arc. So the point at t on `other` is on
+// this arc when a quadratic in t is a positive real number. Nothing here needs a circle's center,
+// so it stays accurate for arcs that are nearly straight.
+fn Arc.is_met_by(self, other: Arc) -> Bool {
+  turn = point(@bulge.cos(), @bulge.sin()) / (@to - @from).length_squared()
+  other_turn = point(other.bulge.cos(), -other.bulge.sin())
+  (a, b) = ((other.from - @from).rotate(turn), (other.to - @from).rotate(turn).rotate(other_turn))
+  (c, d) = (@to - other.from, (@to - other.to).rotate(other_turn))
+  constant = times_conjugate(a, c)
+  linear = times_conjugate(a, d) + times_conjugate(b, c)
+  square = times_conjugate(b, d)
+
+  // At an end that's shared, one of these is exactly 0, and the root there is 0 or infinite.
+  if [constant, square].any(end => end.y == 0.0 and end.x > 0.0) { return true }
+  discriminant = linear.y * linear.y - 4.0 * square.y * constant.y
+  if discriminant < 0.0 { return false }
+  half = -(linear.y + discriminant.sqrt() * if linear.y < 0.0 { -1.0 } else { 1.0 }) / 2.0
+  [half / square.y, constant.y / half].any(
+    t => 0.0 < t < F64.infinity() and constant.x / t + linear.x + square.x * t >= 0.0
+  )
+}
+
+fn times_conjugate(a: Point, b: Point) -> Point { point(a.dot(b), b.cross(a)) }
+
+// Whether a closed chain of arcs runs counterclockwise without crossing or touching itself.
 pub fn encloses_one_piece(border: [Arc]) -> Bool {
-  area(border) > 0.0 and polygon.is_simple(flatten(border))
+  0.0 < area(border) < F64.infinity()
+    and border.all(side => side.from != side.to and side.bulge.abs() < pi)
+    and not polygon.any_overlapping(border.map(side => side.bounds()), (i, j) => {
+      border[i].from == border[j].from or border[i].is_met_by(border[j])
+    })
 }

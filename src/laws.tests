@@ -40,6 +40,11 @@ pub fn expect_tiling(scene: Scene, layout: Layout) {
     expect walls.size == if sides_through(scene, walls[0].from).is_empty() { 3 } else { 1 }
   }
 
+  for spot in traced(layout.walls.map(wall => wall.arc)) {
+    expect polygon.contains(scene.outline.corners, spot)
+      or not sides_through(scene, spot).is_empty()
+  }
+
   for i, cell in layout.cells {
     for other in 0..layout.cells.size {
       shares_wall =

@@ -54,7 +54,26 @@ pub fn contains(corners: [Point], spot: Point) -> Bool {
   is_inside
 }
 
-data Segment { index: Int, from: Point, to: Point }
+// Whether any two boxes that overlap or touch pass a test, which is given their indexes.
+pub fn any_overlapping(boxes: [Bounds], passes: fn(Int, Int) -> Bool) -> Bool {
+  // Sweeping from left to right compares only the boxes whose ranges of x overlap.
+  var order = List.filled_by(boxes.size, index => index)
+  order.sort_by(index => boxes[index].low.x)
+  for at, first in order {
+    box = boxes[first]
+    for second in order[at + 1..] {
+      other = boxes[second]
+      if other.low.x > box.high.x { break }
+      if other.low.y <= box.high.y and other.high.y >= box.low.y and passes(first, second) {
+        return true
+      }
+    }
+  }
+
+  false
+}
+
+data Segment { from: Point, to: Point }
 
 // Whether `other` has an end on each side of this segment's line, or one on the line.
 fn Segment.line_meets(self, other: Segment) -> Bool {
@@ -69,29 +88,10 @@ pub fn is_simple(corners: [Point]) -> Bool {
   if count < 3 or not corners.all(corner => corner.is_finite()) { return false }
   if count == 3 { return area(corners) != 0.0 }
 
-  // Sweeping from left to right compares only the sides whose ranges of x overlap.
-  var sides = List.filled_by(count, index => Segment {
-    index,
-    from: corners[index],
-    to: corners[(index + 1) % count],
+  sides = List.filled_by(count, i => Segment { from: corners[i], to: corners[(i + 1) % count] })
+  not any_overlapping(sides.map(side => bounds([side.from, side.to])), (i, j) => {
+    1 < (i - j).abs() < count - 1
+      and sides[i].line_meets(sides[j])
+      and sides[j].line_meets(sides[i])
   })
-
-  sides.sort_by(side => min(side.from.x, side.to.x))
-  for i, side in sides {
-    low = side.from.min(side.to)
-    high = side.from.max(side.to)
-    for other in sides[i + 1..] {
-      if min(other.from.x, other.to.x) > high.x { break }
-      if min(other.from.y, other.to.y) > high.y or max(other.from.y, other.to.y) < low.y {
-        continue
-      }
-
-      apart = (side.index - other.index).abs()
-      if 1 < apart < count - 1 and side.line_meets(other) and other.line_meets(side) {
-        return false
-      }
-    }
-  }
-
-  true
 }

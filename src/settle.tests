@@ -190,3 +190,12 @@ test "a jam that keeps creeping forward is given up on" {
   laws.expect_tiling(scene, outcome.layout)
   laws.expect_areas(scene, outcome.layout)
 }
+
+// In each of these, a wall once left the outline by a little. Two of them were called settled.
+const grazes = embed "../test/grazes/"
+
+test "no wall grazes the outline, whether or not the foam settles" {
+  scene = scene.parse(grazes[each(0..3)].1)
+  outcome = settle(scene, attempts: each(1..=3)) else panic("there's no first guess")
+  laws.expect_tiling(scene, outcome.layout)
+}
