@@ -150,6 +150,27 @@ pub fn Network.border(self, bubble: Int) -> List<Int> { @loop_from(@entries[bubb
 // A swap would put the regions at the edge's two ends on its two sides, so they have to differ.
 pub fn Network.can_swap(self, dart: Int) -> Bool { @behind(dart) != @behind(twin(dart)) }
 
+// Whether two networks differ by just the swap of one dart's edge.
+pub spec fn is_swap(before: Network, after: Network, dart: Int) -> Bool {
+  // No bubble, junction or edge is lost or created.
+  after.bubble_count() == before.bubble_count()
+    and after.junction_count() == before.junction_count()
+    and after.edge_count() == before.edge_count()
+    // This edge keeps its junctions, and now separates the regions that were at its ends.
+    and before.has(dart)
+    and after.start(dart) == before.start(dart)
+    and after.end(dart) == before.end(dart)
+    and after.left(dart) == before.behind(dart)
+    and after.right(dart) == before.behind(twin(dart))
+    // Every other keeps its own two regions, and any junction but those two.
+    and every other in 0..2 * before.edge_count() {
+      (other / 2 == dart / 2 or after.left(other) == before.left(other))
+        and (before.start(other) == before.start(dart)
+          or before.start(other) == before.end(dart)
+          or after.start(other) == before.start(other))
+    }
+}
+
 // Gives an edge a quarter turn counterclockwise, so that the regions at its ends become neighbors.
 //
 //                           a \   / d
@@ -160,16 +181,7 @@ pub fn Network.can_swap(self, dart: Int) -> Bool { @behind(dart) != @behind(twin
 pub fn Network.swap(edit self, dart: Int) {
   require @has(dart), @can_swap(dart)
 
-  // No bubble, junction or edge is lost or created.
-  claim @bubble_count() == (old self).bubble_count()
-  claim @junction_count() == (old self).junction_count()
-  claim @edge_count() == (old self).edge_count()
-
-  // This edge now separates the regions that were at its ends. Every other keeps its own two.
-  claim @left(dart) == (old self).behind(dart) and @right(dart) == (old self).behind(twin(dart))
-  claim every other: Int {
-    if @has(other) and other / 2 != dart / 2 { @left(other) == (old self).left(other) }
-  }
+  claim is_swap(old self, self, dart)
 
   back = twin(dart)
   (a, c) = (@turn(dart), @turn(back))

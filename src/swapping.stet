@@ -1,11 +1,39 @@
 // Swaps neighbors where an edge has shrunk to nothing.
 import ./foam { Foam, Place }
-import ./network { outside, twin }
+import ./network { is_swap, outside, twin }
 
 // Swaps an edge, and lays the new one across the old one's middle. Returns false, and leaves the
 // foam as it was, if there's no room for that.
 pub fn try_swap(edit foam: Foam, edge: Int) -> Bool {
   claim foam.network.bubble_count() == (old foam).network.bubble_count()
+  claim if not result { identical(foam, old foam) }
+  claim if result {
+    is_swap((old foam).network, foam.network, 2 * edge)
+      or is_swap((old foam).network, foam.network, 2 * edge + 1)
+  }
+
+  // It refuses only a swap that's impossible, or that it tried and found no room for.
+  claim if not result {
+    not foam.network.can_swap(2 * edge) or Foam.is_whole returned false
+  }
+
+  // Nothing moves but the edge and its two junctions.
+  claim identical(foam.outline, (old foam).outline)
+  claim foam.places.size == (old foam).places.size and foam.bulges.size == (old foam).bulges.size
+  claim every other, bulge in (old foam).bulges {
+    other == edge or identical(foam.bulges[other], bulge)
+  }
+
+  claim every junction, place in (old foam).places {
+    junction == foam.network.start(2 * edge)
+      or junction == foam.network.end(2 * edge)
+      or identical(foam.places[junction], place)
+  }
+
+  // The bubbles whose shapes it changed are still whole.
+  claim if result {
+    every bubble in (old foam).bubbles_around(2 * edge) { foam.is_whole(bubble) }
+  }
 
   // This dart has the outside on its right or behind it, if anywhere.
   is_reversed =

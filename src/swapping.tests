@@ -11,7 +11,7 @@ test "a swap of any kind leaves a sound foam, and moves only the edge's own junc
   for edge in 0..before.bulges.size {
     var foam = copy before
     if not try_swap(edit foam, edge) {
-      expect foam.places == before.places
+      expect foam == before
       continue
     }
 
@@ -26,6 +26,15 @@ test "a swap of any kind leaves a sound foam, and moves only the edge's own junc
 
   // These are a wall inside the foam, a wall that ends on the outline, and a stretch of outline.
   expect kinds.has((true, 4)) and kinds.has((true, 3)) and kinds.has((false, 3))
+}
+
+test "a swap that has no room is refused, and changes nothing" {
+  scene = scattered(rectangle(3.0, 2.0), 12, 3.0, 1)
+  var before = start.first_guess(scene, 0) else panic("there's no first guess")
+  for edit bulge in before.bulges { bulge = 3.0 }  // Every wall now loops across its neighbors.
+  edge = each(0..before.bulges.size)
+  var foam = copy before
+  expect not try_swap(edit foam, edge) and foam == before
 }
 
 test "a wall that shrinks to nothing is swapped" {
