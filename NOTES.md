@@ -25,7 +25,8 @@
 - A wall is due to be swapped when it's shorter than 1% of the width of the smallest bubble at its
   sides and ends. So is a bubble's contact with the outline.
 - Two things that short are not due: a wall that runs from outline to outline, and the contact
-  between two walls that spread by about 120 degrees or more from the tip of a sharp notch.
+  between two walls that spread by about 113 degrees or more from the tip of a notch. That's a
+  little under 120, so that such a pair isn't joined and parted forever.
 - Settled also means at rest: the forces balance to a millionth of a wall's tension, and the foam
   isn't poised on a saddle.
 - Walls have a tension of 1, so a difference in pressure is the curvature of the wall between. The

@@ -1,5 +1,6 @@
 // A network of walls with its geometry: where each junction is, and how far each wall bulges.
 import ./arc { Arc }
+import ./due
 import ./network { Network, outside, twin }
 import ./outline { Outline }
 import ./polygon { Point }
@@ -25,7 +26,18 @@ pub data Foam {
   bulges: List<F64>,    // There's one for each edge's even dart. A stretch of outline's is unused.
 }
 
+// The arc from a dart's start to its end. Claims use this, since it can't panic.
+pub spec fn arc_of(foam: Foam, dart: Int) -> Arc? {
+  if not foam.network.has(dart) { return none }
+  from = try foam.places.get(foam.network.start(dart))
+  to = try foam.places.get(foam.network.end(dart))
+  bulge = try foam.bulges.get(dart / 2)
+  Arc { from: from.at, to: to.at, bulge: if dart % 2 == 0 { bulge } else { -bulge } }
+}
+
 pub fn Foam.wall(self, dart: Int) -> Arc {
+  claim arc_of(self, dart) is some(arc) and identical(result, arc)
+
   bulge = @bulges[dart / 2]
   Arc {
     from: @places[@network.start(dart)].at,
@@ -40,7 +52,18 @@ fn Foam.inner(self, dart: Int) -> Int {
 }
 
 // The stations at the ends of a stretch of outline, in counterclockwise order.
+pub spec fn stretch_of(foam: Foam, dart: Int) -> (F64, F64)? {
+  if not foam.network.has(dart) or foam.network.is_wall(dart) { return none }
+  start = try foam.places.get(foam.network.start(dart))?.station
+  end = try foam.places.get(foam.network.end(dart))?.station
+  if foam.network.right(dart) == outside { (start, end) } else { (end, start) }
+}
+
 pub fn Foam.stretch(self, dart: Int) -> (F64, F64) {
+  claim if not @network.is_wall(dart) {
+    stretch_of(self, dart) is some(ends) and identical(result, ends)
+  }
+
   inner = @inner(dart)
   (@station(@network.start(inner)), @station(@network.end(inner)))
 }
@@ -50,6 +73,8 @@ pub fn Foam.station(self, junction: Int) -> F64 {
 }
 
 pub fn Foam.length(self, dart: Int) -> F64 {
+  claim due.length_of(self, dart) is some(length) and identical(result, length)
+
   if @network.is_wall(dart) { return @wall(dart).length() }
   (from, to) = @stretch(dart)
   @outline.distance(from, to)
@@ -136,20 +161,57 @@ pub fn Foam.pull_to_left(self, dart: Int) -> Point {
 }
 
 fn Foam.is_short(self, dart: Int, areas: [F64]) -> Bool {
-  @length(dart) < vanishing_share * @width_around(dart, areas)
+  claim result == due.is_tiny(self, dart, areas)
+
+  length = @length(dart)
+  @bubbles_around(dart).all(bubble => length < vanishing_share * areas[bubble].sqrt())
 }
 
 // Whether this is a short stretch of outline between two walls that spread widely, as they can from
 // the tip of a sharp notch. Joining those wouldn't make the walls any shorter.
 pub fn Foam.is_wedged(self, dart: Int, areas: [F64]) -> Bool {
-  not @network.is_wall(dart)
-    and @is_short(dart, areas)
-    and @pull_to_left(@inner(dart)).length() <= wedging_pull
+  not @network.is_wall(dart) and @is_short(dart, areas) and @walls_spread(dart)
+}
+
+fn Foam.walls_spread(self, dart: Int) -> Bool {
+  require not @network.is_wall(dart)
+  claim result == due.walls_spread(self, dart)
+
+  inner = @inner(dart)
+  proof @network.turns_around(inner)
+  proof @network.turns_around(twin(inner))
+  prove @network.is_wall(@network.turn(inner)) and @network.is_wall(@network.next(inner))
+  prove due.wall_from(@network, @network.start(inner)) == @network.turn(inner)
+  prove due.wall_from(@network, @network.end(inner)) == @network.next(inner)
+  pull = @pull_to_left(inner)
+  prove inner == if @network.right(dart) == outside { dart } else { twin(dart) }
+  prove arc_of(self, @network.turn(inner)) is some(first)
+    and arc_of(self, @network.next(inner)) is some(second)
+    and identical(pull, first.heading() + second.heading())
+  pull.length() <= wedging_pull
+}
+
+// Whether a stretch of outline has a corner that juts in, along it or at either end.
+fn Foam.has_notch(self, dart: Int) -> Bool {
+  require not @network.is_wall(dart)
+  claim result == due.has_notch(self, dart)
+
+  (from, to) = @stretch(dart)
+  @outline.juts_in_between(from, to)
+}
+
+fn Foam.spans_outline(self, dart: Int) -> Bool {
+  claim result == due.runs_across(@network, dart)
+
+  @network.behind(dart) == outside and @network.behind(twin(dart)) == outside
 }
 
 // Whether an edge is due to be swapped. A wall that runs from outline to outline never is, since
 // it's short only where the outline is narrow.
 pub fn Foam.has_vanished(self, dart: Int, areas: [F64]) -> Bool {
-  spans_outline = @network.behind(dart) == outside and @network.behind(twin(dart)) == outside
-  @is_short(dart, areas) and not spans_outline and not @is_wedged(dart, areas)
+  claim result == due.is_due(self, dart, areas)
+
+  @is_short(dart, areas)
+    and not @spans_outline(dart)
+    and not (@is_wedged(dart, areas) and @has_notch(dart))
 }

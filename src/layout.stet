@@ -1,5 +1,6 @@
 // A foam as the artist gets it: plain shapes, with none of the solver's bookkeeping.
 import ./arc { Arc }
+import ./due
 import ./foam { Foam }
 import ./network { outside }
 import ./outline { Outline }
@@ -18,7 +19,7 @@ pub data Layout {
 pub fn Layout.of(foam: Foam, areas: [F64], pressures: [F64]) -> Layout {
   claim result.cells.size == foam.network.bubble_count()
   claim result.swaps_due.is_empty()
-    == every edge in 0..foam.network.edge_count() { not foam.has_vanished(2 * edge, areas) }
+    == every edge in 0..foam.network.edge_count() { not due.is_due(foam, 2 * edge, areas) }
 
   lowest = pressures.min() else panic("a foam has bubbles")
   cells = List.filled_by(foam.network.bubble_count(), bubble => {
@@ -34,6 +35,9 @@ pub fn Layout.of(foam: Foam, areas: [F64], pressures: [F64]) -> Layout {
 
   var walls = List<Wall>(), swaps_due = List<(Int, Int)>()
   for edge in 0..foam.network.edge_count() {
+    invariant swaps_due.is_empty()
+      == every done in 0..edge { not due.is_due(foam, 2 * done, areas) }
+
     (left, right) = (foam.network.left(2 * edge), foam.network.right(2 * edge))
     if foam.network.is_wall(2 * edge) { walls.push(Wall { arc: foam.wall(2 * edge), left, right }) }
     if foam.has_vanished(2 * edge, areas) { swaps_due.push((left, right)) }

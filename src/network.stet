@@ -133,6 +133,37 @@ pub fn Network.darts_at(self, junction: Int) -> [Int; 3] {
   [@plugged[3 * junction], @plugged[3 * junction + 1], @plugged[3 * junction + 2]]
 }
 
+// Whether a region is one of those that meet at a junction.
+pub spec fn meets(network: Network, junction: Int, region: Int) -> Bool {
+  any dart in 0..2 * network.edge_count() {
+    network.start(dart) == junction and network.left(dart) == region
+  }
+}
+
+pub spec fn is_on_outline(network: Network, junction: Int) -> Bool {
+  meets(network, junction, outside)
+}
+
+// Turning from a dart visits the three at its junction, with one region between each two.
+pub proof fn Network.turns_around(self, dart: Int) {
+  require @has(dart)
+
+  spec second = @turn(dart)
+  spec third = @turn(second)
+
+  claim @has(second) and @has(third) and second != dart and third != dart and second != third
+  claim @start(second) == @start(dart) and @start(third) == @start(dart)
+  claim @right(second) == @left(dart)
+    and @right(third) == @left(second)
+    and @right(dart) == @left(third)
+  claim @left(dart) != @left(second)
+    and @left(second) != @left(third)
+    and @left(third) != @left(dart)
+  claim every other in 0..2 * @edge_count() {
+    if @start(other) == @start(dart) { other == dart or other == second or other == third }
+  }
+}
+
 // The darts around the region on a dart's left, starting with that one.
 pub fn Network.loop_from(self, first: Int) -> List<Int> {
   var around: List<Int> = [first], dart = @next(first)

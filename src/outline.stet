@@ -7,6 +7,7 @@ pub type Outline {
   pub readonly corners: List<Point>,  // These run counterclockwise.
   stations: List<F64>,                // There's one for each corner, and then the whole perimeter.
 }
+  claim @corners.size >= 3 and @stations.size == @corners.size + 1
 
 // Takes corners in either direction, and skips repeats. Returns none unless they're a simple
 // polygon that can be measured.
@@ -66,6 +67,13 @@ pub fn Outline.advanced(self, station: F64, distance: F64) -> F64 {
 // Whether the outline turns clockwise at a corner, which then juts into the foam.
 fn Outline.juts_in(self, corner: Int) -> Bool {
   @side(corner - 1).heading().cross(@side(corner).heading()) < -1e-9
+}
+
+// Whether a corner juts in on the way counterclockwise from one station to another, or at either.
+pub fn Outline.juts_in_between(self, from: F64, to: F64) -> Bool {
+  any corner in 0..@corners.size {
+    @distance(from, @stations[corner]) <= @distance(from, to) and @juts_in(corner)
+  }
 }
 
 // If a station is exactly on a corner that juts in, returns the heading that leads up to it.

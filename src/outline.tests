@@ -39,3 +39,11 @@ test "a slide stops at a corner that juts in, but not at any other" {
   expect outline.heading_into_corner(4.0) == point(-1.0, 0.0)
   expect outline.heading_into_corner(3.0) is none and outline.heading_into_corner(4.5) is none
 }
+
+test "a stretch has a notch only if it reaches a corner that juts in" {
+  outline = letter_l()  // Its inner corner is at station 4.
+  expect [(3.9, 4.1), (3.9, 4.0), (4.0, 4.1), (7.0, 4.5)].all(
+    ((a, b)) => outline.juts_in_between(a, b)
+  )
+  expect not [(3.8, 3.9), (2.9, 3.1), (4.1, 3.9)].any(((a, b)) => outline.juts_in_between(a, b))
+}

@@ -1,0 +1,78 @@
+import ./network { Edge }
+import ./polygon { point }
+import ./samples { outline_of, rectangle, scene_of }
+import ./start
+
+fn guess(outline: Outline, centers: [(F64, F64)]) -> Foam {
+  start.first_guess(scene_of(outline, centers), 0) else panic("there's no first guess")
+}
+
+// Gives a straight wall a new length by moving its end, which can't be on the outline.
+fn shorten(edit foam: Foam, dart: Int, length: F64) {
+  (from, to) = (foam.network.start(dart), foam.network.end(dart))
+  expect foam.places[to].station is none
+  foam.places[to].at = foam.places[from].at + foam.wall(dart).heading() * length
+}
+
+test "a wall is due below 1% of the width of the smallest bubble at its sides and ends" {
+  before = guess(rectangle(2.0, 2.0), [(0.7, 1.0), (1.3, 1.0), (1.0, 0.1), (1.0, 1.9)])
+  var areas = [100.0; 4]
+  smallest = each(0..4)
+  areas[smallest] = 4.0
+  var tried = 0
+  for dart in 0..2 * before.network.edge_count() {
+    if before.places[before.network.end(dart)].station is not none { continue }
+    limit = if before.bubbles_around(dart).has(smallest) { 0.02 } else { 0.1 }
+    for (share, is_due) in [(0.999, true), (1.001, false)] {
+      var foam = copy before
+      shorten(edit foam, dart, limit * share)
+      expect foam.has_vanished(dart, areas) == is_due
+    }
+
+    tried += 1
+  }
+
+  expect tried == 6  // The middle wall both ways, and the four that end on the outline.
+}
+
+test "a wall from outline to outline isn't due, however short" {
+  foam = guess(rectangle(1000.0, 0.001), [(250.0, 0.0005), (750.0, 0.0005)])
+  expect foam.network.is_wall(0) and foam.is_short(0, [0.5, 0.5])
+  expect not foam.has_vanished(0, [0.5, 0.5])
+}
+
+// Three bubbles in an outline whose bottom runs from (0, 0) to (9, 0). Two walls rise from there to
+// either side of the point (4.5, 1), which is at the station `tip`. Edge 0 is the gap between them.
+fn spreading(outline: Outline, tip: F64, gap: F64, degrees: F64) -> Foam {
+  reach = (degrees / 2.0).to_radians().tan()
+  rows = [
+    (2, 3, 1, outside),
+    (3, 0, 0, outside),
+    (0, 1, 1, outside),
+    (1, 2, 2, outside),
+    (0, 3, 0, 1),
+    (1, 2, 1, 2),
+  ]
+  edges = rows.map(((from, to, left, right)) => Edge { from, to, left, right })
+  stations = [4.5 - reach, 4.5 + reach, tip - gap / 2.0, tip + gap / 2.0]
+  foam = Foam {
+    outline: Frozen.of(outline),
+    network: Network.of(edges, 3) else panic("the sample is well formed"),
+    places: stations.map(station => Place.on(outline, station)),
+    bulges: List.filled(6, 0.0),
+  }
+
+  expect foam.is_sound() and (outline.point_at(tip) - point(4.5, 1.0)).length() < 1e-12
+  foam
+}
+
+test "a short contact is spared only if its walls spread widely from a notch" {
+  notched =
+    outline_of([(0.0, 0.0), (9.0, 0.0), (9.0, 5.0), (7.5, 5.0), (4.5, 1.0), (1.5, 5.0), (0.0, 5.0)])
+  (dart, areas) = (each(0, 1), [1.0; 3])
+  expect not spreading(notched, 20.5, 1e-4, 114.0).has_vanished(dart, areas)
+  expect spreading(notched, 20.5, 1e-4, 113.0).has_vanished(dart, areas)
+  expect spreading(rectangle(9.0, 1.0), 14.5, 1e-4, 114.0).has_vanished(dart, areas)
+  expect spreading(rectangle(9.0, 1.0), 14.5, 0.0099, 30.0).has_vanished(dart, areas)
+  expect not spreading(rectangle(9.0, 1.0), 14.5, 0.0101, 30.0).has_vanished(dart, areas)
+}
