@@ -1,7 +1,7 @@
 // A network of walls with its geometry: where each junction is, and how far each wall bulges.
 import ./arc { Arc }
 import ./due
-import ./network { Network, outside, twin }
+import ./network { Network, is_unsplit, outside, twin }
 import ./outline { Outline }
 import ./polygon { Point }
 
@@ -36,7 +36,7 @@ pub spec fn arc_of(foam: Foam, dart: Int) -> Arc? {
 }
 
 pub fn Foam.wall(self, dart: Int) -> Arc {
-  claim arc_of(self, dart) is some(arc) and identical(result, arc)
+  claim arc_of(self, dart) is some(wall) and identical(result, wall)
 
   bulge = @bulges[dart / 2]
   Arc {
@@ -126,16 +126,12 @@ pub fn Foam.is_whole(self, bubble: Int) -> Bool { @encloses(@network.border(bubb
 // Whether the bubbles tile the outline. If each one is whole, none can overlap another: their
 // borders add up to the outline, so they wind once in all around any point inside it.
 pub fn Foam.is_sound(self) -> Bool {
-  var traced = 0
-  for bubble in 0..@network.bubble_count() {
-    if not @is_whole(bubble) { return false }
-    traced += @network.border(bubble).size
+  claim if result { is_unsplit(@network) }
+  claim if result {
+    every bubble in 0..@network.bubble_count() { arc.encloses_one_piece(@border(bubble)) }
   }
 
-  // A dart that wasn't reached would belong to a second piece of some bubble.
-  var inner = 0
-  for dart in 0..2 * @network.edge_count() { inner += Int(@network.left(dart) != outside) }
-  traced == inner
+  @network.has_no_strays() and every bubble in 0..@network.bubble_count() { @is_whole(bubble) }
 }
 
 // The bubbles on an edge's two sides and at its two ends.

@@ -166,17 +166,93 @@ pub proof fn Network.turns_around(self, dart: Int) {
 
 // The darts around the region on a dart's left, starting with that one.
 pub fn Network.loop_from(self, first: Int) -> List<Int> {
+  require @has(first)
+  claim never panics
+  claim terminates
+  claim is_loop(self, result, @left(first)) and result[0] == first
+
   var around: List<Int> = [first], dart = @next(first)
+  proof @next_goes_around(first)
   while dart != first {
+    invariant is_walk(self, around, @left(first)) and around[0] == first
+    invariant dart == @next(around[around.size - 1])
+    invariant around.size <= @darts.size
+    decreases @darts.size - around.size
+
+    proof @next_goes_around(around[around.size - 1])
+    prove every i in 1..around.size { around[i] != dart } by { @next_goes_around(around[i - 1]) }
     around.push(dart)
+    proof pigeonhole_in_range(around, d => d, 0, @darts.size)
     dart = @next(dart)
   }
 
   around
 }
 
+// Each dart has the region on its left and follows the one before, and none comes twice.
+pub spec fn is_walk(network: Network, darts: [Int], region: Int) -> Bool {
+  darts.size > 0
+    and darts.all_distinct(dart => dart)
+    and every dart in darts { network.has(dart) and network.left(dart) == region }
+    and every i in 1..darts.size { darts[i] == network.next(darts[i - 1]) }
+}
+
+pub spec fn is_loop(network: Network, darts: [Int], region: Int) -> Bool {
+  is_walk(network, darts, region) and network.next(darts[darts.size - 1]) == darts[0]
+}
+
+// The next dart goes on from this one's end, beside the same region, and leads back only to it.
+proof fn Network.next_goes_around(self, dart: Int) {
+  require @has(dart)
+  claim @has(@next(dart))
+    and @start(@next(dart)) == @end(dart)
+    and @left(@next(dart)) == @left(dart)
+  claim twin(@turn(@next(dart))) == dart
+}
+
 // The darts around a bubble, counterclockwise.
-pub fn Network.border(self, bubble: Int) -> List<Int> { @loop_from(@entries[bubble]) }
+pub fn Network.border(self, bubble: Int) -> List<Int> {
+  require 0 <= bubble < @bubble_count()
+  claim never panics
+  claim terminates
+  claim is_loop(self, result, bubble)
+
+  @loop_from(@entries[bubble])
+}
+
+// No bubble has a second piece or a hole, since its one border has every dart that's beside it.
+pub spec fn is_unsplit(network: Network) -> Bool {
+  every dart in 0..2 * network.edge_count() {
+    network.left(dart) == outside or network.border(network.left(dart)).has(dart)
+  }
+}
+
+pub fn Network.has_no_strays(self) -> Bool {
+  claim result == is_unsplit(self)
+
+  var is_traced = List.filled(@darts.size, false)
+  for bubble in 0..@bubble_count() {
+    invariant is_traced.size == @darts.size
+    invariant every dart in 0..@darts.size {
+      is_traced[dart] == (0 <= @left(dart) < bubble and @border(@left(dart)).has(dart))
+    }
+
+    border = @border(bubble)
+    spec before = is_traced
+    for at, dart in border {
+      invariant is_traced.size == @darts.size
+      invariant every d in 0..@darts.size { is_traced[d] == (before[d] or border[..at].has(d)) }
+
+      is_traced[dart] = true
+    }
+
+    prove every d in 0..@darts.size {
+      is_traced[d] == if @left(d) == bubble { border.has(d) } else { before[d] }
+    }
+  }
+
+  every dart in 0..@darts.size { @left(dart) == outside or is_traced[dart] }
+}
 
 // A swap would put the regions at the edge's two ends on its two sides, so they have to differ.
 pub fn Network.can_swap(self, dart: Int) -> Bool { @behind(dart) != @behind(twin(dart)) }

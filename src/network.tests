@@ -66,3 +66,16 @@ test "after any swaps, each bubble is still in one piece" (choices: List<u8>) {
     }
   }
 }
+
+test "a bubble in two pieces is noticed" {
+  expect four().has_no_strays()
+
+  // The bubbles on the left and right don't touch, so they can be given one name.
+  edges = four_edges().map(edge => Edge {
+    ..edge,
+    left: if edge.left == 3 { 1 } else { edge.left },
+    right: if edge.right == 3 { 1 } else { edge.right },
+  })
+
+  expect not (Network.of(edges, 3) else panic("its edges agree")).has_no_strays()
+}
