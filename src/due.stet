@@ -3,6 +3,10 @@
 import ./foam { Foam, arc_of, stretch_of }
 import ./network { Network, is_on_outline, meets, outside, twin }
 
+pub spec fn none_is_due(foam: Foam, areas: [F64]) -> Bool {
+  every edge in 0..foam.network.edge_count() { not is_due(foam, 2 * edge, areas) }
+}
+
 pub spec fn is_due(foam: Foam, dart: Int, areas: [F64]) -> Bool {
   foam.network.has(dart)
     and is_tiny(foam, dart, areas)

@@ -40,6 +40,10 @@ pub fn expect_tiling(scene: Scene, layout: Layout) {
     expect walls.size == if sides_through(scene, walls[0].from).is_empty() { 3 } else { 1 }
   }
 
+  for junction in layout.junctions {
+    expect junction.is_on_outline == not sides_through(scene, junction.at).is_empty()
+  }
+
   for spot in traced(layout.walls.map(wall => wall.arc)) {
     expect polygon.contains(scene.outline.corners, spot)
       or not sides_through(scene, spot).is_empty()

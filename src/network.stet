@@ -3,6 +3,7 @@
 // The land beyond the outline counts as one more region, and each stretch of outline between two
 // walls as one more edge. Every junction then has three edges, and one kind of swap covers them
 // all. Edge e is a pair of darts, 2e and 2e + 1, which run along it in opposite directions.
+part proofs/network
 
 // A region is a bubble's index, or this.
 pub const outside = -1
@@ -144,26 +145,6 @@ pub spec fn is_on_outline(network: Network, junction: Int) -> Bool {
   meets(network, junction, outside)
 }
 
-// Turning from a dart visits the three at its junction, with one region between each two.
-pub proof fn Network.turns_around(self, dart: Int) {
-  require @has(dart)
-
-  spec second = @turn(dart)
-  spec third = @turn(second)
-
-  claim @has(second) and @has(third) and second != dart and third != dart and second != third
-  claim @start(second) == @start(dart) and @start(third) == @start(dart)
-  claim @right(second) == @left(dart)
-    and @right(third) == @left(second)
-    and @right(dart) == @left(third)
-  claim @left(dart) != @left(second)
-    and @left(second) != @left(third)
-    and @left(third) != @left(dart)
-  claim every other in 0..2 * @edge_count() {
-    if @start(other) == @start(dart) { other == dart or other == second or other == third }
-  }
-}
-
 // The darts around the region on a dart's left, starting with that one.
 pub fn Network.loop_from(self, first: Int) -> List<Int> {
   require @has(first)
@@ -199,15 +180,6 @@ pub spec fn is_walk(network: Network, darts: [Int], region: Int) -> Bool {
 
 pub spec fn is_loop(network: Network, darts: [Int], region: Int) -> Bool {
   is_walk(network, darts, region) and network.next(darts[darts.size - 1]) == darts[0]
-}
-
-// The next dart goes on from this one's end, beside the same region, and leads back only to it.
-proof fn Network.next_goes_around(self, dart: Int) {
-  require @has(dart)
-  claim @has(@next(dart))
-    and @start(@next(dart)) == @end(dart)
-    and @left(@next(dart)) == @left(dart)
-  claim twin(@turn(@next(dart))) == dart
 }
 
 // The darts around a bubble, counterclockwise.
