@@ -90,10 +90,26 @@ pub fn Foam.wall_length(self) -> F64 {
   total
 }
 
+// A wall's arc, or the straight pieces of a stretch of outline.
+pub spec fn arcs_along(foam: Foam, dart: Int) -> List<Arc> {
+  if stretch_of(foam, dart) is some((from, to)) {
+    return known_path(foam.outline, from, to) else []
+  }
+
+  if arc_of(foam, dart) is some(wall) { [wall] } else { [] }
+}
+
+// To a proof, this is none if the path is too long to build, so it always has a value.
+fn known_path(outline: Outline, from: F64, to: F64) -> List<Arc>? { outline.path(from, to) }
+
 // The arcs along a loop of darts that has a bubble on its left.
 pub fn Foam.trace(self, darts: [Int]) -> List<Arc> {
+  claim identical(result, darts.flat_map(dart => arcs_along(self, dart)))
+
   var arcs = List<Arc>()
-  for dart in darts {
+  for at, dart in darts {
+    invariant identical(arcs, darts[..at].flat_map(done => arcs_along(self, done)))
+
     if @network.is_wall(dart) {
       arcs.push(@wall(dart))
     } else {

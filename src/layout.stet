@@ -1,8 +1,10 @@
 // A foam as the artist gets it: plain shapes, with none of the solver's bookkeeping.
+part proofs/layout
+
 import ./arc { Arc }
 import ./due
-import ./foam { Foam, arc_of }
-import ./network { is_on_outline, outside }
+import ./foam { Foam, arc_of, arcs_along }
+import ./network { adjoins, is_on_outline, is_unsplit, outside }
 import ./outline { Outline }
 import ./polygon { Point }
 
@@ -22,6 +24,8 @@ pub type Layout {
   pub readonly swaps_due: List<(Int, Int)>,
 }
   claim meet_in_threes(@walls, @junctions)
+  claim neighbors_share_walls(@cells, @walls)
+  claim borders_follow_walls(@cells, @walls)
 
 // Each wall ends exactly on two junctions. Three walls end on each junction, or one if it's on the
 // outline.
@@ -37,6 +41,59 @@ pub spec fn meet_in_threes(walls: [Wall], junctions: [Junction]) -> Bool {
       walls.count(wall => wall.from == j or wall.to == j)
         == if junction.is_on_outline { 1 } else { 3 }
     }
+}
+
+// A bubble's neighbors are just those that it shares a wall with, each once and in order.
+pub spec fn neighbors_share_walls(cells: [Cell], walls: [Wall]) -> Bool {
+  every bubble, cell in cells {
+    (every i in 1..cell.neighbors.size { cell.neighbors[i - 1] < cell.neighbors[i] })
+      and every other: Int {
+        cell.neighbors.has(other) == any wall in walls { separates(wall, bubble, other) }
+      }
+  }
+}
+
+spec fn separates(wall: Wall, bubble: Int, other: Int) -> Bool {
+  (wall.left == bubble and wall.right == other) or (wall.left == other and wall.right == bubble)
+}
+
+// Each wall is part of the shapes of the two bubbles that it names.
+pub spec fn borders_follow_walls(cells: [Cell], walls: [Wall]) -> Bool {
+  every wall in walls {
+    wall.left != wall.right
+      and cells.get(wall.left) is some(left)
+      and has_side(left.border, wall.arc)
+      and cells.get(wall.right) is some(right)
+      and has_side(right.border, wall.arc.reversed())
+  }
+}
+
+spec fn has_side(border: [Arc], arc: Arc) -> Bool {
+  any side in border { identical(side, arc) }
+}
+
+// Whether a cell is this bubble's, with the arcs all around its border.
+pub spec fn is_cell_of(foam: Foam, bubble: Int, cell: Cell) -> Bool {
+  0 <= bubble < foam.network.bubble_count()
+    and identical(cell.border, foam.network.border(bubble).flat_map(dart => arcs_along(foam, dart)))
+    and cell.touches_outline == adjoins(foam.network, bubble, outside)
+    and (every i in 1..cell.neighbors.size { cell.neighbors[i - 1] < cell.neighbors[i] })
+    and every other: Int {
+      cell.neighbors.has(other) == (other != outside and adjoins(foam.network, bubble, other))
+    }
+}
+
+fn cell_of(foam: Foam, bubble: Int, pressure: F64) -> Cell {
+  proved require is_unsplit(foam.network)
+  claim is_cell_of(foam, bubble, result) and identical(result.pressure, pressure)
+
+  beyond = foam.network.beyond(bubble)
+  Cell {
+    border: foam.border(bubble),
+    pressure,
+    neighbors: beyond.filter(region => region != outside),
+    touches_outline: beyond.has(outside),
+  }
 }
 
 // Whether a wall is the one along this dart.
@@ -128,7 +185,13 @@ fn swaps_due_in(foam: Foam, areas: [F64]) -> List<(Int, Int)> {
 
 // Only differences of pressure mean anything, so the lowest is called 0.
 pub fn Layout.of(foam: Foam, areas: [F64], pressures: [F64]) -> Layout {
+  proved require is_unsplit(foam.network)
   claim result.cells.size == foam.network.bubble_count()
+  claim every bubble, cell in result.cells { is_cell_of(foam, bubble, cell) }
+  claim every bubble, cell in result.cells {
+    pressures.min() is some(least) and identical(cell.pressure, pressures[bubble] - least)
+  }
+
   claim are_walls_of(foam, result.walls)
   claim result.junctions.size == foam.network.junction_count()
   claim every j, junction in result.junctions {
@@ -138,18 +201,12 @@ pub fn Layout.of(foam: Foam, areas: [F64], pressures: [F64]) -> Layout {
   claim result.swaps_due.is_empty() == due.none_is_due(foam, areas)
 
   lowest = pressures.min() else panic("a foam has bubbles")
-  cells = List.filled_by(foam.network.bubble_count(), bubble => {
-    var beyond = foam.network.border(bubble).map(dart => foam.network.right(dart)).sorted()
-    beyond.dedup()
-    Cell {
-      border: foam.border(bubble),
-      pressure: pressures[bubble] - lowest,
-      neighbors: beyond.filter(region => region != outside),
-      touches_outline: beyond.has(outside),
-    }
-  })
-
+  cells = List.filled_by(
+    foam.network.bubble_count(),
+    bubble => cell_of(foam, bubble, pressures[bubble] - lowest),
+  )
   walls = walls_of(foam)
+  proof cells_match_walls(foam, cells, walls)
   junctions = List.filled_by(foam.network.junction_count(), j => junction_of(foam, j))
   prove every j in 0..junctions.size {
     network.walls_at(foam.network, j, foam.network.edge_count())

@@ -199,6 +199,13 @@ pub spec fn is_unsplit(network: Network) -> Bool {
   }
 }
 
+// Whether some edge has these regions on its two sides.
+pub spec fn adjoins(network: Network, region: Int, other: Int) -> Bool {
+  any dart in 0..2 * network.edge_count() {
+    network.left(dart) == region and network.right(dart) == other
+  }
+}
+
 pub fn Network.has_no_strays(self) -> Bool {
   claim result == is_unsplit(self)
 
@@ -224,6 +231,29 @@ pub fn Network.has_no_strays(self) -> Bool {
   }
 
   every dart in 0..@darts.size { @left(dart) == outside or is_traced[dart] }
+}
+
+// The regions across a bubble's border, in order and without repeats.
+pub fn Network.beyond(self, bubble: Int) -> List<Int> {
+  require 0 <= bubble < @bubble_count()
+  proved require is_unsplit(self)
+  claim every other: Int { result.has(other) == adjoins(self, bubble, other) }
+  claim every i in 1..result.size { result[i - 1] < result[i] }
+
+  var regions = @border(bubble).map(dart => @right(dart)).sorted()
+  regions.dedup()
+  spec darts = @border(bubble)
+  prove every dart in darts { regions.has(@right(dart)) }
+  prove every dart in 0..2 * @edge_count() {
+    if @left(dart) == bubble { darts.has(dart) and regions.has(@right(dart)) }
+  }
+
+  prove every other in regions {
+    any dart in darts { @right(dart) == other }
+  }
+
+  prove every other in regions { adjoins(self, bubble, other) }
+  regions
 }
 
 // A swap would put the regions at the edge's two ends on its two sides, so they have to differ.
