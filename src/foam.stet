@@ -26,6 +26,15 @@ pub data Foam {
   bulges: List<F64>,    // There's one for each edge's even dart. A stretch of outline's is unused.
 }
 
+// Whether a foam has this many bubbles in this outline, however they're arranged.
+pub spec fn holds(foam: Foam, bubble_count: Int, outline: Outline) -> Bool {
+  foam.network.bubble_count() == bubble_count and identical(foam.outline.corners, outline.corners)
+}
+
+pub spec fn keeps_bubbles(before: Foam, after: Foam) -> Bool {
+  holds(after, before.network.bubble_count(), before.outline)
+}
+
 // The arc from a dart's start to its end. Claims use this, since it can't panic.
 pub spec fn arc_of(foam: Foam, dart: Int) -> Arc? {
   if not foam.network.has(dart) { return none }

@@ -183,22 +183,25 @@ fn swaps_due_in(foam: Foam, areas: [F64]) -> List<(Int, Int)> {
   sides
 }
 
+// Whether a layout has all of a foam's bubbles, walls and junctions, and nothing else.
+pub spec fn shows(layout: Layout, foam: Foam) -> Bool {
+  layout.cells.size == foam.network.bubble_count()
+    and layout.junctions.size == foam.network.junction_count()
+    and are_walls_of(foam, layout.walls)
+    and (every bubble, cell in layout.cells { is_cell_of(foam, bubble, cell) })
+    and every j, junction in layout.junctions {
+      junction.is_on_outline == is_on_outline(foam.network, j)
+    }
+}
+
 // Only differences of pressure mean anything, so the lowest is called 0.
 pub fn Layout.of(foam: Foam, areas: [F64], pressures: [F64]) -> Layout {
   proved require is_unsplit(foam.network)
-  claim result.cells.size == foam.network.bubble_count()
-  claim every bubble, cell in result.cells { is_cell_of(foam, bubble, cell) }
+  claim shows(result, foam)
+  claim result.swaps_due.is_empty() == due.none_is_due(foam, areas)
   claim every bubble, cell in result.cells {
     pressures.min() is some(least) and identical(cell.pressure, pressures[bubble] - least)
   }
-
-  claim are_walls_of(foam, result.walls)
-  claim result.junctions.size == foam.network.junction_count()
-  claim every j, junction in result.junctions {
-    junction.is_on_outline == is_on_outline(foam.network, j)
-  }
-
-  claim result.swaps_due.is_empty() == due.none_is_due(foam, areas)
 
   lowest = pressures.min() else panic("a foam has bubbles")
   cells = List.filled_by(

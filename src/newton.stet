@@ -251,6 +251,8 @@ pub fn Step.slide(self, foam: Foam, junction: Int) -> F64 {
 }
 
 pub fn Equations.moved(self, foam: Foam, step: Step) -> Foam {
+  claim identical(result.network, foam.network) and identical(result.outline, foam.outline)
+
   var moved = copy foam
   for edge, edit bulge in moved.bulges { bulge += step.bulge_change(edge) }
   for junction, edit place in moved.places {

@@ -1,5 +1,5 @@
 // Shortens a foam's walls by damped Newton steps, while it holds the goal.
-import ./foam { Foam }
+import ./foam { Foam, keeps_bubbles }
 import ./goal { Goal }
 import ./newton { Equations, Step }
 import ./scene { Scene }
@@ -35,6 +35,8 @@ type Relaxation {
 
 // The foam has to be sound, and it stays so.
 pub fn relax(scene: Scene, take foam: Foam) -> Relaxed {
+  claim keeps_bubbles(old foam, result.foam)
+
   goal = Goal(scene)
   var state = Relaxation {
     multipliers: List.filled(goal.hold_count(), 0.0),
@@ -70,6 +72,8 @@ fn Progress.note(edit self, error: F64, merit: F64) {
 
 // Returns whether the foam came to rest.
 fn Relaxation.run(edit self, tolerance: F64) -> Bool {
+  claim keeps_bubbles(old @foam, @foam)
+
   smallest = @goal.areas.min() else panic("a foam has bubbles")
   var progress = Progress { least_gain: least_gain_share * smallest.sqrt() }
   while progress.idle_steps < patience and progress.steps < most_steps {
@@ -94,6 +98,8 @@ fn Relaxation.run(edit self, tolerance: F64) -> Bool {
 
 // Returns whether any edge was swapped.
 fn Relaxation.swap_vanished(edit self, is_ready: fn(Int) -> Bool) -> Bool {
+  claim keeps_bubbles(old @foam, @foam)
+
   before = @swaps
   for edge in 0..@cautions.size {
     if is_ready(edge)
@@ -114,6 +120,8 @@ fn Relaxation.is_stable(self, equations: Equations) -> Bool {
 
 // Takes one step, or learns to be more careful next time. Returns false if no care would help.
 fn Relaxation.advance(edit self, equations: Equations) -> Bool {
+  claim keeps_bubbles(old @foam, @foam)
+
   factors = @factor(equations) else return false
   step = equations.solve(factors)
   var share = @trusted_share(equations, step)
@@ -212,6 +220,8 @@ fn Relaxation.corrected(
   whole_step: Step,
   share: F64,
 ) -> (Foam, List<F64>) {
+  claim keeps_bubbles(@foam, result.0)
+
   forecast = equations.forecast(@foam, @goal, whole_step, share)
   var step = whole_step.scaled(share)
   var foam = equations.moved(@foam, step), errors = @goal.errors(foam)

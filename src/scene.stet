@@ -81,3 +81,10 @@ pub fn Scene.filling_areas(self) -> List<F64> {
   scale = @outline.area() / @bubbles.sum(bubble => bubble.area)
   @bubbles.map(bubble => bubble.area * scale)
 }
+
+// Whether these are the names of these bubbles, in the same order.
+pub spec fn are_names_of(scene: Scene, bubbles: [Int], names: [Text]) -> Bool {
+  names.size == bubbles.size and every i, index in bubbles {
+    scene.bubbles.get(index) is some(bubble) and names[i] == bubble.name
+  }
+}

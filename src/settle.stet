@@ -1,5 +1,7 @@
 // Takes a scene all the way to a foam and a verdict on it.
-import ./layout { Layout }
+import ./due
+import ./foam { Foam, holds }
+import ./layout { Layout, shows }
 import ./relax
 import ./scene { Scene }
 import ./start
@@ -7,13 +9,25 @@ import ./verdict { Verdict, holds_areas, holds_pins }
 
 pub const default_attempts = 20
 
-pub data Outcome { layout: Layout, verdict: Verdict, swaps: Int = 0 }
+pub data Outcome {
+  layout: Layout,
+  verdict: Verdict,
+  swaps: Int = 0,
+  foam: ProofOnly<Foam?> = proof_only(none),  // What was laid out. A lone bubble has none.
+}
 
 // Relaxing can jam, as when a wall presses on a corner and would cut a bubble in two. So this
 // starts again until a foam settles, or else returns the one that came closest. It returns none if
 // it found no way to divide the outline among the bubbles.
 pub fn settle(scene: Scene, attempts: Int = default_attempts) -> Outcome? {
   claim if result is some(outcome) { is_honest(scene, outcome) }
+
+  // No foam is laid out until it's been checked, or judged to be at rest unless it came to rest.
+  claim before Layout.of(foam, _, _) { foam.is_sound() }
+  claim before verdict.judge(_, _, is_at_rest) {
+    scene.bubbles.size == 1
+      or (last relax.relax returned relaxed and is_at_rest == relaxed.is_at_rest)
+  }
 
   if scene.bubbles.size == 1 {
     layout = Layout.of_one_bubble(scene.outline)
@@ -22,6 +36,8 @@ pub fn settle(scene: Scene, attempts: Int = default_attempts) -> Outcome? {
 
   var best: Outcome? = none
   for attempt in 0..attempts {
+    invariant if best is some(earlier) { is_honest(scene, earlier) }
+
     relaxed = relax.relax(scene, start.first_guess(scene, attempt) else continue)
     if not relaxed.foam.is_sound() { panic("relaxing keeps a foam sound") }
     layout = Layout.of(relaxed.foam, scene.filling_areas(), relaxed.pressures)
@@ -29,6 +45,7 @@ pub fn settle(scene: Scene, attempts: Int = default_attempts) -> Outcome? {
       layout,
       verdict: verdict.judge(scene, layout, relaxed.is_at_rest),
       swaps: relaxed.swaps,
+      foam: proof_only(relaxed.foam),
     }
 
     if outcome.verdict.is_settled() { return outcome }
@@ -39,14 +56,20 @@ pub fn settle(scene: Scene, attempts: Int = default_attempts) -> Outcome? {
   best
 }
 
-// There's a shape for each bubble, and the foam is called settled only if it is.
-spec fn is_honest(scene: Scene, outcome: Outcome) -> Bool {
-  outcome.layout.cells.size == scene.bubbles.size
-    and if outcome.verdict.is_settled() {
-      holds_areas(scene, outcome.layout)
-        and holds_pins(scene, outcome.layout)
-        and outcome.layout.swaps_due.is_empty()
-    } else {
-      true
-    }
+// There's a shape for each bubble, taken from one foam, which is called settled only if it is.
+pub spec fn is_honest(scene: Scene, outcome: Outcome) -> Bool {
+  layout = outcome.layout
+  if layout.cells.size != scene.bubbles.size { return false }
+  is_settled = outcome.verdict.is_settled()
+  if is_settled
+      and not (holds_areas(scene, layout)
+        and holds_pins(scene, layout)
+        and layout.swaps_due.is_empty()) {
+    return false
+  }
+
+  some(foam) = outcome.foam else return scene.bubbles.size == 1 and layout.walls.is_empty()
+  shows(layout, foam)
+    and holds(foam, scene.bubbles.size, scene.outline)
+    and (not is_settled or due.none_is_due(foam, scene.filling_areas()))
 }

@@ -1,7 +1,7 @@
 // Makes the foam that relaxing starts from, out of a power diagram of the artist's centers.
 import random
 import ./arc
-import ./foam { Foam, Place }
+import ./foam { Foam, Place, holds }
 import ./network { Edge, Network, outside }
 import ./outline { Outline }
 import ./polygon { Point, point }
@@ -32,6 +32,7 @@ const most_shake_share = 0.4
 // Returns none if the diagram isn't a sound foam. Each attempt gives a different one.
 pub fn first_guess(scene: Scene, attempt: Int) -> Foam? {
   require scene.bubbles.size >= 2
+  claim if result is some(foam) { holds(foam, scene.bubbles.size, scene.outline) }
 
   sketch = Sketch.of(scene.outline, choose_sites(scene, attempt))
   foam = try without_strays(sketch, Frozen.of(scene.outline), scene.bubbles.size)
@@ -161,6 +162,8 @@ fn crossings(outline: Outline, from: Point, to: Point) -> List<F64> {
 
 // Joins the walls' ends along the outline. Returns none if they don't make a network.
 fn Sketch.foam(self, outline: Frozen<Outline>, bubble_count: Size) -> Foam? {
+  claim if result is some(made) { holds(made, bubble_count, outline) }
+
   var ends = List<(F64, Int, Int)>()  // Each has a station, a junction and the bubble after it.
   for wall in @walls {
     if @places[wall.from].station is some(station) { ends.push((station, wall.from, wall.right)) }
@@ -200,6 +203,8 @@ fn strays(foam: Foam) -> List<List<Int>> {
 // A cell that reaches across a notch in the outline comes out in pieces. This gives each stray
 // piece to a neighbor, and leaves the areas for relaxing to mend.
 fn without_strays(take sketch: Sketch, outline: Frozen<Outline>, bubble_count: Size) -> Foam? {
+  claim if result is some(made) { holds(made, bubble_count, outline) }
+
   loop {
     foam = try sketch.foam(outline, bubble_count)
     left_over = strays(foam)

@@ -22,7 +22,7 @@ pub fn Verdict.badness(self) -> (Int, Bool, Int) {
 }
 
 pub fn judge(scene: Scene, layout: Layout, is_at_rest: Bool) -> Verdict {
-  require layout.cells.size == scene.bubbles.size
+  proved require layout.cells.size == scene.bubbles.size
 
   claim result.is_settled()
     == (is_at_rest
