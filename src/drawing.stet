@@ -1,9 +1,8 @@
 // Draws a foam as SVG, in the artist's own coordinates.
 import markup
 import ./arc { Arc }
-import ./layout { Cell }
 import ./polygon { Point }
-import ./scene { Scene }
+import ./scene { Scene, are_names_of }
 import ./settle { Outcome }
 
 const longer_side_pixels = 1000.0
@@ -14,6 +13,62 @@ const largest_curve_bulge = 0.3
 
 const low_pressure_color = [214.0, 238.0, 248.0]
 const high_pressure_color = [246.0, 178.0, 208.0]
+
+// All that a drawing says about a foam, before it's written as SVG.
+pub type Drawing {
+  pub readonly title: Text,
+  pub readonly ink: Text,
+  pub readonly shapes: List<Shape>,
+  pub readonly walls: List<Arc>,
+}
+
+pub data Shape {
+  name: Text,
+  is_pinned: Bool,
+  pressure: F64,
+  neighbors: List<Text>,
+  border: List<Arc>,
+}
+
+pub fn Drawing.of(scene: Scene, outcome: Outcome) -> Drawing {
+  proved require outcome.layout.cells.size == scene.bubbles.size
+  claim depicts(result, scene, outcome)
+
+  is_settled = outcome.verdict.is_settled()
+  Drawing {
+    title: if is_settled { "Settled foam" } else { "Foam that did not settle" },
+    ink: if is_settled { "#27506b" } else { "#c62828" },
+    shapes: List.filled_by(scene.bubbles.size, i => {
+      cell = outcome.layout.cells[i]
+      Shape {
+        name: scene.bubbles[i].name,
+        is_pinned: scene.bubbles[i].is_pinned,
+        pressure: cell.pressure,
+        neighbors: cell.neighbors.map(neighbor => scene.bubbles[neighbor].name),
+        border: cell.border,
+      }
+    }),
+    walls: outcome.layout.walls.map(wall => wall.arc),
+  }
+}
+
+// A foam is titled as settled, or else drawn in red, by its verdict. Every wall is drawn, and each
+// bubble has its own shape and captions.
+pub spec fn depicts(drawing: Drawing, scene: Scene, outcome: Outcome) -> Bool {
+  layout = outcome.layout
+  (drawing.title == "Settled foam") == outcome.verdict.is_settled()
+    and (drawing.ink == "#c62828") != outcome.verdict.is_settled()
+    and identical(drawing.walls, layout.walls.map(wall => wall.arc))
+    and drawing.shapes.size == scene.bubbles.size
+    and drawing.shapes.size == layout.cells.size
+    and every i, shape in drawing.shapes {
+      shape.name == scene.bubbles[i].name
+        and shape.is_pinned == scene.bubbles[i].is_pinned
+        and identical(shape.border, layout.cells[i].border)
+        and identical(shape.pressure, layout.cells[i].pressure)
+        and are_names_of(scene, layout.cells[i].neighbors, shape.neighbors)
+    }
+}
 
 // Writes coordinates to a fixed number of decimal places.
 data Pen { places: Int }
@@ -68,68 +123,68 @@ fn color(share: F64) -> Text {
 }
 
 // A bubble's name, pressure and neighbors.
-fn captions(scene: Scene, index: Int, cell: Cell) -> [Text; 3] {
+fn captions(scene: Scene, shape: Shape) -> [Text; 3] {
   // Pressures are about one over a bubble's width, so this shows three digits or so.
   typical_width = (scene.outline.area() / F64(scene.bubbles.size)).sqrt()
   places = (3.0 + typical_width.log10()).round().to_int_clamped(0, 100)
-  names = cell.neighbors.map(neighbor => scene.bubbles[neighbor].name)
   [
-    scene.bubbles[index].name + if scene.bubbles[index].is_pinned { " (pinned)" } else { "" },
-    "pressure {trimmed(cell.pressure, places)}",
-    if names.is_empty() { "no neighbors" } else { "next to {names.join(", ")}" },
+    shape.name + if shape.is_pinned { " (pinned)" } else { "" },
+    "pressure {trimmed(shape.pressure, places)}",
+    if shape.neighbors.is_empty() {
+      "no neighbors"
+    } else {
+      "next to {shape.neighbors.join(", ")}"
+    },
   ]
 }
 
 // A label is laid out for a bubble 100 units wide, and then scaled to its own.
-fn label(pen: Pen, cell: Cell, captions: [Text; 3]) -> Html {
+fn label(pen: Pen, border: [Arc], captions: [Text; 3]) -> Html {
   var lines = List<Html>()
   for i, (y, size) in [(-6, 20.0), (9, 10.0), (20, 7.0)] {
     fitted = trimmed(min(size, 150.0 / F64(captions[i].char_count())), 2)
     lines.push("<text y='{y}' font-size='{fitted}'>{captions[i]}</text>")
   }
 
-  center = pen.point(arc.center(cell.border))
-  scale = pen.number(arc.area(cell.border).sqrt() / 100.0)
+  center = pen.point(arc.center(border))
+  scale = pen.number(arc.area(border).sqrt() / 100.0)
   "<g transform='translate({center}) scale({scale})'>{lines}</g>\n"
 }
 
-pub fn svg(scene: Scene, outcome: Outcome) -> Text {
+pub fn Drawing.svg(self, scene: Scene) -> Text {
   pen = Pen.for_scene(scene)
-  cells = outcome.layout.cells
-  line_width = (scene.outline.area() / F64(cells.size)).sqrt() / 70.0
+  line_width = (scene.outline.area() / F64(@shapes.size)).sqrt() / 70.0
 
   // Differences that are far below a bubble's own curvature shouldn't fill the range of colors.
   top_pressure =
-    max(cells.map(cell => cell.pressure).max() else 0.0, 1.0 / scene.outline.area().sqrt())
+    max(@shapes.map(shape => shape.pressure).max() else 0.0, 1.0 / scene.outline.area().sqrt())
   var bubbles = List<Html>(), labels = List<Html>()
-  for i, cell in cells {
-    lines = captions(scene, i, cell)
-    fill = color(cell.pressure / top_pressure)
+  for i, shape in @shapes {
+    lines = captions(scene, shape)
+    fill = color(shape.pressure / top_pressure)
     bubbles.push("""
-      <path id='bubble-{i}' fill='{fill}' d='{pen.path(cell.border)}Z'><title>{lines.join("; ")}</title></path>
+      <path id='bubble-{i}' fill='{fill}' d='{pen.path(shape.border)}Z'><title>{lines.join("; ")}</title></path>
 
       """)
-    labels.push(label(pen, cell, lines))
+    labels.push(label(pen, shape.border, lines))
   }
 
   var walls = List<Html>()
-  for wall in outcome.layout.walls { walls.push("<path d='{pen.path([wall.arc])}'/>\n") }
+  for wall in @walls { walls.push("<path d='{pen.path([wall])}'/>\n") }
 
   bounds = polygon.bounds(scene.outline.corners)
   corner = bounds.low - polygon.point(line_width, line_width) * 4.0
   size = bounds.high - bounds.low + polygon.point(line_width, line_width) * 8.0
   pixels = size * (longer_side_pixels / size.max_abs_component())
   outline = scene.outline.corners.map(at => pen.point(at)).join(" ")
-  title = if outcome.verdict.is_settled() { "Settled foam" } else { "Foam that did not settle" }
-  ink = if outcome.verdict.is_settled() { "#27506b" } else { "#c62828" }
   page: Html = """
     <svg xmlns='http://www.w3.org/2000/svg' width='{trimmed(pixels.x, 2)}' height='{trimmed(pixels.y, 2)}' viewBox='{pen.point(corner)} {pen.point(size)}'>
-    <title>{title}</title>
+    <title>{@title}</title>
     <g id='bubbles'>
     {bubbles}</g>
-    <g id='walls' fill='none' stroke='{ink}' stroke-width='{pen.number(line_width)}' stroke-linecap='round'>
+    <g id='walls' fill='none' stroke='{@ink}' stroke-width='{pen.number(line_width)}' stroke-linecap='round'>
     {walls}</g>
-    <polygon id='outline' fill='none' stroke='{ink}' stroke-width='{pen.number(2.0 * line_width)}' stroke-linejoin='round' points='{outline}'/>
+    <polygon id='outline' fill='none' stroke='{@ink}' stroke-width='{pen.number(2.0 * line_width)}' stroke-linejoin='round' points='{outline}'/>
     <g id='labels' fill='#16303f' font-family='sans-serif' text-anchor='middle' pointer-events='none'>
     {labels}</g>
     </svg>

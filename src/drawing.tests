@@ -1,9 +1,10 @@
 import math { pi }
 import ./polygon { point }
-import ./samples { rectangle, scene_of }
+import ./samples { rectangle, scattered, scene_of }
+import ./scene { Bubble }
 
 fn draw(scene: Scene) -> Text {
-  svg(scene, settle.settle(scene) else panic("it has a layout"))
+  Drawing.of(scene, settle.settle(scene) else panic("it has a layout")).svg(scene)
 }
 
 test "numbers lose only the zeros after the point" {
@@ -38,4 +39,54 @@ test "a lone bubble fills the outline" {
   drawing = draw(scene_of(rectangle(3.0, 1.0), [(0.5, 0.5)]))
   expect drawing.contains("d='M0 0L3 0L3 1L0 1L0 0Z'><title>b0; pressure 0; no neighbors</title>")
   expect drawing.contains("<title>Settled foam</title>")
+}
+
+// The value of one attribute on each line of a layer.
+fn read_layer(drawing: Str, layer: Str, attribute: Str) -> List<Text> {
+  inside = drawing.cut_text("<g id='{layer}'").1 else panic("the layer is there")
+  inside.cut_text("\n</g>").0.lines()[1..].map(line => {
+    value = line.cut_text(" {attribute}='").1 else panic("each line has it")
+    "{value.cut('\'').0}"
+  })
+}
+
+fn read_points(path: Str) -> List<Point> {
+  numbers = path.split_in(ascii_set("MLCZ ,()")).filter_map(word => word.to_float())
+  numbers.chunks(2).map(pair => point(pair[0], pair[1]))
+}
+
+test "the SVG has every wall, and each bubble's own shape and label, settled or not" {
+  var scene = scattered(rectangle(3.0, 2.0), 9, 10.0, 2)
+  is_settled = each(true, false)
+  if not is_settled {
+    scene.bubbles[0] = Bubble { ..scene.bubbles[0], center: point(0.01, 0.01), is_pinned: true }
+  }
+
+  outcome = settle.settle(scene, attempts: 1) else panic("it has a layout")
+  drawing = Drawing.of(scene, outcome).svg(scene)
+  expect drawing.contains("<title>Settled foam</title>") == is_settled
+  expect drawing.contains("<title>Foam that did not settle</title>") != is_settled
+  expect drawing.count("stroke='#c62828'") == if is_settled { 0 } else { 2 }
+
+  walls = read_layer(drawing, "walls", "d").map(path => read_points(path))
+  expect walls.size == outcome.layout.walls.size
+  for i, wall in outcome.layout.walls {
+    expect (walls[i][0] - wall.arc.from).length() < 1e-6
+    expect (walls[i][walls[i].size - 1] - wall.arc.to).length() < 1e-6
+  }
+
+  expect read_layer(drawing, "bubbles", "id") == List.filled_by(9, i => "bubble-{i}")
+  paths = read_layer(drawing, "bubbles", "d")
+  labels = read_layer(drawing, "labels", "transform")
+  for i, cell in outcome.layout.cells {
+    expect paths[i] == "{Pen.for_scene(scene).path(cell.border)}Z"
+    expect (read_points(labels[i].cut(')').0)[0] - arc.center(cell.border)).length() < 1e-6
+
+    name = if scene.bubbles[i].is_pinned { "b{i} (pinned)" } else { "b{i}" }
+    pressure = "pressure {trimmed(cell.pressure, 3)}"
+    beside = "next to {cell.neighbors.map(other => "b{other}").join(", ")}"
+    expect drawing.contains("d='{paths[i]}'><title>{name}; {pressure}; {beside}</title>")
+    label = drawing.cut_text(labels[i]).1?.cut('\n').0 else panic("it's there")
+    expect [name, pressure, beside].all(caption => label.contains(">{caption}</text>"))
+  }
 }

@@ -5,7 +5,7 @@ import cli
 import io
 import json
 import system
-import ./drawing
+import ./drawing { Drawing }
 import ./report { Report }
 import ./scene { Mistake, Scene }
 import ./settle { Outcome }
@@ -84,7 +84,7 @@ fn run(options: Options) -> u8 {
     message: "found no way to divide the outline among these bubbles, so nothing was written",
   }
 
-  write(options.out?.path(), drawing.svg(scene, outcome))
+  write(options.out?.path(), Drawing.of(scene, outcome).svg(scene))
   if options.report is some(file) {
     // Two names can only be compared once the file exists.
     refuse_if_same(options.out?.path(), file.path(), "the report would overwrite the drawing")
