@@ -5,12 +5,36 @@ import cli
 import io
 import json
 import system
-import ./drawing { Drawing }
-import ./report { Report }
+import ./drawing { Drawing, depicts }
+import ./report { Report, describes }
 import ./scene { Mistake, Scene }
-import ./settle { Outcome }
+import ./settle { Outcome, is_honest }
 
 const flaws_to_list = 5
+
+// Only the scene that was read is settled, and only that outcome is drawn and reported.
+claim before settle.settle(given, _) {
+  last read_scene returned parsed and identical(given, parsed)
+}
+
+claim before Drawing.svg(picture, drawn) {
+  last settle.settle(given, _) returned some(outcome)
+    and identical(drawn, given)
+    and depicts(picture, given, outcome)
+}
+
+claim before Report.json(numbers) {
+  last settle.settle(given, _) returned some(outcome) and describes(numbers, given, outcome)
+}
+
+// Nothing else is written.
+claim before write(_, text) {
+  (last Drawing.svg returned svg and text == svg)
+    or (last Report.json returned numbers and text == numbers)
+}
+
+claim never uses files except [files.read, write]
+claim never uses Stdout except [write, cli.read, cli.report]
 
 // Relaxes a sheet of soap bubbles to least wall length, and draws it as SVG.
 data Options {
@@ -61,6 +85,8 @@ fn write(file: Path?, text: Str) {
 }
 
 fn summary(scene: Scene, outcome: Outcome) -> Text {
+  claim result.starts_with("settled") == outcome.verdict.is_settled()
+
   if outcome.verdict.is_settled() {
     return "settled {scene.bubbles.size.with_noun("bubble", "bubbles")} after {outcome.swaps.with_noun("swap", "swaps")}"
   }
@@ -72,6 +98,20 @@ fn summary(scene: Scene, outcome: Outcome) -> Text {
 }
 
 fn run(options: Options) -> u8 {
+  // It gets to the end only once the drawing is written, and then the verdict picks the exit code.
+  claim if succeeds {
+    write(file: options.out?.path()) returned _
+      and last settle.settle(given, _) returned some(outcome)
+      and is_honest(given, outcome)
+      and result == if outcome.verdict.is_settled() { 0 } else { 1 }
+  }
+
+  claim if fails stop { stop.exit.code != 0 }
+  claim before finish(_, message) {
+    last settle.settle returned some(outcome)
+      and message.starts_with("settled") == outcome.verdict.is_settled()
+  }
+
   scene = read_scene(options)
   refuse_if_same(options.scene.path(), options.out?.path(), "the drawing would overwrite the scene")
   refuse_if_same(
@@ -99,6 +139,13 @@ fn finish(exit: Exit, message: Str) -> u8 {
 }
 
 fn main() -> u8 {
+  // Once the command line is accepted, the exit code is 0 only for a foam that was judged settled.
+  claim result != 0
+    or cli.read<Options> failed _
+    or (last settle.settle(given, _) returned some(outcome)
+      and outcome.verdict.is_settled()
+      and is_honest(given, outcome))
+
   options = cli.read<Options>("foam") catch e { return cli.report(e) }
   run(options) catch stop { finish(stop.exit, stop.message) }
 }

@@ -94,3 +94,23 @@ test "the report doesn't overwrite the drawing" with scenarios {
     expect (read_file("both") else "").starts_with("<svg")
   })
 }
+
+test "the exit code, the message, the drawing and the report all give one verdict" with scenarios {
+  (before, after, problem) = each(
+    (`false`, `false`, ""),
+    (`[1, 1], "pinned": false`, `[0.1, 1], "pinned": true`, `"left" couldn't be held on its pin`),
+    (`[0, 2]], "tolerance": 0.0001`, `[0.1, 2.3]], "tolerance": 1e-300`, "isn't within tolerance"),
+  )
+
+  with_tool(() => {
+    result =
+      run_command("- --attempts 1 --report r.json", input: three_bubbles.replace(before, after))
+    found = json.decode<Report>(read_file("r.json") else panic("it was saved"))
+    is_settled = problem == ""
+    expect result.exit_code == if is_settled { 0 } else { 1 }
+    expect result.stderr.starts_with(if is_settled { "foam: settled" } else { "foam: not settled" })
+    expect result.stderr.contains(problem) and found.problems.join("; ").contains(problem)
+    expect result.stdout.contains("<title>Settled foam</title>") == is_settled
+    expect found.settled == is_settled
+  })
+}

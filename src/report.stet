@@ -28,32 +28,12 @@ pub data WallReport is Json { between: [Text; 2], from: [F64; 2], to: [F64; 2], 
 
 fn pair(at: Point) -> [F64; 2] { [at.x, at.y] }
 
-spec fn is_at(xy: [F64; 2], at: Point) -> Bool { identical(xy[0], at.x) and identical(xy[1], at.y) }
-
 pub fn Report.of(scene: Scene, outcome: Outcome) -> Report {
   proved require outcome.layout.cells.size == scene.bubbles.size
-
-  claim result.settled == outcome.verdict.is_settled()
-  claim result.bubbles.size == scene.bubbles.size
-  claim every i, bubble in scene.bubbles { result.bubbles[i].name == bubble.name }
-  claim result.problems.is_empty() == result.settled
-
-  // Each bubble is reported with its own numbers, and its own neighbors' names.
+  claim describes(result, scene, outcome)
   claim every i, cell in outcome.layout.cells {
     identical(result.bubbles[i].area, arc.area(cell.border))
       and is_at(result.bubbles[i].center, arc.center(cell.border))
-      and identical(result.bubbles[i].pressure, cell.pressure)
-      and result.bubbles[i].touches_outline == cell.touches_outline
-      and are_names_of(scene, cell.neighbors, result.bubbles[i].neighbors)
-  }
-
-  // So is each wall, and there are no others.
-  claim result.walls.size == outcome.layout.walls.size
-  claim every i, wall in outcome.layout.walls {
-    are_names_of(scene, [wall.left, wall.right], result.walls[i].between)
-      and is_at(result.walls[i].from, wall.arc.from)
-      and is_at(result.walls[i].to, wall.arc.to)
-      and identical(result.walls[i].bulge, wall.arc.bulge)
   }
 
   Report {
@@ -80,5 +60,29 @@ pub fn Report.of(scene: Scene, outcome: Outcome) -> Report {
     }),
   }
 }
+
+// A report has the verdict, each bubble with its own numbers and neighbors, and every wall.
+pub spec fn describes(report: Report, scene: Scene, outcome: Outcome) -> Bool {
+  layout = outcome.layout
+  report.settled == outcome.verdict.is_settled()
+    and report.problems.is_empty() == report.settled
+    and report.bubbles.size == scene.bubbles.size
+    and report.bubbles.size == layout.cells.size
+    and report.walls.size == layout.walls.size
+    and (every i, bubble in report.bubbles {
+      bubble.name == scene.bubbles[i].name
+        and identical(bubble.pressure, layout.cells[i].pressure)
+        and bubble.touches_outline == layout.cells[i].touches_outline
+        and are_names_of(scene, layout.cells[i].neighbors, bubble.neighbors)
+    })
+    and every i, wall in layout.walls {
+      are_names_of(scene, [wall.left, wall.right], report.walls[i].between)
+        and is_at(report.walls[i].from, wall.arc.from)
+        and is_at(report.walls[i].to, wall.arc.to)
+        and identical(report.walls[i].bulge, wall.arc.bulge)
+    }
+}
+
+spec fn is_at(xy: [F64; 2], at: Point) -> Bool { identical(xy[0], at.x) and identical(xy[1], at.y) }
 
 pub fn Report.json(self) -> Text { json.pretty(json.encode(self)) + "\n" }
