@@ -76,6 +76,53 @@ pub fn expect_areas(scene: Scene, layout: Layout) {
   }
 }
 
+// How far it is around the outline to a spot on it.
+fn distance_around(scene: Scene, spot: Point) -> F64 {
+  var distance = 0.0
+  for i in 0..scene.outline.corners.size {
+    side = scene.outline.side(i)
+    if sides_through(scene, spot).has(side) { return distance + (spot - side.from).length() }
+    distance += side.chord()
+  }
+
+  panic("the spot is on the outline")
+}
+
+// The shortest that anything between two junctions may be.
+fn least_length(scene: Scene, layout: Layout, ends: [Point]) -> F64 {
+  beside = layout.walls.filter(wall => ends.has(wall.arc.from) or ends.has(wall.arc.to))
+  areas = beside.flat_map(wall => [scene.bubbles[wall.left].area, scene.bubbles[wall.right].area])
+  0.01 * (areas.min() else panic("a junction has a wall")).sqrt()
+}
+
+// No wall, and no contact with the outline, is short enough to be swapped.
+pub fn expect_no_swap_due(scene: Scene, layout: Layout) {
+  for wall in layout.walls {
+    ends = [wall.arc.from, wall.arc.to]
+    expect wall.arc.length() >= least_length(scene, layout, ends)
+      or ends.all(end => not sides_through(scene, end).is_empty())
+  }
+
+  leaving = meetings(layout)
+    .filter(walls => walls.size == 1)
+    .map(walls => walls[0])
+    .sorted_by(wall => distance_around(scene, wall.from))
+  for i, wall in leaving {
+    next = leaving[(i + 1) % leaving.size]
+    gap = distance_around(scene, next.from) - distance_around(scene, wall.from)
+    contact = gap.floor_mod(scene.outline.perimeter())
+    if contact >= least_length(scene, layout, [wall.from, next.from]) { continue }
+
+    // Only walls that spread widely from a notch may be this close.
+    expect wall.heading().dot(next.heading()) < 113.0.to_radians().cos()
+    expect any corner in 0..scene.outline.corners.size {
+      (before, after) = (scene.outline.side(corner - 1), scene.outline.side(corner))
+      before.heading().cross(after.heading()) < 0.0
+        and (after.from - wall.from).length() <= 1.001 * contact
+    }
+  }
+}
+
 // Plateau's and Laplace's laws.
 pub fn expect_soap(scene: Scene, layout: Layout) {
   for walls in meetings(layout) {

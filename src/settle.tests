@@ -6,12 +6,18 @@ import ./samples { flower, letter_l, outline_of, rectangle, scattered, scene_of,
 
 const example: [u8] = embed "../examples/suds.json"
 
-fn settled(scene: Scene) -> Layout {
-  outcome = settle(scene) else panic("there's no first guess")
+fn expect_settled(scene: Scene, outcome: Outcome) {
   expect outcome.verdict.flaws == []
   laws.expect_tiling(scene, outcome.layout)
   laws.expect_areas(scene, outcome.layout)
+  laws.expect_no_swap_due(scene, outcome.layout)
   laws.expect_soap(scene, outcome.layout)
+}
+
+// One attempt is the default here, so that a later one can't hide a first that went wrong.
+fn settled(scene: Scene, attempts: Int = 1) -> Layout {
+  outcome = settle(scene, attempts) else panic("there's no first guess")
+  expect_settled(scene, outcome)
   outcome.layout
 }
 
@@ -68,7 +74,15 @@ test "any bubbles settle in a convex outline" (
     outline_of([(0.0, 0.0), (4.0, 0.0), (1.0, 2.0)])
   }
 
-  _ = settled(scattered(outline, count, if is_uneven { 1000.0 } else { 2.0 }, seed))
+  // About one first attempt in 600 jams. It has to keep the rules too.
+  scene = scattered(outline, count, if is_uneven { 1000.0 } else { 2.0 }, seed)
+  first = settle(scene, attempts: 1) else panic("there's no first guess")
+  if first.verdict.is_settled() {
+    expect_settled(scene, first)
+  } else {
+    laws.expect_tiling(scene, first.layout)
+    _ = settled(scene, default_attempts)
+  }
 }
 
 test "the artist's units don't matter" {
@@ -90,6 +104,7 @@ test "pinned bubbles stay where they would otherwise drift from" {
   expect outcome.verdict.is_settled()
   laws.expect_tiling(scene, outcome.layout)
   laws.expect_areas(scene, outcome.layout)
+  laws.expect_no_swap_due(scene, outcome.layout)
   for i, spot in spots {
     offset = polygon.mass(laws.traced(outcome.layout.cells[i].border), spot).center()
     expect offset.length() < 0.01 * scene.bubbles[i].area.sqrt()
@@ -139,6 +154,7 @@ test "two walls can leave the tip of a sharp notch side by side" {
   outcome = settle(scene) else panic("there's no first guess")
   expect outcome.verdict.is_settled() and outcome.layout.wall_length().is_near(3.0, 0.01)
   expect outcome.layout.cells.map(cell => cell.neighbors) == [[2], [2], [0, 1]]
+  laws.expect_no_swap_due(scene, outcome.layout)
   laws.expect_tiling(scene, outcome.layout)
 }
 
@@ -154,6 +170,7 @@ test "a foam that jams is still a tiling, and settles from another start" {
     expect last.verdict.is_settled()
     laws.expect_tiling(scene, last.layout)
     laws.expect_areas(scene, last.layout)
+    laws.expect_no_swap_due(scene, last.layout)
   }
 
   expect jams > 0
