@@ -148,15 +148,30 @@ pub fn Foam.encloses(self, darts: [Int]) -> Bool {
 
 pub fn Foam.is_whole(self, bubble: Int) -> Bool { @encloses(@network.border(bubble)) }
 
+// Whether the stretches go around the outline just once. If one wall's end has passed another's,
+// they go around twice, though every bubble may still look whole.
+pub fn Foam.goes_around_once(self) -> Bool {
+  var laps = 0
+  for edge in 0..@network.edge_count() {
+    if @network.is_wall(2 * edge) { continue }
+    (from, to) = @stretch(2 * edge)
+    laps += Int(to < from)
+  }
+
+  laps == 1
+}
+
 // Whether the bubbles tile the outline. If each one is whole, none can overlap another: their
-// borders add up to the outline, so they wind once in all around any point inside it.
+// borders add up to one lap of the outline, so they wind once in all around any point inside it.
 pub fn Foam.is_sound(self) -> Bool {
-  claim if result { is_unsplit(@network) }
+  claim if result { is_unsplit(@network) and @goes_around_once() }
   claim if result {
     every bubble in 0..@network.bubble_count() { arc.encloses_one_piece(@border(bubble)) }
   }
 
-  @network.has_no_strays() and every bubble in 0..@network.bubble_count() { @is_whole(bubble) }
+  @network.has_no_strays()
+    and @goes_around_once()
+    and every bubble in 0..@network.bubble_count() { @is_whole(bubble) }
 }
 
 // The bubbles on an edge's two sides and at its two ends.

@@ -76,3 +76,10 @@ test "a short contact is spared only if its walls spread widely from a notch" {
   expect spreading(rectangle(9.0, 1.0), 14.5, 0.0099, 30.0).has_vanished(dart, areas)
   expect not spreading(rectangle(9.0, 1.0), 14.5, 0.0101, 30.0).has_vanished(dart, areas)
 }
+
+test "wall ends that have passed each other go around the outline twice" {
+  var foam = spreading(rectangle(9.0, 1.0), 14.5, 0.5, 30.0)
+  expect foam.goes_around_once()
+  foam.places.swap(2, 3)
+  expect not foam.goes_around_once()
+}

@@ -57,6 +57,8 @@ pub fn expect_tiling(scene: Scene, layout: Layout) {
     }
   }
 
+  expect layout.cells.sum(cell => arc.area(cell.border) / scene.outline.area()).is_near(1.0, 1e-6)
+
   var rng = random.new(1)
   shapes = layout.cells.map(cell => traced(cell.border))
   bounds = polygon.bounds(scene.outline.corners)

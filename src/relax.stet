@@ -136,6 +136,7 @@ fn Relaxation.advance(edit self, equations: Equations) -> Bool {
 
     // The slack is for rounding, which hides the last and smallest gains.
     if broken.is_empty()
+        and trial.goes_around_once()
         and @goal.merit(trial, errors, multipliers) <= merit + 1e-13 * merit.abs() {
       for hold, edit multiplier in @multipliers {
         multiplier += share * (multipliers[hold] - multiplier)

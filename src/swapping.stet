@@ -14,7 +14,9 @@ pub fn try_swap(edit foam: Foam, edge: Int) -> Bool {
 
   // It refuses only a swap that's impossible, or that it tried and found no room for.
   claim if not result {
-    not foam.network.can_swap(2 * edge) or Foam.is_whole returned false
+    not foam.network.can_swap(2 * edge)
+      or Foam.is_whole returned false
+      or Foam.goes_around_once returned false
   }
 
   // Nothing moves but the edge and its two junctions.
@@ -30,7 +32,8 @@ pub fn try_swap(edit foam: Foam, edge: Int) -> Bool {
       or identical(foam.places[junction], place)
   }
 
-  // The bubbles whose shapes it changed are still whole.
+  // The bubbles whose shapes it changed are still whole, and no wall's end has passed another.
+  claim if result { foam.goes_around_once() }
   claim if result {
     every bubble in (old foam).bubbles_around(2 * edge) { foam.is_whole(bubble) }
   }
@@ -49,7 +52,7 @@ pub fn try_swap(edit foam: Foam, edge: Int) -> Bool {
     trial.places[trial.network.start(dart)] = start
     trial.places[trial.network.end(dart)] = end
     trial.bulges[edge] = 0.0
-    if around.all(bubble => trial.is_whole(bubble)) {
+    if around.all(bubble => trial.is_whole(bubble)) and trial.goes_around_once() {
       foam = trial
       return true
     }

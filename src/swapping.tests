@@ -1,7 +1,7 @@
 import ./laws
 import ./layout { Layout }
 import ./relax
-import ./samples { rectangle, scattered, scene_of }
+import ./samples { letter_l, rectangle, scattered, scene_of }
 import ./start
 
 test "a swap of any kind leaves a sound foam, and moves only the edge's own junctions" {
@@ -50,4 +50,47 @@ test "a wall that shrinks to nothing is swapped" {
   expect relaxed.is_at_rest and relaxed.swaps == 1
   laws.expect_areas(scene, after)
   laws.expect_soap(scene, after)
+}
+
+// For each pair of regions, the number of edges between them.
+fn contacts(foam: Foam) -> Map<List<Int>, Int> {
+  var counts = Map<List<Int>, Int>()
+  for edge in 0..foam.network.edge_count() {
+    counts.increment([foam.network.left(2 * edge), foam.network.right(2 * edge)].sorted())
+  }
+
+  counts
+}
+
+type Choices = List<u8> where it.size <= 40
+
+test "any run of swaps keeps the bubbles tiling, and trades one contact for another each time" (
+  choices: Choices,
+  is_notched: Bool,
+  seed: u8,
+) {
+  scene = scattered(if is_notched { letter_l() } else { rectangle(3.0, 2.0) }, 8, 3.0, seed)
+  var foam = start.first_guess(scene, 0) else panic("there's no first guess")
+  var expected = contacts(foam)
+  for choice in choices {
+    dart = 2 * (Int(choice) % foam.network.edge_count())
+    parted = [foam.network.left(dart), foam.network.right(dart)].sorted()
+    joined = [foam.network.behind(dart), foam.network.behind(dart + 1)].sorted()
+    if try_swap(edit foam, dart / 2) {
+      expected[parted] -= 1
+      expected.increment(joined)
+      expected.retain((_, count) => count > 0)
+    }
+
+    expect foam.is_sound() and contacts(foam) == expected
+  }
+
+  laws.expect_tiling(scene, Layout.of(foam, scene.filling_areas(), scene.bubbles.map(_ => 0.0)))
+}
+
+test "a swap never pushes one wall's end past another" {
+  scene = scattered(rectangle(3.0, 2.0), 8, 3.0, 7)
+  var foam = start.first_guess(scene, 0) else panic("there's no first guess")
+  expect try_swap(edit foam, 10) and try_swap(edit foam, 0)
+  laws.expect_tiling(scene, Layout.of(foam, scene.filling_areas(), scene.bubbles.map(_ => 0.0)))
 }
