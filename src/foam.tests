@@ -1,6 +1,4 @@
-import ./network { Edge }
-import ./polygon { point }
-import ./samples { outline_of, rectangle, scene_of }
+import ./samples { outline_of, rectangle, scene_of, spreading }
 import ./start
 
 fn guess(outline: Outline, centers: [(F64, F64)]) -> Foam {
@@ -39,31 +37,6 @@ test "a wall from outline to outline isn't due, however short" {
   foam = guess(rectangle(1000.0, 0.001), [(250.0, 0.0005), (750.0, 0.0005)])
   expect foam.network.is_wall(0) and foam.is_short(0, [0.5, 0.5])
   expect not foam.has_vanished(0, [0.5, 0.5])
-}
-
-// Three bubbles in an outline whose bottom runs from (0, 0) to (9, 0). Two walls rise from there to
-// either side of the point (4.5, 1), which is at the station `tip`. Edge 0 is the gap between them.
-fn spreading(outline: Outline, tip: F64, gap: F64, degrees: F64) -> Foam {
-  reach = (degrees / 2.0).to_radians().tan()
-  rows = [
-    (2, 3, 1, outside),
-    (3, 0, 0, outside),
-    (0, 1, 1, outside),
-    (1, 2, 2, outside),
-    (0, 3, 0, 1),
-    (1, 2, 1, 2),
-  ]
-  edges = rows.map(((from, to, left, right)) => Edge { from, to, left, right })
-  stations = [4.5 - reach, 4.5 + reach, tip - gap / 2.0, tip + gap / 2.0]
-  foam = Foam {
-    outline: Frozen.of(outline),
-    network: Network.of(edges, 3) else panic("the sample is well formed"),
-    places: stations.map(station => Place.on(outline, station)),
-    bulges: List.filled(6, 0.0),
-  }
-
-  expect foam.is_sound() and (outline.point_at(tip) - point(4.5, 1.0)).length() < 1e-12
-  foam
 }
 
 test "a short contact is spared only if its walls spread widely from a notch" {

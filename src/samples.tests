@@ -1,5 +1,7 @@
 // Outlines and scenes that several modules' tests share.
 import random
+import ./foam { Foam, Place }
+import ./network { Edge, Network, outside }
 import ./outline { Outline }
 import ./polygon { Point, point }
 import ./scene { Bubble, Scene }
@@ -70,4 +72,29 @@ pub fn flower() -> Outline {
   }
 
   outline_of(corners)
+}
+
+// Three bubbles in an outline whose bottom runs from (0, 0) to (9, 0). Two walls rise from there to
+// either side of the point (4.5, 1), which is at the station `tip`. Edge 0 is the gap between them.
+pub fn spreading(outline: Outline, tip: F64, gap: F64, degrees: F64) -> Foam {
+  reach = (degrees / 2.0).to_radians().tan()
+  rows = [
+    (2, 3, 1, outside),
+    (3, 0, 0, outside),
+    (0, 1, 1, outside),
+    (1, 2, 2, outside),
+    (0, 3, 0, 1),
+    (1, 2, 1, 2),
+  ]
+  edges = rows.map(((from, to, left, right)) => Edge { from, to, left, right })
+  stations = [4.5 - reach, 4.5 + reach, tip - gap / 2.0, tip + gap / 2.0]
+  foam = Foam {
+    outline: Frozen.of(outline),
+    network: Network.of(edges, 3) else panic("the sample is well formed"),
+    places: stations.map(station => Place.on(outline, station)),
+    bulges: List.filled(6, 0.0),
+  }
+
+  expect foam.is_sound() and (outline.point_at(tip) - point(4.5, 1.0)).length() < 1e-12
+  foam
 }

@@ -1,6 +1,11 @@
 // Swaps neighbors where an edge has shrunk to nothing.
 import ./foam { Foam, Place }
-import ./network { is_swap, outside, twin }
+import ./network { Network, is_swap, outside, twin }
+
+// A swap tries these in turn. The first number is the share of the edge's length that the new one
+// gets, and the second is the share of their bulges that the walls at its ends keep. Two walls that
+// lean together would cross once they're joined, unless they're flattened.
+const trials = [(1.0, 1.0), (0.3, 1.0), (0.1, 1.0), (1.0, 0.5)]
 
 // Swaps an edge, and lays the new one across the old one's middle. Returns false, and leaves the
 // foam as it was, if there's no room for that.
@@ -19,11 +24,13 @@ pub fn try_swap(edit foam: Foam, edge: Int) -> Bool {
       or Foam.goes_around_once returned false
   }
 
-  // Nothing moves but the edge and its two junctions.
+  // Nothing moves but the edge, its two junctions and the edges that end on them.
   claim identical(foam.outline, (old foam).outline)
   claim foam.places.size == (old foam).places.size and foam.bulges.size == (old foam).bulges.size
   claim every other, bulge in (old foam).bulges {
-    other == edge or identical(foam.bulges[other], bulge)
+    other == edge
+      or shares_junction((old foam).network, other, edge)
+      or identical(foam.bulges[other], bulge)
   }
 
   claim every junction, place in (old foam).places {
@@ -45,12 +52,19 @@ pub fn try_swap(edit foam: Foam, edge: Int) -> Bool {
   if not foam.network.can_swap(dart) { return false }
 
   around = foam.bubbles_around(dart)
-  for share in [1.0, 0.3, 0.1] {
+  sides = [
+    foam.network.turn(dart),
+    foam.network.next(dart),
+    foam.network.turn(twin(dart)),
+    foam.network.next(twin(dart)),
+  ]
+  for (share, bulge_share) in trials {
     var trial = copy foam
     (start, end) = new_places(foam, dart, foam.length(dart) * share)
     trial.network.swap(dart)
     trial.places[trial.network.start(dart)] = start
     trial.places[trial.network.end(dart)] = end
+    for side in sides { trial.bulges[side / 2] *= bulge_share }
     trial.bulges[edge] = 0.0
     if around.all(bubble => trial.is_whole(bubble)) and trial.goes_around_once() {
       foam = trial
@@ -59,6 +73,12 @@ pub fn try_swap(edit foam: Foam, edge: Int) -> Bool {
   }
 
   false
+}
+
+spec fn shares_junction(network: Network, edge: Int, other: Int) -> Bool {
+  network.has(2 * edge) and network.has(2 * other) and any dart in [2 * edge, 2 * edge + 1] {
+    network.start(dart) == network.start(2 * other) or network.start(dart) == network.end(2 * other)
+  }
 }
 
 // Where a dart's start and end go when it's swapped. Its end moves off to the old dart's left.

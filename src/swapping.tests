@@ -1,7 +1,7 @@
 import ./laws
 import ./layout { Layout }
 import ./relax
-import ./samples { letter_l, rectangle, scattered, scene_of }
+import ./samples { letter_l, rectangle, scattered, scene_of, spreading }
 import ./start
 
 test "a swap of any kind leaves a sound foam, and moves only the edge's own junctions" {
@@ -35,6 +35,15 @@ test "a swap that has no room is refused, and changes nothing" {
   edge = each(0..before.bulges.size)
   var foam = copy before
   expect not try_swap(edit foam, edge) and foam == before
+}
+
+test "a bubble lifts off the outline, though its walls lean together there" {
+  var foam = spreading(rectangle(9.0, 1.0), 14.5, 0.005, 60.0)
+  bulge = 30.0.to_radians() + each(-0.03, 0.0, 0.03)
+  (foam.bulges[4], foam.bulges[5]) = (bulge, -bulge)
+  expect foam.is_sound() and foam.has_vanished(0, [1.0; 3])
+  expect try_swap(edit foam, 0) and foam.is_sound()
+  expect [foam.network.left(0), foam.network.right(0)].sorted() == [0, 2]
 }
 
 test "a wall that shrinks to nothing is swapped" {
