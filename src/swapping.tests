@@ -1,8 +1,10 @@
 import ./laws
 import ./layout { Layout }
 import ./relax
-import ./samples { letter_l, rectangle, scattered, scene_of, spreading }
+import ./samples { letter_l, outline_of, rectangle, scattered, scene_of, spreading }
+import ./scene { Scene }
 import ./start
+import ./verdict
 
 test "a swap of any kind leaves a sound foam, and moves only the edge's own junctions" {
   scene = scattered(rectangle(3.0, 2.0), 12, 3.0, 1)
@@ -102,4 +104,67 @@ test "a swap never pushes one wall's end past another" {
   var foam = start.first_guess(scene, 0) else panic("there's no first guess")
   expect try_swap(edit foam, 10) and try_swap(edit foam, 0)
   laws.expect_tiling(scene, Layout.of(foam, scene.filling_areas(), scene.bubbles.map(_ => 0.0)))
+}
+
+// How many edges were swapped inside the foam, onto the outline and off it.
+data Tally { inside: Int = 0, onto: Int = 0, off: Int = 0 }
+
+fn Tally.note(edit self, before: Foam, after: Foam) {
+  for edge in 0..before.network.edge_count() {
+    dart = 2 * edge
+    if before.network.left(dart) == after.network.left(dart) { continue }
+    match (before.network.is_wall(dart), after.network.is_wall(dart)) {
+      (true, true) => @inside += 1
+      (true, false) => @onto += 1
+      (false, _) => @off += 1
+    }
+  }
+}
+
+// The scene at one frame of a film in which its bubbles swell and shrink out of step.
+fn breathing(take scene: Scene, frame: Int) -> Scene {
+  shares = List.filled_by(scene.bubbles.size, i => {
+    swell = (F64(frame) * (0.1 + 0.01 * F64(i))).sin()
+    3.0.pow(if i % 2 == 0 { swell } else { -swell })
+  })
+
+  room = scene.outline.area()
+  for i, edit bubble in scene.bubbles { bubble.area = room * shares[i] / shares.sum() }
+  scene
+}
+
+// A first guess is close to its settled foam, so a whole run seldom swaps. Here each frame goes on
+// from the foam of the one before, and gets no second attempt.
+test "a foam that's kept on the move makes every kind of swap, and keeps every law" {
+  set_time_limit(120s)
+  outline = each(outline_of([(0.0, 0.0), (4.0, 0.0), (1.0, 2.0)]), rectangle(3.0, 2.0))
+  var tally = Tally {}, jams = 0
+  for seed in 0..6 {
+    still = scattered(outline, 20, 1.0, seed)
+    var foam = start.first_guess(still, 0) else panic("there's no first guess")
+    for frame in 0..40 {
+      scene = breathing(still, frame)
+      relaxed = relax.relax(scene, foam)
+      layout = Layout.of(relaxed.foam, scene.filling_areas(), relaxed.pressures)
+      expect relaxed.foam.is_sound()
+      laws.expect_tiling(scene, layout)
+
+      // Two walls can meet in their middles and jam, but no swap that's due may be what's stuck.
+      expect layout.swaps_due == []
+      if not relaxed.is_at_rest {
+        jams += 1
+        break
+      }
+
+      expect verdict.judge(scene, layout, true).is_settled()
+      laws.expect_areas(scene, layout)
+      laws.expect_no_swap_due(scene, layout)
+      laws.expect_soap(scene, layout)
+      tally.note(foam, relaxed.foam)
+      foam = relaxed.foam
+    }
+  }
+
+  expect jams <= 3  // That's out of up to 240 frames.
+  expect tally.inside >= 80 and tally.onto >= 5 and tally.off >= 3
 }
