@@ -1,6 +1,7 @@
 // These tests run the real main on a simulated machine.
 import math
 import server/scenarios { CommandResult, read_file, run_command, write_file }
+import ./laws
 
 const one_bubble = `{"outline": [[0, 0], [2, 0], [0, 1]], "bubbles": [{"name": "a", "area": 1, "center": [0.5, 0.3]}]}`
 
@@ -113,4 +114,26 @@ test "the exit code, the message, the drawing and the report all give one verdic
     expect result.stdout.contains("<title>Settled foam</title>") == is_settled
     expect found.settled == is_settled
   })
+}
+
+// These made the most swaps of some thousands of random scenes.
+const free: [u8] = embed "../test/swaps/free.json"
+const pinned: [u8] = embed "../test/swaps/pinned.json"
+
+test "a scene that needs several swaps settles at the first attempt" with scenarios {
+  (source, swaps) = each((free, 5), (pinned, 7))
+  with_tool(() => {
+    write_file("s.json", source)
+    expect run_command("s.json --attempts 1 -o s.svg --report r.json")
+      == CommandResult { stderr: "foam: settled 30 bubbles after {swaps} swaps\n" }
+    found = json.decode<Report>(read_file("r.json") else panic("it was saved"))
+    expect found.swaps == swaps
+    expect found.bubbles.map(bubble => bubble.name) == List.filled_by(30, i => "b{i}")
+  })
+
+  given = scene.parse(source)
+  layout = (settle.settle(given, attempts: 1) else panic("it settled")).layout
+  laws.expect_tiling(given, layout)
+  laws.expect_areas(given, layout)
+  laws.expect_no_swap_due(given, layout)
 }

@@ -76,17 +76,23 @@ bubbles = [
 ]
 scene = json.dumps({"outline": [[at.real, at.imag] for at in heart], "bubbles": bubbles})
 run = subprocess.run(
-    [os.environ["PROGRAM"], "-"], input=scene.encode(), stdout=subprocess.PIPE, check=True
+    [os.environ["PROGRAM"], "-", "--attempts", "1"],
+    input=scene.encode(),
+    stdout=subprocess.PIPE,
+    check=True,
 )
 groups = {group.get("id"): group for group in xml.fromstring(run.stdout)}
 
 assert len(groups["bubbles"]) == COUNT
 neighbors = {}
+touching = collections.defaultdict(list)  # The bubbles whose borders pass through each point.
 for bubble, path in zip(bubbles, groups["bubbles"]):
     name, _, beside = path[0].text.split("; ")
     assert name == bubble["name"] + (" (pinned)" if bubble["pinned"] else "")
     neighbors[bubble["name"]] = beside.removeprefix("next to ").split(", ")
     border = trace(path)
+    for spot in set(border):
+        touching[spot].append(bubble)
     assert abs(area(border) / bubble["area"] - 1) < 0.001, name
     if bubble["pinned"]:
         assert abs(center(border) - complex(*bubble["center"])) < 0.01 * math.sqrt(bubble["area"])
@@ -95,3 +101,17 @@ assert all(name in neighbors[other] for name in neighbors for other in neighbors
 ends = collections.Counter(trace(wall)[end] for wall in groups["walls"] for end in (0, -1))
 for spot, walls in ends.items():
     assert walls == (1 if distance_to(heart, spot) < 1e-6 else 3), spot
+
+# Each wall has two bubbles along it, which are the ones that are called neighbors.
+parted = set()
+for wall in map(trace, groups["walls"]):
+    around = touching[wall[0]] + touching[wall[-1]]
+    names = collections.Counter(bubble["name"] for bubble in around)
+    beside = [name for name, count in names.items() if count == 2]
+    parted.add(frozenset(beside))
+
+    # None is due to be swapped.
+    length = sum(abs(b - a) for a, b in zip(wall, wall[1:]))
+    width = math.sqrt(min(bubble["area"] for bubble in around))
+    assert length >= 0.01 * width or ends[wall[0]] == ends[wall[-1]] == 1, beside
+assert parted == {frozenset([name, other]) for name in neighbors for other in neighbors[name]}
