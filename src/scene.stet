@@ -50,7 +50,18 @@ pub fn Mistake.message(self) -> Text {
 }
 
 pub fn parse(source: [u8]) -> Scene {
-  file = json.decode_strict<SceneFile>(source, accepts_non_finite: false)
+  scene_from(json.decode_strict<SceneFile>(source, accepts_non_finite: false))
+}
+
+fn scene_from(file: SceneFile) -> Scene {
+  // The scene has the artist's bubbles in order, and no two share a name.
+  claim if succeeds {
+    result.bubbles.size == file.bubbles.size
+      and identical(result.tolerance, file.tolerance)
+      and result.bubbles.all_distinct(bubble => bubble.name)
+      and every i, bubble in result.bubbles { is_as_given(file, file.bubbles[i], bubble) }
+  }
+
   corners = file.outline.map(pair => point(pair[0], pair[1]))
   outline = Outline.through(corners) else fail Mistake.bad_outline
   if file.bubbles.is_empty() { fail Mistake.no_bubbles }
@@ -62,7 +73,12 @@ pub fn parse(source: [u8]) -> Scene {
   }
 
   var bubbles = List<Bubble>(), names = Set<Text>()
-  for entry in file.bubbles {
+  for at, entry in file.bubbles {
+    invariant bubbles.size == at and bubbles.all_distinct(bubble => bubble.name)
+    invariant every i, bubble in bubbles {
+      names.has(bubble.name) and is_as_given(file, file.bubbles[i], bubble)
+    }
+
     center = point(entry.center[0], entry.center[1])
     if names.has(entry.name) { fail Mistake.repeated_name(entry.name) }
     if not polygon.contains(outline.corners, center) { fail Mistake.center_outside(entry.name) }
@@ -73,6 +89,13 @@ pub fn parse(source: [u8]) -> Scene {
   }
 
   Scene { outline, bubbles, tolerance: file.tolerance }
+}
+
+spec fn is_as_given(file: SceneFile, entry: BubbleEntry, bubble: Bubble) -> Bool {
+  bubble.name == entry.name
+    and bubble.is_pinned == entry.pinned
+    and identical([bubble.center.x, bubble.center.y], entry.center)
+    and (file.fit_areas or identical(bubble.area, entry.area))
 }
 
 // The areas to aim for. They share out any difference between the bubbles' total and the outline's
