@@ -79,6 +79,8 @@ fn refuse_if_same(first: Path?, second: Path?, message: Str) {
 }
 
 fn write(file: Path?, text: Str) {
+  claim if succeeds { io.save_or_print(out: file) returned _ }
+
   io.save_or_print(file, add => add(text)) catch e {
     fail Stop { exit: :lost_output, message: "{e}" }
   }
@@ -100,7 +102,7 @@ fn summary(scene: Scene, outcome: Outcome) -> Text {
 fn run(options: Options) -> u8 {
   // It gets to the end only once the drawing is written, and then the verdict picks the exit code.
   claim if succeeds {
-    write(file: options.out?.path()) returned _
+    (last Drawing.svg returned svg and write(options.out?.path(), svg) returned _)
       and last settle.settle(given, _) returned some(outcome)
       and is_honest(given, outcome)
       and result == if outcome.verdict.is_settled() { 0 } else { 1 }
@@ -145,6 +147,8 @@ fn main() -> u8 {
     or (last settle.settle(given, _) returned some(outcome)
       and outcome.verdict.is_settled()
       and is_honest(given, outcome))
+
+  claim every run returned code { result == code }
 
   options = cli.read<Options>("foam") catch e { return cli.report(e) }
   run(options) catch stop { finish(stop.exit, stop.message) }
