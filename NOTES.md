@@ -35,7 +35,8 @@
   degrees.
 - A pin pulls with at most six walls' tension. Past that it gives way, and the foam isn't settled.
 - A wall meets the outline at a right angle, unless it's caught on a corner that juts in.
-- A wall never bends around a corner. If it presses on one, that attempt has jammed.
+- A wall never bends around a corner. If its middle presses on the outline or on another wall, that
+  attempt has jammed.
 - An attempt is given up after 40 steps that get nowhere, or 2,000 in all.
 - Centers that are far from any even arrangement are spread out before relaxing starts. The count
   of swaps doesn't include the neighbors that this changes.

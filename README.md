@@ -58,22 +58,45 @@ for that bubble and its neighbors.
 
 ## What's proved, and what isn't
 
+`stet prove --list-claims` lists the claims. They cover the runs that finish, so they don't rule out
+a crash.
+
 **Proved**
-- A swap never loses or creates a bubble. Every bubble still has a border, and only the swapped wall
-  changes which bubbles it separates.
-- Exactly three edges meet at every junction, before and after any swap. On the outline, two of the
-  three are the outline itself.
-- A result has one shape for each bubble, and the report lists the scene's names in order.
+- **No bubble is lost, created or mixed up.** The scene has the file's bubbles in order, with names
+  that differ. The solver ends with as many, in the same outline. The drawing and the report give
+  each name its own bubble's shape and pressure, and list as its neighbors just the bubbles that it
+  shares a wall with.
+- **Three walls meet at each interior junction,** and one wall ends at each junction on the outline.
+  Every wall of the foam is drawn and reported once, and ends exactly on its two junctions.
+- **A swap changes only what it should.** The swapped edge then separates the two regions that were
+  at its ends, and every other edge keeps its own two. Only that edge, its junctions and the edges
+  that end on them move. A swap that's refused changes nothing.
+- **An edge counts as due to be swapped just when NOTES.md says so.** src/due.stet states the 1%
+  limit and both exceptions apart from the solver's code, and the two are proved to agree.
+- **Everything gives the same verdict.** The drawing's title and color, the report's `settled` and
+  the closing message all follow it. Once the command line is accepted, the exit code is 0 only if
+  the foam was judged settled and the drawing was written. If all is written, it's 1 for a foam that
+  wasn't.
 
-**Checked on every run,** with a proof that no foam is judged settled without passing
-- Every area is within tolerance, every pinned bubble is on its pin, and no wall is due to be
-  swapped. The formulas that measure these are only tested.
+**Checked on every run,** with a proof that the check can't be skipped
+- A foam is judged settled only if every area is within tolerance, every pinned bubble is on its
+  pin, no edge is due to be swapped, and the solver says that it came to rest.
+- Before two or more bubbles are drawn, each has to be in one piece, with a border that doesn't
+  cross itself, and the borders have to go around the outline once. Otherwise the command crashes.
 
-**Checked on every run**
-- Each bubble is in one piece, and none overlaps another or leaves the outline. This solves for
-  where the arcs cross, so it's exact but for rounding.
-
-**Only tested**
-- That foams do settle, and that away from pins their walls meet at 120 degrees and curve by the
-  difference in pressure.
-- That the drawing, the report's numbers and the exit code match the foam that was judged.
+**Where the proofs stop.** These are only tested.
+- The formulas that the claims share with the code: an arc's length, heading, area and center, where
+  two arcs cross, distances and paths along the outline, which corners jut in, and the areas that
+  the solver aims for, which give the bubbles' widths.
+- That passing the check on borders means that no bubble overlaps another or leaves the outline. It
+  solves for where arcs cross, so it's exact but for rounding.
+- That a junction which counts as being on the outline lies on it.
+- The last step to text. The proofs reach the values that go into the SVG and the JSON, and the
+  tests read those files back.
+- Scaling the areas by `fit_areas`, the report's `wall_length` and `swaps`, and the reasons that are
+  given when a foam doesn't settle.
+- That the solver starts each bubble near its own center, and hands on the right pressure for it.
+- That foams do settle, that a swap which is due finds room, and that a foam on a saddle isn't at
+  rest. A whole run seldom swaps, so the tests also keep one foam moving through over 200 swaps,
+  and hold most scenes to their first attempt.
+- That away from pins, walls meet at 120 degrees and curve by the difference in pressure.
