@@ -221,9 +221,6 @@ fn Foam.walls_spread(self, dart: Int) -> Bool {
   prove due.wall_from(@network, @network.end(inner)) == @network.next(inner)
   pull = @pull_to_left(inner)
   prove inner == if @network.right(dart) == outside { dart } else { twin(dart) }
-  prove arc_of(self, @network.turn(inner)) is some(first)
-    and arc_of(self, @network.next(inner)) is some(second)
-    and identical(pull, first.heading() + second.heading())
   pull.length() <= wedging_pull
 }
 

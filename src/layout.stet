@@ -130,16 +130,6 @@ fn walls_of(foam: Foam) -> List<Wall> {
 
   var walls = List<Wall>()
   for edge in 0..foam.network.edge_count() {
-    invariant every wall in walls {
-      any done in 0..edge { is_wall_at(foam, 2 * done, wall) }
-    }
-
-    invariant every done in 0..edge {
-      if foam.network.is_wall(2 * done) {
-        any wall in walls { is_wall_at(foam, 2 * done, wall) }
-      }
-    }
-
     invariant every j in 0..foam.network.junction_count() {
       walls.count(wall => wall.from == j or wall.to == j) == network.walls_at(foam.network, j, edge)
     }

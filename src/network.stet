@@ -211,7 +211,6 @@ pub fn Network.has_no_strays(self) -> Bool {
 
   var is_traced = List.filled(@darts.size, false)
   for bubble in 0..@bubble_count() {
-    invariant is_traced.size == @darts.size
     invariant every dart in 0..@darts.size {
       is_traced[dart] == (0 <= @left(dart) < bubble and @border(@left(dart)).has(dart))
     }
@@ -219,14 +218,9 @@ pub fn Network.has_no_strays(self) -> Bool {
     border = @border(bubble)
     spec before = is_traced
     for at, dart in border {
-      invariant is_traced.size == @darts.size
       invariant every d in 0..@darts.size { is_traced[d] == (before[d] or border[..at].has(d)) }
 
       is_traced[dart] = true
-    }
-
-    prove every d in 0..@darts.size {
-      is_traced[d] == if @left(d) == bubble { border.has(d) } else { before[d] }
     }
   }
 
@@ -244,15 +238,7 @@ pub fn Network.beyond(self, bubble: Int) -> List<Int> {
   regions.dedup()
   spec darts = @border(bubble)
   prove every dart in darts { regions.has(@right(dart)) }
-  prove every dart in 0..2 * @edge_count() {
-    if @left(dart) == bubble { darts.has(dart) and regions.has(@right(dart)) }
-  }
 
-  prove every other in regions {
-    any dart in darts { @right(dart) == other }
-  }
-
-  prove every other in regions { adjoins(self, bubble, other) }
   regions
 }
 

@@ -28,24 +28,6 @@ proof fn adjoining_is_sharing(foam: Foam, walls: [Wall], bubble: Int, other: Int
   require are_walls_of(foam, walls), bubble >= 0
   claim (other != outside and adjoins(foam.network, bubble, other))
     == any wall in walls { separates(wall, bubble, other) }
-
-  network = foam.network
-  prove every dart in 0..2 * network.edge_count() {
-    if network.is_wall(dart) {
-      any wall in walls { separates(wall, network.left(dart), network.right(dart)) }
-    }
-  } by {
-    edge = dart / 2
-    prove network.is_wall(2 * edge)
-    prove any wall in walls { is_wall_at(foam, 2 * edge, wall) }
-  }
-
-  prove every wall in walls {
-    wall.left != outside
-      and wall.right != outside
-      and adjoins(network, wall.left, wall.right)
-      and adjoins(network, wall.right, wall.left)
-  }
 }
 
 proof fn wall_is_on_both_borders(foam: Foam, cells: [Cell], wall: Wall, dart: Int) {
@@ -56,7 +38,6 @@ proof fn wall_is_on_both_borders(foam: Foam, cells: [Cell], wall: Wall, dart: In
 
   prove 0 <= wall.left < cells.size and 0 <= wall.right < cells.size and wall.left != wall.right
   prove identical(arcs_along(foam, dart), [wall.arc])
-  prove identical(arcs_along(foam, dart + 1), [wall.arc.reversed()])
 
   tracing_keeps(foam, foam.network.border(wall.left), dart, wall.arc)
   tracing_keeps(foam, foam.network.border(wall.right), dart + 1, wall.arc.reversed())
@@ -66,15 +47,5 @@ proof fn tracing_keeps(foam: Foam, darts: [Int], dart: Int, arc: Arc) {
   require darts.has(dart), identical(arcs_along(foam, dart), [arc])
   claim has_side(darts.flat_map(each => arcs_along(foam, each)), arc)
 
-  earlier = darts[..darts.size - 1]
-  last = darts[darts.size - 1]
-  before = earlier.flat_map(each => arcs_along(foam, each))
-  whole = darts.flat_map(each => arcs_along(foam, each))
-  prove identical(whole, before + arcs_along(foam, last))
-  if last == dart {
-    prove identical(whole[before.size], arc)
-  } else {
-    tracing_keeps(foam, earlier, dart, arc)
-    prove every i, side in before { identical(whole[i], side) }
-  }
+  if darts[darts.size - 1] != dart { tracing_keeps(foam, darts[..darts.size - 1], dart, arc) }
 }

@@ -25,9 +25,6 @@ pub proof fn Network.has_two_ends(self, dart: Int) {
   require @has(dart)
   claim 0 <= @start(dart) < @junction_count() and 0 <= @end(dart) < @junction_count()
   claim @start(dart) != @end(dart)
-
-  @turns_around(dart)
-  @turns_around(twin(dart))
 }
 
 // The next dart goes on from this one's end, beside the same region, and leads back only to it.
@@ -52,10 +49,7 @@ pub proof fn three_walls_meet(network: Network, junction: Int) {
   claim walls_at(network, junction, network.edge_count())
     == if is_on_outline(network, junction) { 1 } else { 3 }
 
-  first = network.plugged[3 * junction]
-  network.turns_around(first)
-  prove network.start(first) == junction
-  count_walls_beside(network, first, network.edge_count())
+  count_walls_beside(network, network.plugged[3 * junction], network.edge_count())
 }
 
 proof fn count_walls_beside(network: Network, a: Int, edges: Int) {
