@@ -93,6 +93,11 @@ test "the report doesn't overwrite the drawing" with scenarios {
     expect run_command("one.json -o both --report both")
       == refusal("the report would overwrite the drawing")
     expect (read_file("both") else "").starts_with("<svg")
+
+    write_file("old.svg", "old")
+    expect run_command("one.json -o old.svg --report old.svg")
+      == refusal("the report would overwrite the drawing")
+    expect read_file("old.svg") == "old"
   })
 }
 

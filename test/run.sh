@@ -12,3 +12,14 @@ code=0
 "$PROGRAM" missing.json 2> err || code=$?
 test "$code" = 2
 grep -q 'no such file or folder' err
+
+# A scene that comes in by a redirect isn't overwritten, and nor is a drawing that goes out by one.
+cp scene.json kept.json
+code=0
+"$PROGRAM" - --out scene.json < scene.json 2> err || code=$?
+cmp scene.json kept.json
+test "$code" = 2
+
+code=0
+"$PROGRAM" scene.json --report both > both 2> err || code=$?
+test "$code" = 2
