@@ -78,6 +78,21 @@ fn refuse_if_same(first: Path?, second: Path?, message: Str) {
   if is_same { fail Stop { exit: :bad_input, message } }
 }
 
+// A stream counts only if it's redirected to a file, since one terminal is often both.
+fn if_redirected(stream: Path) -> Path? {
+  found = io.stat(stream) catch e { fail Stop { exit: :lost_output, message: "{e}" } }
+  if found?.kind is some(:file) { stream } else { none }
+}
+
+fn refuse_overwriting(options: Options) {
+  scene = options.scene.path() else if_redirected("/dev/stdin")
+  drawing = options.out?.path() else if_redirected("/dev/stdout")
+  report = options.report?.path()
+  refuse_if_same(scene, drawing, "the drawing would overwrite the scene")
+  refuse_if_same(scene, report, "the report would overwrite the scene")
+  refuse_if_same(drawing, report, "the report would overwrite the drawing")
+}
+
 fn write(file: Path?, text: Str) {
   claim if succeeds { io.save_or_print(out: file) returned _ }
 
@@ -115,12 +130,7 @@ fn run(options: Options) -> u8 {
   }
 
   scene = read_scene(options)
-  refuse_if_same(options.scene.path(), options.out?.path(), "the drawing would overwrite the scene")
-  refuse_if_same(
-    options.scene.path(),
-    options.report?.path(),
-    "the report would overwrite the scene",
-  )
+  refuse_overwriting(options)
   outcome = settle.settle(scene, options.attempts) else fail Stop {
     exit: :unsettled,
     message: "found no way to divide the outline among these bubbles, so nothing was written",
@@ -128,8 +138,7 @@ fn run(options: Options) -> u8 {
 
   write(options.out?.path(), Drawing.of(scene, outcome).svg(scene))
   if options.report is some(file) {
-    // Two names can only be compared once the file exists.
-    refuse_if_same(options.out?.path(), file.path(), "the report would overwrite the drawing")
+    refuse_overwriting(options)  // A new drawing can only be compared now that it exists.
     write(file.path(), Report.of(scene, outcome).json())
   }
 
