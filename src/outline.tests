@@ -7,6 +7,11 @@ test "either direction will do, and so will a repeated first corner" {
   expect outline.corners.size == 4 and outline.area() == 2.0 and outline.perimeter() == 6.0
 }
 
+test "an outline may end a rounding error past where it began" {
+  corners = points([(1.0, 0.0), (0.0, 1.0), (-1.0, 0.0), (0.0, -1.0), (1.0, 6e-16)])
+  expect Outline.through(corners)?.corners == corners[..4]
+}
+
 test "an outline needs an inside" {
   expect Outline.through([]) is none
   expect Outline.through(points([(0.0, 0.0), (1e150, 0.0), (0.0, 1e150)])) is none

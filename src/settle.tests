@@ -1,6 +1,7 @@
 import math { pi }
 import ./arc
 import ./laws
+import ./outline { Outline }
 import ./polygon { point }
 import ./samples { flower, letter_l, outline_of, rectangle, scattered, scene_of, slotted }
 
@@ -215,4 +216,14 @@ test "no wall grazes the outline, whether or not the foam settles" {
   scene = scene.parse(grazes[each(0..3)].1)
   outcome = settle(scene, attempts: each(1..=3)) else panic("there's no first guess")
   laws.expect_tiling(scene, outcome.layout)
+}
+
+// A script went once around a circle, and its last corner missed the first by a rounding error.
+const nearly_closed: [u8] = embed "../test/nearly_closed.json"
+
+test "no wall catches where an outline closes" {
+  scene = scene.parse(nearly_closed)
+  circle = Outline.through(scene.outline.corners[..21]) else panic("it's a simple polygon")
+  outcome = settle(scene) else panic("there's no first guess")
+  expect_settled(Scene { ..scene, outline: circle }, outcome)
 }
