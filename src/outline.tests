@@ -12,6 +12,26 @@ test "an outline may end a rounding error past where it began" {
   expect Outline.through(corners)?.corners == corners[..4]
 }
 
+test "a corner that's repeated but for rounding counts once, and no true corner is lost" (
+  at: u8,
+  degrees: u16,
+  digits: u8,
+) {
+  scale = each(1e-9, 1.0, 1e9)
+  plain = letter_l().corners.map(corner => corner * scale)
+  angle = F64(degrees).to_radians()
+  miss = point(angle.cos(), angle.sin()) * scale / 10.0.powi(13 + Int(digits) % 4)
+  var given = copy plain
+  given.insert(Int(at) % 7, plain[(Int(at) % 7 + each(0, 5)) % 6] + miss)
+  outline = Outline.through(given) else panic("it's an L")
+  expect outline.corners.size == 6
+  for corner in plain {
+    expect outline.corners.any(kept => (kept - corner).length() < 1e-12 * scale)
+  }
+
+  expect rectangle(scale, scale * 1e-10).corners.size == 4
+}
+
 test "an outline needs an inside" {
   expect Outline.through([]) is none
   expect Outline.through(points([(0.0, 0.0), (1e150, 0.0), (0.0, 1e150)])) is none
