@@ -3,6 +3,10 @@
 import ./arc { Arc }
 import ./polygon { Point }
 
+// A corner repeats the one beside it if they're within this share of the outline's size. A side
+// that short is a rounding error, which may point any way and so pass for a notch or a crossing.
+const repeat_share = 1e-12
+
 pub type Outline {
   pub readonly corners: List<Point>,  // These run counterclockwise.
   stations: List<F64>,                // There's one for each corner, and then the whole perimeter.
@@ -12,10 +16,9 @@ pub type Outline {
 // Takes corners in either direction, and skips repeats. Returns none unless they're a simple
 // polygon that can be measured.
 pub fn Outline.through(given: [Point]) -> Outline? {
-  var corners = copy given
-  corners.dedup()
-  if corners.size > 1 and corners[0] == corners[corners.size - 1] { _ = corners.pop() }
-  mass = polygon.mass(corners, try corners.first())
+  if given.is_empty() { return none }
+  var corners = without_repeats(given)
+  mass = polygon.mass(corners, given[0])
   if not mass.moment.is_finite() or mass.area == 0.0 or not polygon.is_simple(corners) {
     return none
   }
@@ -28,6 +31,22 @@ pub fn Outline.through(given: [Point]) -> Outline? {
   }
 
   Outline { corners, stations }
+}
+
+fn without_repeats(given: [Point]) -> List<Point> {
+  bounds = polygon.bounds(given)
+  gap = repeat_share * (bounds.high - bounds.low).max_abs_component()
+  var corners = List<Point>()
+  for corner in given {
+    if corners.last() is some(last) and (corner - last).length() <= gap { continue }
+    corners.push(corner)
+  }
+
+  while corners.size > 1 and (corners[corners.size - 1] - corners[0]).length() <= gap {
+    _ = corners.pop()
+  }
+
+  corners
 }
 
 pub fn Outline.area(self) -> F64 { polygon.area(@corners) }
