@@ -227,3 +227,18 @@ test "no wall catches where an outline closes" {
   outcome = settle(scene) else panic("there's no first guess")
   expect_settled(Scene { ..scene, outline: circle }, outcome)
 }
+
+test "a wall's end catches on the tip of a hairline crack" {
+  cracked = outline_of([
+    (0.0, 0.0),
+    (3.0, 0.0),
+    (3.0, 3.0),
+    (1.5 + 1e-10, 3.0),
+    (1.5, 1.0),
+    (1.5, 3.0),
+    (0.0, 3.0),
+  ])
+  layout = settled(scene_of(cracked, [(1.0, 1.0), (2.0, 2.0)]))
+  [wall] = layout.walls else panic("two bubbles have one wall")
+  expect [wall.arc.from, wall.arc.to].has(point(1.5, 1.0))
+}
