@@ -1,4 +1,4 @@
-import ./samples { letter_l, points, rectangle }
+import ./samples { letter_l, outline_of, points, rectangle }
 import ./polygon { point }
 
 test "either direction will do, and so will a repeated first corner" {
@@ -71,4 +71,15 @@ test "a stretch has a notch only if it reaches a corner that juts in" {
     ((a, b)) => outline.juts_in_between(a, b)
   )
   expect not [(3.8, 3.9), (2.9, 3.1), (4.1, 3.9)].any(((a, b)) => outline.juts_in_between(a, b))
+}
+
+test "a notch juts in and a spike doesn't, from the bluntest to the sharpest" {
+  depth = 10.0.powi(each(-8..12))
+  for (tip, is_notch) in [(-depth, true), (depth, false)] {
+    floor = -2.0 * max(depth, 1.0)
+    outline = outline_of([(0.0, tip), (-1.0, 0.0), (-1.0, floor), (1.0, floor), (1.0, 0.0)])
+    expect outline.corners[0] == point(0.0, tip)
+    expect (outline.heading_into_corner(0.0) is not none) == is_notch
+    expect outline.juts_in_between(0.0, 0.0) == is_notch
+  }
 }
