@@ -85,7 +85,8 @@ pub fn Outline.advanced(self, station: F64, distance: F64) -> F64 {
 
 // Whether the outline turns clockwise at a corner, which then juts into the foam.
 fn Outline.juts_in(self, corner: Int) -> Bool {
-  @side(corner - 1).heading().cross(@side(corner).heading()) < -1e-9
+  (before, after) = (@side(corner - 1).heading(), @side(corner).heading())
+  before.cross(after).atan2(before.dot(after)) < -1e-9
 }
 
 // Whether a corner juts in on the way counterclockwise from one station to another, or at either.
