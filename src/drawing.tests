@@ -1,6 +1,6 @@
 import math { pi }
 import ./polygon { point }
-import ./samples { rectangle, scattered, scene_of }
+import ./samples { rectangle, scattered, scene_of, slotted }
 import ./scene { Bubble }
 
 fn draw(scene: Scene) -> Text {
@@ -89,4 +89,13 @@ test "the SVG has every wall, and each bubble's own shape and label, settled or 
     label = drawing.cut_text(labels[i]).1?.cut('\n').0 else panic("it's there")
     expect [name, pressure, beside].all(caption => label.contains(">{caption}</text>"))
   }
+}
+
+fn read_label_spots(drawing: Str) -> List<Point> {
+  read_layer(drawing, "labels", "transform").map(text => read_points(text.cut(')').0)[0])
+}
+
+test "a bubble that wraps around a slot isn't labeled in the slot" {
+  [spot] = read_label_spots(draw(scene_of(slotted(), [(0.5, 0.5)]))) else panic("there's one")
+  expect polygon.contains(slotted().corners, spot)
 }
