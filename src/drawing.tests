@@ -1,6 +1,7 @@
 import math { pi }
+import ./laws
 import ./polygon { point }
-import ./samples { rectangle, scattered, scene_of, slotted }
+import ./samples { flower, letter_l, rectangle, scattered, scene_of, slotted }
 import ./scene { Bubble }
 
 fn draw(scene: Scene) -> Text {
@@ -98,4 +99,25 @@ fn read_label_spots(drawing: Str) -> List<Point> {
 test "a bubble that wraps around a slot isn't labeled in the slot" {
   [spot] = read_label_spots(draw(scene_of(slotted(), [(0.5, 0.5)]))) else panic("there's one")
   expect polygon.contains(slotted().corners, spot)
+}
+
+type Count = Int where 1 <= it <= 8
+
+test "each label is on its own bubble, and clear of its border" (
+  shape: u8,
+  count: Count,
+  is_uneven: Bool,
+  seed: u16,
+) {
+  outline = [rectangle(3.0, 2.0), letter_l(), slotted(), flower()][Int(shape) % 4]
+  scene = scattered(outline, count, if is_uneven { 100.0 } else { 2.0 }, seed)
+  outcome = settle.settle(scene) else panic("it has a layout")
+  spots = read_label_spots(Drawing.of(scene, outcome).svg(scene))
+  for i, cell in outcome.layout.cells {
+    border = laws.traced(cell.border)
+    expect polygon.contains(border, spots[i])
+    if outcome.verdict.is_settled() {
+      expect border.all(at => (at - spots[i]).length() > 0.09 * scene.bubbles[i].area.sqrt())
+    }
+  }
 }
