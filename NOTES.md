@@ -43,6 +43,8 @@
 - The same scene always gives the same foam. Each scene is settled afresh, so two that differ a
   little may end with different neighbors.
 - Neighbors are the bubbles that share a wall, listed in the scene's order.
+- A label is at its bubble's center of area, unless that's outside the bubble or within a tenth of
+  its width from the border. Then it moves to where there's more room.
 - Two corners in a row count as one if they're within a trillionth of the outline's size, so an
   outline may end where it began, give or take rounding.
 - An unknown field in a scene is refused.

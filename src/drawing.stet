@@ -11,6 +11,11 @@ const longer_side_pixels = 1000.0
 // nearly straight. One with at most this bulge is within a millionth of its radius of the arc.
 const largest_curve_bulge = 0.3
 
+// A label moves off its bubble's center if that's within this share of its width from the border.
+// It then goes in the roomiest spot along this many rows.
+const label_clearance = 0.1
+const label_rows = 32
+
 const low_pressure_color = [214.0, 238.0, 248.0]
 const high_pressure_color = [246.0, 178.0, 208.0]
 
@@ -138,6 +143,18 @@ fn captions(scene: Scene, shape: Shape) -> [Text; 3] {
   ]
 }
 
+// The center of area may be outside a bubble that wraps around a notch or a neighbor.
+fn label_spot(border: [Arc]) -> Point {
+  center = arc.center(border)
+  corners = border.flat_map(side => List.filled_by(16, i => side.point_along(F64(i) / 16.0)))
+  if polygon.clearance(corners, center) >= label_clearance * arc.area(border).sqrt() {
+    return center
+  }
+
+  spots = [center] + polygon.spots_inside(corners, label_rows)
+  spots.max_by(spot => polygon.clearance(corners, spot)) else panic("the center is among them")
+}
+
 // A label is laid out for a bubble 100 units wide, and then scaled to its own.
 fn label(pen: Pen, border: [Arc], captions: [Text; 3]) -> Html {
   var lines = List<Html>()
@@ -146,9 +163,9 @@ fn label(pen: Pen, border: [Arc], captions: [Text; 3]) -> Html {
     lines.push("<text y='{y}' font-size='{fitted}'>{captions[i]}</text>")
   }
 
-  center = pen.point(arc.center(border))
+  spot = pen.point(label_spot(border))
   scale = pen.number(arc.area(border).sqrt() / 100.0)
-  "<g transform='translate({center}) scale({scale})'>{lines}</g>\n"
+  "<g transform='translate({spot}) scale({scale})'>{lines}</g>\n"
 }
 
 pub fn Drawing.svg(self, scene: Scene) -> Text {

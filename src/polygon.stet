@@ -54,6 +54,40 @@ pub fn contains(corners: [Point], spot: Point) -> Bool {
   is_inside
 }
 
+// How far a spot is from the nearest side. It's negative outside the polygon.
+pub fn clearance(corners: [Point], spot: Point) -> F64 {
+  var nearest = F64.infinity()
+  for i, a in corners {
+    side = corners[(i + 1) % corners.size] - a
+    heading = side.normalize_or_zero()
+    foot = a + heading * (spot - a).dot(heading).clamp(0.0, side.length())
+    nearest = min(nearest, (spot - foot).length())
+  }
+
+  if contains(corners, spot) { nearest } else { -nearest }
+}
+
+// The middle of the widest piece that a polygon cuts from each of some evenly spaced rows.
+pub fn spots_inside(corners: [Point], rows: Int) -> List<Point> {
+  box = bounds(corners)
+  var spots = List<Point>()
+  for row in 0..rows {
+    y = box.low.y + (box.high.y - box.low.y) * (F64(row) + 0.5) / F64(rows)
+    var crossings = List<F64>()
+    for i, a in corners {
+      b = corners[(i + 1) % corners.size]
+      if (a.y > y) != (b.y > y) { crossings.push(a.mix(b, (y - a.y) / (b.y - a.y)).x) }
+    }
+
+    crossings.sort_by(x => x)
+    if crossings.chunks(2).list().max_by(ends => ends[1] - ends[0]) is some(widest) {
+      spots.push(point((widest[0] + widest[1]) / 2.0, y))
+    }
+  }
+
+  spots
+}
+
 // Whether any two boxes that overlap or touch pass a test, which is given their indexes.
 pub fn any_overlapping(boxes: [Bounds], passes: fn(Int, Int) -> Bool) -> Bool {
   // Sweeping from left to right compares only the boxes whose ranges of x overlap.

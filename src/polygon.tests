@@ -17,6 +17,15 @@ test "an L doesn't contain its notch" {
   expect not contains(letter_l(), point(-1.0, 1.0))
 }
 
+test "an L's clearance, and the spots inside it" {
+  spots = points([(0.25, 1.0), (0.7, 0.6), (1.5, 1.25)])
+  for i, expected in [0.25, 0.5, -0.25] {
+    expect clearance(letter_l(), spots[i]).is_near(expected, 1e-12)
+  }
+
+  expect spots_inside(letter_l(), 2) == points([(1.0, 0.5), (0.5, 1.5)])
+}
+
 test "a polygon that crosses, touches or doubles back on itself isn't simple" {
   expect is_simple(letter_l())
   expect is_simple(points([(0.0, 0.0), (1.0, 0.0), (2.0, 0.0), (3.0, 0.0), (1.0, 1.0)]))
