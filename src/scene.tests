@@ -47,6 +47,10 @@ test "a bad value is refused with its place in the file" {
   expect parse_with(`"bubbles"`, `"tolerence": 0.1, "bubbles"`) fails json.Error { .. }
 }
 
+test "a name can't carry a terminal's command" {
+  expect parse_with(`"b"`, `"b\u009b2J"`) fails json.Error { path: "bubbles[1].name", .. }
+}
+
 test "areas whose total overflows aren't scaled to nothing" {
   huge = two_bubbles.replace(`"area": 1`, `"area": 1e308`).replace(`"area": 3`, `"area": 1e308`)
   expect parse(
