@@ -47,6 +47,6 @@
   its width from the border. Then it moves to where there's more room.
 - Two corners in a row count as one if they're within a trillionth of the outline's size, so an
   outline may end where it began, give or take rounding.
-- An unknown field in a scene is refused.
+- An unknown field in a scene is refused, and so is a name that's blank or has a control character.
 - The scene, the drawing and the report have to be three files, whether they're named or redirected.
   Otherwise the command is refused, and no file that was there is changed.

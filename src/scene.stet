@@ -12,7 +12,9 @@ pub type Tolerance = F64 where 0.0 < it < 1.0, "must be more than 0 and less tha
 pub const default_tolerance = 0.001
 
 fn is_name(text: Str) -> Bool {
-  not text.is_blank() and not text.chars.any(c => c is '\u{0}'..='\u{1f}' | '\u{fffe}' | '\u{ffff}')
+  not text.is_blank()
+    and not text.has_controls()
+    and not text.chars.any(c => c is '\u{fffe}' | '\u{ffff}')  // XML can't hold these.
 }
 
 data SceneFile is Json {
