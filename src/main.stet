@@ -14,7 +14,7 @@ const flaws_to_list = 5
 
 // Only the scene that was read is settled, and only that outcome is drawn and reported.
 claim before settle.settle(given, _) {
-  last read_scene returned parsed and identical(given, parsed)
+  last scene.parse returned parsed and identical(given, parsed)
 }
 
 claim before Drawing.svg(picture, drawn) {

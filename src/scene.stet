@@ -52,17 +52,15 @@ pub fn Mistake.message(self) -> Text {
 }
 
 pub fn parse(source: [u8]) -> Scene {
+  claim if succeeds {
+    last json.decode_strict<SceneFile> returned file and is_scene_of(file, result)
+  }
+
   scene_from(json.decode_strict<SceneFile>(source, accepts_non_finite: false))
 }
 
 fn scene_from(file: SceneFile) -> Scene {
-  // The scene has the artist's bubbles in order, and no two share a name.
-  claim if succeeds {
-    result.bubbles.size == file.bubbles.size
-      and identical(result.tolerance, file.tolerance)
-      and result.bubbles.all_distinct(bubble => bubble.name)
-      and every i, bubble in result.bubbles { is_as_given(file, file.bubbles[i], bubble) }
-  }
+  claim if succeeds { is_scene_of(file, result) }
 
   corners = file.outline.map(pair => point(pair[0], pair[1]))
   outline = Outline.through(corners) else fail Mistake.bad_outline
@@ -91,6 +89,16 @@ fn scene_from(file: SceneFile) -> Scene {
   }
 
   Scene { outline, bubbles, tolerance: file.tolerance }
+}
+
+// The scene has the artist's outline, and the artist's bubbles in order. No two share a name.
+spec fn is_scene_of(file: SceneFile, scene: Scene) -> Bool {
+  Outline.through(file.outline.map(xy => point(xy[0], xy[1]))) is some(outline)
+    and identical(scene.outline, outline)
+    and identical(scene.tolerance, file.tolerance)
+    and scene.bubbles.size == file.bubbles.size
+    and scene.bubbles.all_distinct(bubble => bubble.name)
+    and every i, bubble in scene.bubbles { is_as_given(file, file.bubbles[i], bubble) }
 }
 
 spec fn is_as_given(file: SceneFile, entry: BubbleEntry, bubble: Bubble) -> Bool {
