@@ -37,6 +37,10 @@ type Relaxation {
 pub fn relax(scene: Scene, take foam: Foam) -> Relaxed {
   claim keeps_bubbles(old foam, result.foam)
 
+  // It builds no new network, in which bubbles could trade places, so neighbors change only by
+  // swaps.
+  claim network.Network.of never called
+
   goal = Goal(scene)
   var state = Relaxation {
     multipliers: List.filled(goal.hold_count(), 0.0),

@@ -22,11 +22,20 @@ pub data Outcome {
 pub fn settle(scene: Scene, attempts: Int = default_attempts) -> Outcome? {
   claim if result is some(outcome) { is_honest(scene, outcome) }
 
-  // No foam is laid out until it's been checked, or judged to be at rest unless it came to rest.
-  claim before Layout.of(foam, _, _) { foam.is_sound() }
-  claim before verdict.judge(_, _, is_at_rest) {
+  // What's laid out is the foam that was just relaxed, and only once it's been checked.
+  claim before Layout.of(foam, _, pressures) {
+    foam.is_sound()
+      and last relax.relax returned relaxed
+      and identical(foam, relaxed.foam)
+      and identical(pressures, relaxed.pressures)
+  }
+
+  // That layout is judged to be at rest only if that foam came to rest.
+  claim before verdict.judge(_, layout, is_at_rest) {
     scene.bubbles.size == 1
-      or (last relax.relax returned relaxed and is_at_rest == relaxed.is_at_rest)
+      or (last relax.relax returned relaxed
+        and is_at_rest == relaxed.is_at_rest
+        and shows(layout, relaxed.foam))
   }
 
   if scene.bubbles.size == 1 {
