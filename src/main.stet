@@ -123,6 +123,14 @@ fn run(options: Options) -> u8 {
       and result == if outcome.verdict.is_settled() { 0 } else { 1 }
   }
 
+  // The report is written if it's asked for, and neither result is written anywhere else.
+  claim if succeeds and options.report is some(file) {
+    last Report.json returned numbers and write(file.path(), numbers) returned _
+  }
+
+  claim write.calls.size <= if options.report is none { 1 } else { 2 }
+  claim before write(_, _) { refuse_overwriting(options) returned _ }
+
   claim if fails stop { stop.exit.code != 0 }
   claim before finish(_, message) {
     last settle.settle returned some(outcome)
