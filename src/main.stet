@@ -166,6 +166,7 @@ fn main() -> u8 {
       and is_honest(given, outcome))
 
   claim every run returned code { result == code }
+  claim if run failed _ { result != 0 }
 
   options = cli.read<Options>("foam") catch e { return cli.report(e) }
   run(options) catch stop { finish(stop.exit, stop.message) }
