@@ -63,9 +63,9 @@ a crash.
 
 **Proved**
 - **No bubble is lost, created or mixed up.** The scene has the file's bubbles in order, with names
-  that differ. The solver ends with as many, in the same outline. The drawing and the report give
-  each name its own bubble's shape and pressure, and list as its neighbors just the bubbles that it
-  shares a wall with.
+  that differ. The solver ends with as many, in the same outline, and never builds its network of
+  walls anew during an attempt. The drawing and the report give each name its own bubble's shape and
+  pressure, and list as its neighbors just the bubbles that it shares a wall with.
 - **Three walls meet at each interior junction,** and one wall ends at each junction on the outline.
   Every wall of the foam is drawn and reported once, and ends exactly on its two junctions.
 - **A swap changes only what it should.** The swapped edge then separates the two regions that were
@@ -75,12 +75,12 @@ a crash.
   limit and both exceptions apart from the solver's code, and the two are proved to agree.
 - **Everything gives the same verdict.** The drawing's title and color, the report's `settled` and
   the closing message all follow it. Once the command line is accepted, the exit code is 0 only if
-  the foam was judged settled and the drawing was written. If all is written, it's 1 for a foam that
-  wasn't.
+  the foam was judged settled, and the drawing and any report were written. If all is written, it's
+  1 for a foam that wasn't.
 
 **Checked on every run,** with a proof that the check can't be skipped
 - A foam is judged settled only if every area is within tolerance, every pinned bubble is on its
-  pin, no edge is due to be swapped, and the solver says that it came to rest.
+  pin, no edge is due to be swapped, and the solver says that this same foam came to rest.
 - Before two or more bubbles are drawn, each has to be in one piece, with a border that doesn't
   cross itself, and the borders have to go around the outline once. Otherwise the command crashes.
 
@@ -88,14 +88,18 @@ a crash.
 - The formulas that the claims share with the code: an arc's length, heading, area and center, where
   two arcs cross, distances and paths along the outline, which corners jut in, and the areas that
   the solver aims for, which give the bubbles' widths.
+- Making an outline from the file's corners, which drops repeats and refuses a crossing.
+- That no result overwrites the scene or the other result. It's proved only that the check for this
+  runs before anything is written.
 - That passing the check on borders means that no bubble overlaps another or leaves the outline. It
   solves for where arcs cross, so it's exact but for rounding.
 - That a junction which counts as being on the outline lies on it.
 - The last step to text. The proofs reach the values that go into the SVG and the JSON, and the
-  tests read those files back.
+  tests read those files back, and see that each label is on its own bubble.
 - Scaling the areas by `fit_areas`, the report's `wall_length` and `swaps`, and the reasons that are
   given when a foam doesn't settle.
-- That the solver starts each bubble near its own center, and hands on the right pressure for it.
+- That the solver finds each bubble's pressure, and starts it near its own center. In an outline
+  with gaps it may not start there (see NOTES.md).
 - That foams do settle, that a swap which is due finds room, and that a foam on a saddle isn't at
   rest. A whole run seldom swaps, so the tests also keep one foam moving through over 200 swaps,
   and hold most scenes to their first attempt.
