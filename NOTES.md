@@ -1,28 +1,7 @@
 # Notes
 
 ## Open questions about the spec
-- **Does the foam fill the outline, or float inside it?** The spec speaks of a sheet and of interior
-  junctions, so here it fills the outline, and walls end on it. There is no open air. Areas that
-  don't add up to the outline's are refused, unless the artist asks for them to be scaled.
-- **What does it mean to keep a bubble where the artist wants it?** Here the artist marks it as
-  pinned, and its center of area is held on the center that was given. Other centers only say where
-  a bubble starts.
-- **Is "least wall length" the least of all arrangements?** Here it's the least that the foam can
-  reach by sliding and swapping from the artist's layout, as with real suds.
-- **How far from soap may a pinned bubble look, and still be settled?** Here there's no limit. With
-  one pin among 6 to 15 bubbles, the worst junction is typically 10 degrees off 120, and can be 60.
-  The alternatives are a limit, which fails more scenes, or walls that aren't arcs.
-- **Is it enough to try a pin from 20 starts?** "Couldn't be held" doesn't mean that it can't be.
-  Pinning a fifth of a settled foam's bubbles just where they are fails in about 2% of scenes,
-  mostly where areas differ widely or the outline winds. The alternative is to start from an earlier
-  report.
-- **May an unpinned bubble start across a gap in the outline from its center?** Here it may, since
-  the first guess measures distance in straight lines. In a comb, 1 scene in 20 has such a bubble.
-  The alternative is to measure inside the outline, which would change many drawings.
-- **What should happen when a wall's middle presses on the outline or another wall?** Real suds
-  would split the bubble, which the spec forbids, so here the attempt is given up. In a C or a
-  spiral, 1 or 2% of scenes with two or three bubbles jam on every attempt. The alternative is to
-  give the piece that's cut off to a neighbor, and go on.
+None.
 
 ## Rules that must always hold
 1. Every bubble keeps its identity. None is lost, created or split, by a swap or otherwise.
@@ -33,8 +12,23 @@
 5. A settled foam looks like soap: away from pins, walls meet at 120 degrees, and each one curves
    by the difference between the pressures on its two sides.
 6. Bubbles never overlap or leave the outline, even in a foam that didn't settle.
+7. A shot is one foam. Between frames, neighbors change only by swaps, and the lines on standard
+   output list just those changes.
+8. Every frame keeps all the rules for a single foam, judged by its own areas and pins.
+9. A shot exits with 0 only if every frame settled and was written.
 
 ## Other rules that a user would notice
+The owner has settled these seven, and README.md gives their limits.
+- The foam fills the outline, and walls end on it. There is no open air.
+- A pinned bubble's center of area is held on its center. Other centers only say where a bubble
+  starts.
+- "Least wall length" is the least that the foam can reach by sliding and swapping.
+- There's no limit on how far a pin may bend the junctions beside it.
+- A pin is tried from `--attempts` starts, and a run can't start from an earlier report.
+- An unpinned bubble may start across a gap in the outline from its center.
+- A jam leaves its attempt, or its frame, unsettled. No piece of a bubble is given away.
+
+For any foam:
 - A bubble's width is the square root of its area.
 - A wall is due to be swapped when it's shorter than 1% of the width of the smallest bubble at its
   sides and ends. So is a bubble's contact with the outline.
@@ -59,8 +53,8 @@
   count.
 - Centers that are far from any even arrangement are spread out before relaxing starts. The count
   of swaps doesn't include the neighbors that this changes.
-- The same scene always gives the same foam. Each scene is settled afresh, so two that differ a
-  little may end with different neighbors.
+- The same scene always gives the same foam. Each scene's first frame is settled afresh, so two
+  that differ a little may end with different neighbors.
 - Neighbors are the bubbles that share a wall, listed in the scene's order.
 - A label is at its bubble's center of area, unless that's outside the bubble or within a tenth of
   its width from the border. Then it moves to where there's more room.
@@ -70,3 +64,19 @@
 - An unknown field in a scene is refused, and so is a name that's blank or has a control character.
 - The scene, the drawing and the report have to be three files, whether they're named or redirected.
   Otherwise the command is refused, and no file that was there is changed.
+
+For a shot:
+- Keys are checked before frames, and both are checked with or without `--shot`. `keys` in a scene
+  with no `frames` is refused, even if it's empty.
+- A key's area or center is judged by the frames that it leads to, so the frame that's named may
+  come before the key's own. A value of the wrong form, or a bubble's own area that isn't above 0,
+  is named by its place in the file instead.
+- A frame that asks for the same as a settled one just before it has exactly its drawing. After one
+  that didn't settle, it goes on relaxing.
+- A later frame's `swaps` counts those since the frame before. Two that undo each other both count,
+  though no line lists them. Nor does a line list a bubble that meets or leaves the outline.
+- A pressure has one color throughout a shot. Frame 1 sets the scale, so its drawing is the one that
+  the scene gives without `--shot`. Higher pressures in later frames go on to a deeper pink.
+- A frame's line is printed once both its files are written.
+- The scene, standard output and all of a shot's results have to be different files. Otherwise the
+  shot is refused before anything is written.

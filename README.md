@@ -56,6 +56,23 @@ If a foam jams or a pin can't be held, the command starts again from a shaken la
 `--attempts` times (20 by default). A pin holds best, and bends its bubble least, where there's room
 for that bubble and its neighbors.
 
+## Limits
+
+- **There's no open air.** The foam fills the outline, so a cluster can't float inside it.
+- **Only a pin keeps a bubble in place,** and it holds just the center of area, not the shape.
+- **The walls are the shortest that sliding and swapping can reach,** as with real suds. Another
+  arrangement may have shorter ones.
+- **A pin bends the junctions beside it,** and the foam still counts as settled. With one pin among
+  6 to 15 bubbles, the worst is typically 10 degrees off 120, and can be 60. Several pins can make
+  that 100.
+- **A pin that "couldn't be held" may still be possible.** Pinning a fifth of a settled foam's
+  bubbles just where they are fails in about 2% of scenes, mostly where areas differ widely or the
+  outline winds.
+- **An unpinned bubble may start across a gap in the outline** from its center, since the first
+  guess measures in straight lines. In a comb, 1 scene in 20 has such a bubble.
+- **A foam jams if a wall's middle presses on the outline or on another wall,** since no bubble is
+  ever split. In a C or a spiral, 1 or 2% of scenes with two or three bubbles jam on every attempt.
+
 ## What's proved, and what isn't
 
 `stet prove --list-claims` lists the claims. They cover the runs that finish, so they don't rule out
@@ -99,7 +116,7 @@ a crash.
 - Scaling the areas by `fit_areas`, the report's `wall_length` and `swaps`, and the reasons that are
   given when a foam doesn't settle.
 - That the solver finds each bubble's pressure, and starts it near its own center. In an outline
-  with gaps it may not start there (see NOTES.md).
+  with gaps it may not start there (see Limits).
 - That foams do settle, that a swap which is due finds room, and that a foam on a saddle isn't at
   rest. A whole run seldom swaps, so the tests also keep one foam moving through over 200 swaps,
   and hold most scenes to their first attempt.
