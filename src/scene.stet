@@ -1,5 +1,6 @@
 // What the artist asks for, read from JSON and checked.
 import json { Json }
+import ./keys { Key, Track }
 import ./outline { Outline }
 import ./polygon { Point, point }
 
@@ -11,25 +12,56 @@ pub type Tolerance = F64 where 0.0 < it < 1.0, "must be more than 0 and less tha
 
 pub const default_tolerance = 0.001
 
+const most_frames = 9999
+
+type FrameCount = F64 where is_frame(it, 1, most_frames), "must be a whole number from 1 to 9999"
+
+fn is_frame(number: F64, first: Int, last: Int) -> Bool {
+  F64(first) <= number <= F64(last) and number == number.floor()
+}
+
 fn is_name(text: Str) -> Bool {
   not text.is_blank()
     and not text.has_controls()
     and not text.chars.any(c => c is '\u{fffe}' | '\u{ffff}')  // XML can't hold these.
 }
 
-data SceneFile is Json {
+data SceneFile {
   outline: List<[F64; 2]>,
   bubbles: List<BubbleEntry>,
   tolerance: Tolerance = default_tolerance,
   fit_areas: Bool = false,
+  frames: FrameCount? = none,
 }
 
-data BubbleEntry is Json { name: Name, area: Area, center: [F64; 2], pinned: Bool = false }
+SceneFile is Json { null_is_none = false }
+
+data BubbleEntry {
+  name: Name,
+  area: Area,
+  center: [F64; 2],
+  pinned: Bool = false,
+  keys: List<KeyEntry>? = none,
+}
+
+BubbleEntry is Json { null_is_none = false }
+
+// These are checked once they're read, so that a message can name the bubble or the frame.
+data KeyEntry is Json { frame: F64?, area: F64?, center: [F64; 2]? }
 
 pub data Bubble { name: Text, area: F64, center: Point, is_pinned: Bool = false }
 
 // Everywhere else, a bubble is known by its index in `bubbles`.
-pub data Scene { outline: Outline, bubbles: List<Bubble>, tolerance: Tolerance = default_tolerance }
+pub data Scene {
+  outline: Outline,
+  bubbles: List<Bubble>,
+  tolerance: Tolerance = default_tolerance,
+  animation: Animation? = none,  // If there's one, the bubbles above are frame 1's.
+}
+
+// There's a motion for each bubble. Its areas are the artist's, before any scaling.
+pub data Animation { frames: Int, fit_areas: Bool, motions: List<Motion> }
+pub data Motion { area: Track, x: Track, y: Track }
 
 pub type Mistake =
   | bad_outline
@@ -38,6 +70,17 @@ pub type Mistake =
   | center_outside(Text)
   | area_out_of_range(Text)
   | areas_differ(total: F64, room: F64)
+  | no_area(Text)
+  | bad_key(bubble: Text, KeyMistake)
+  | in_frame(Int, Mistake)
+
+pub table KeyMistake | message: Str {
+  no_frames          | `has keys, but the scene has no "frames"`
+  out_of_range       | "has a key whose frame isn't a whole number from 2 to the scene's last"
+  out_of_order       | "has keys whose frames don't rise"
+  empty              | "has a key that gives neither an area nor a center"
+  unpinned           | "has a key that gives a center, but isn't pinned"
+}
 
 pub fn Mistake.message(self) -> Text {
   match self {
@@ -48,6 +91,9 @@ pub fn Mistake.message(self) -> Text {
     :area_out_of_range(name) => "the area of {json.quote(name)} can't be scaled to fit"
     :areas_differ(total, room) => "the areas add up to {total}, but the outline holds {room}. "
       + `To scale them, add "fit_areas": true`
+    :no_area(name) => "the area of {json.quote(name)} must be more than 0"
+    :bad_key(name, mistake) => "{json.quote(name)} {mistake.message}"
+    :in_frame(frame, mistake) => "frame {frame}: {mistake.message()}"
   }
 }
 
@@ -56,7 +102,14 @@ pub fn parse(source: [u8]) -> Scene {
     last json.decode_strict<SceneFile> returned file and is_scene_of(file, result)
   }
 
-  scene_from(json.decode_strict<SceneFile>(source, accepts_non_finite: false))
+  file = json.decode_strict<SceneFile>(source, accepts_non_finite: false)
+  animation = animation_from(file) else return scene_from(file)
+  first = scene_from(file) catch mistake { fail Mistake.in_frame(1, mistake) }
+  for frame in 2..=animation.frames {
+    _ = first.at_frame(animation, frame) catch mistake { fail Mistake.in_frame(frame, mistake) }
+  }
+
+  Scene { ..first, animation }
 }
 
 fn scene_from(file: SceneFile) -> Scene {
@@ -68,9 +121,7 @@ fn scene_from(file: SceneFile) -> Scene {
 
   total = file.bubbles.sum(entry => F64(entry.area))
   room = outline.area()
-  if not file.fit_areas and not (room / total - 1.0).abs() <= file.tolerance {
-    fail Mistake.areas_differ(total, room)
-  }
+  if not file.fit_areas { refuse_unless_filled(total, room, file.tolerance) }
 
   var bubbles = List<Bubble>(), names = Set<Text>()
   for at, entry in file.bubbles {
@@ -83,12 +134,83 @@ fn scene_from(file: SceneFile) -> Scene {
     if names.has(entry.name) { fail Mistake.repeated_name(entry.name) }
     if not polygon.contains(outline.corners, center) { fail Mistake.center_outside(entry.name) }
     names.add(entry.name)
-    area = if file.fit_areas { entry.area / total * room } else { entry.area }
-    if area == 0.0 { fail Mistake.area_out_of_range(entry.name) }
+    area = if file.fit_areas { fitted(entry.name, entry.area / total, room) } else { entry.area }
     bubbles.push(Bubble { name: entry.name, area, center, is_pinned: entry.pinned })
   }
 
   Scene { outline, bubbles, tolerance: file.tolerance }
+}
+
+fn refuse_unless_filled(total: F64, room: F64, tolerance: F64) {
+  if not (room / total - 1.0).abs() <= tolerance { fail Mistake.areas_differ(total, room) }
+}
+
+fn fitted(name: Str, share: F64, room: F64) -> F64 {
+  area = share * room
+  if not area > 0.0 { fail Mistake.area_out_of_range(name) }
+  area
+}
+
+fn animation_from(file: SceneFile) -> Animation? {
+  some(count) = file.frames else {
+    keyed = try file.bubbles.first_where(entry => entry.keys is not none)
+    fail Mistake.bad_key(keyed.name, :no_frames)
+  }
+
+  frames = count.to_int() else panic("a count of frames is in range")
+  motions = file.bubbles.map(entry => {
+    motion_from(entry, frames) catch mistake { fail Mistake.bad_key(entry.name, mistake) }
+  })
+
+  Animation { frames, fit_areas: file.fit_areas, motions }
+}
+
+fn motion_from(entry: BubbleEntry, frames: Int) -> Motion {
+  var motion = Motion {
+    area: Track(entry.area),
+    x: Track(entry.center[0]),
+    y: Track(entry.center[1]),
+  }
+
+  var latest = 1
+  for key in entry.keys else [] {
+    if key.area is none and key.center is none { fail KeyMistake.empty }
+    number = key.frame else fail KeyMistake.out_of_range
+    if not is_frame(number, 2, frames) { fail KeyMistake.out_of_range }
+    frame = number.to_int() else panic("the frame is in range")
+    if frame <= latest { fail KeyMistake.out_of_order }
+    latest = frame
+
+    if key.area is some(area) { motion.area.add(Key { frame, value: area }) }
+    if key.center is some([x, y]) {
+      if not entry.pinned { fail KeyMistake.unpinned }
+      motion.x.add(Key { frame, value: x })
+      motion.y.add(Key { frame, value: y })
+    }
+  }
+
+  motion
+}
+
+// What a later frame asks for. It's checked like frame 1, in all that keys can change.
+pub fn Scene.at_frame(self, animation: Animation, frame: Int) -> Scene {
+  areas = animation.motions.map(motion => motion.area.at(frame))
+  if areas.find_where(area => not area > 0.0) is some(i) { fail Mistake.no_area(@bubbles[i].name) }
+  (total, room) = (areas.sum(), @outline.area())
+  if not animation.fit_areas { refuse_unless_filled(total, room, @tolerance) }
+
+  bubbles = List.filled_by(@bubbles.size, i => {
+    (first, motion) = (@bubbles[i], animation.motions[i])
+    center = point(motion.x.at(frame), motion.y.at(frame))
+    if center != first.center and not polygon.contains(@outline.corners, center) {
+      fail Mistake.center_outside(first.name)
+    }
+
+    area = if animation.fit_areas { fitted(first.name, areas[i] / total, room) } else { areas[i] }
+    Bubble { ..first, area, center }
+  })
+
+  Scene { outline: @outline, bubbles, tolerance: @tolerance }
 }
 
 // The scene has the artist's outline, and the artist's bubbles in order. No two share a name.

@@ -57,3 +57,73 @@ test "areas whose total overflows aren't scaled to nothing" {
     huge.replace(`"bubbles"`, `"fit_areas": true, "bubbles"`)
   ) fails Mistake.area_out_of_range("a")
 }
+
+// In five frames, with keys for "b".
+fn keyed(keys: Str, is_pinned: Bool = true, fit_areas: Bool = true) -> Text {
+  two_bubbles
+    .replace(`"bubbles"`, `"frames": 5, "fit_areas": ` + "{fit_areas}" + `, "bubbles"`)
+    .replace(`"area": 3`, `"area": 3, "pinned": ` + "{is_pinned}" + `, "keys": [` + keys + "]")
+}
+
+fn refusal_of(source: Str) -> Text {
+  _ = parse(source) catch Mistake(mistake) { return mistake.message() }
+  "accepted"
+}
+
+test "area and center each follow their own keys, and then each frame is scaled to fit" {
+  first = parse(keyed(`{"frame": 3, "area": 7}, {"frame": 5, "center": [2, 0.25]}`))
+  animation = first.animation else panic("it has frames")
+  expect animation.frames == 5 and first.bubbles.map(bubble => bubble.area) == [1.0, 3.0]
+  for (frame, share, x, y) in [(2, 5.0, 2.75, 0.4375), (3, 7.0, 2.5, 0.375), (5, 7.0, 2.0, 0.25)] {
+    [a, b] = first.at_frame(animation, frame).bubbles else panic("it has two bubbles")
+    expect a == Bubble { name: "a", area: 4.0 / (1.0 + share), center: point(1.0, 0.5) }
+    expect b.name == "b" and b.is_pinned and b.center == point(x, y)
+    expect b.area.is_near(share * a.area, 1e-15)
+  }
+}
+
+test "frames is a whole number from 1 to 9999" {
+  with_frames = two_bubbles.replace(`"bubbles"`, `"frames": N, "bubbles"`)
+  for (text, count) in [("1", 1), ("24.0", 24), ("9999", 9999)] {
+    expect parse(with_frames.replace("N", text)).animation?.frames == count
+  }
+
+  for text in ["0", "-1", "10000", "2.5", "null", `"3"`] {
+    expect parse(with_frames.replace("N", text)) fails json.Error { path: "frames", .. }
+  }
+}
+
+test "a bad key is refused with its bubble's name" {
+  for frame in ["1", "0", "-2", "6", "2.5", "1e30", "null"] {
+    expect parse(keyed(`{"area": 1, "frame": N}`.replace("N", frame))) fails Mistake.bad_key(
+      "b",
+      :out_of_range,
+    )
+  }
+
+  for second in [`{"frame": 3, "center": [2, 0.5]}`, `{"frame": 2, "area": 1}`] {
+    expect parse(keyed(`{"frame": 3, "area": 1}, ` + second)) fails Mistake.bad_key(
+      "b",
+      :out_of_order,
+    )
+  }
+
+  expect parse(keyed(each(`{"frame": 2}`, `{}`))) fails Mistake.bad_key("b", :empty)
+  expect parse_with(`"area": 3`, `"area": 3, "keys": []`) fails Mistake.bad_key("b", :no_frames)
+  expect refusal_of(keyed(`{"frame": 2, "center": [3, 0.5]}`, is_pinned: false))
+    == `"b" has a key that gives a center, but isn't pinned`
+  expect parse(keyed(`{"frame": 2, "area": 1, "centre": [3, 0.5]}`)) fails json.Error { .. }
+}
+
+test "the first frame that isn't a valid scene is named" {
+  expect refusal_of(keyed(`{"frame": 5, "area": -3}`))
+    == `frame 3: the area of "b" must be more than 0`
+  expect refusal_of(keyed(`{"frame": 5, "center": [4.6, 0.5]}`))
+    == `frame 4: the center of "b" isn't inside the outline`
+  expect refusal_of(keyed(`{"frame": 5, "area": 3.005}`, fit_areas: false))
+    .starts_with("frame 5: the areas add up to 4.005")
+  expect refusal_of(keyed("").replace("[1, 0.5]", "[1, 2]"))
+    == `frame 1: the center of "a" isn't inside the outline`
+  expect refusal_of(keyed(`{"frame": 2, "area": 1e300}`).replace(`"area": 1,`, `"area": 1e-300,`))
+    == `frame 2: the area of "a" can't be scaled to fit`
+}
