@@ -21,7 +21,14 @@ const patience = 40
 const least_gain_share = 1e-4
 const most_steps = 2000
 
-pub data Relaxed { foam: Foam, pressures: List<F64>, is_at_rest: Bool, swaps: Int }
+// `pulls` has the multipliers of the pins' holds.
+pub data Relaxed {
+  foam: Foam,
+  pressures: List<F64>,
+  pulls: List<F64>,
+  is_at_rest: Bool,
+  swaps: Int,
+}
 
 type Relaxation {
   goal: Goal,
@@ -42,16 +49,34 @@ pub fn relax(scene: Scene, take foam: Foam) -> Relaxed {
   claim network.Network.of never called
 
   goal = Goal(scene)
-  var state = Relaxation {
-    multipliers: List.filled(goal.hold_count(), 0.0),
-    cautions: List.filled(foam.bulges.size, 0.0),
-    goal,
-    foam,
-  }
+  relax_from(scene, foam, List.filled(goal.hold_count(), 0.0), goal)
+}
 
+// Goes on from an earlier frame. Its forces carry over, so a foam that's still at rest doesn't
+// move.
+pub fn resume(scene: Scene, earlier: Relaxed) -> Relaxed {
+  claim keeps_bubbles(earlier.foam, result.foam)
+  claim network.Network.of never called
+
+  goal = Goal(scene)
+  base = earlier.pressures[goal.unheld]
+  multipliers = earlier.pressures.map(pressure => pressure - base) + earlier.pulls
+  relax_from(scene, earlier.foam, multipliers, goal)
+}
+
+fn relax_from(
+  scene: Scene,
+  take foam: Foam,
+  take multipliers: List<F64>,
+  take goal: Goal,
+) -> Relaxed {
+  claim keeps_bubbles(old foam, result.foam)
+
+  var state = Relaxation { cautions: List.filled(foam.bulges.size, 0.0), multipliers, goal, foam }
   is_at_rest = state.run(scene.tolerance)
   Relaxed {
     pressures: state.multipliers[..scene.bubbles.size],
+    pulls: state.multipliers[scene.bubbles.size..],
     foam: state.foam,
     is_at_rest,
     swaps: state.swaps,

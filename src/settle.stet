@@ -1,8 +1,8 @@
 // Takes a scene all the way to a foam and a verdict on it.
 import ./due
-import ./foam { Foam, holds }
+import ./foam { holds }
 import ./layout { Layout, shows }
-import ./relax
+import ./relax { Relaxed }
 import ./scene { Scene }
 import ./start
 import ./verdict { Verdict, holds_areas, holds_pins }
@@ -13,7 +13,7 @@ pub data Outcome {
   layout: Layout,
   verdict: Verdict,
   swaps: Int = 0,
-  foam: ProofOnly<Foam?> = proof_only(none),  // What was laid out. A lone bubble has none.
+  relaxed: Relaxed? = none,  // What was laid out. A lone bubble has none.
 }
 
 // Relaxing can jam, as when a wall presses on a corner and would cut a bubble in two. So this
@@ -38,31 +38,41 @@ pub fn settle(scene: Scene, attempts: Int = default_attempts) -> Outcome? {
         and shows(layout, relaxed.foam))
   }
 
-  if scene.bubbles.size == 1 {
-    layout = Layout.of_one_bubble(scene.outline)
-    return Outcome { layout, verdict: verdict.judge(scene, layout, true) }
-  }
+  if scene.bubbles.size == 1 { return Outcome.of_one_bubble(scene) }
 
   var best: Outcome? = none
   for attempt in 0..attempts {
     invariant if best is some(earlier) { is_honest(scene, earlier) }
 
-    relaxed = relax.relax(scene, start.first_guess(scene, attempt) else continue)
-    if not relaxed.foam.is_sound() { panic("relaxing keeps a foam sound") }
-    layout = Layout.of(relaxed.foam, scene.filling_areas(), relaxed.pressures)
-    outcome = Outcome {
-      layout,
-      verdict: verdict.judge(scene, layout, relaxed.is_at_rest),
-      swaps: relaxed.swaps,
-      foam: proof_only(relaxed.foam),
-    }
-
+    outcome = Outcome.of(scene, relax.relax(scene, start.first_guess(scene, attempt) else continue))
     if outcome.verdict.is_settled() { return outcome }
     if best is some(earlier) and earlier.verdict.badness() <= outcome.verdict.badness() { continue }
     best = outcome
   }
 
   best
+}
+
+// Takes the foam of one frame on to the next frame's scene, whether or not it had settled.
+pub fn follow(scene: Scene, earlier: Outcome) -> Outcome {
+  some(relaxed) = earlier.relaxed else return Outcome.of_one_bubble(scene)
+  Outcome.of(scene, relax.resume(scene, relaxed))
+}
+
+fn Outcome.of_one_bubble(scene: Scene) -> Outcome {
+  layout = Layout.of_one_bubble(scene.outline)
+  Outcome { layout, verdict: verdict.judge(scene, layout, true) }
+}
+
+fn Outcome.of(scene: Scene, take relaxed: Relaxed) -> Outcome {
+  if not relaxed.foam.is_sound() { panic("relaxing keeps a foam sound") }
+  layout = Layout.of(relaxed.foam, scene.filling_areas(), relaxed.pressures)
+  Outcome {
+    verdict: verdict.judge(scene, layout, relaxed.is_at_rest),
+    layout,
+    swaps: relaxed.swaps,
+    relaxed,
+  }
 }
 
 // There's a shape for each bubble, taken from one foam, which is called settled only if it is.
@@ -77,7 +87,7 @@ pub spec fn is_honest(scene: Scene, outcome: Outcome) -> Bool {
     return false
   }
 
-  some(foam) = outcome.foam else return scene.bubbles.size == 1 and layout.walls.is_empty()
+  some(foam) = outcome.relaxed?.foam else return scene.bubbles.size == 1 and layout.walls.is_empty()
   shows(layout, foam)
     and holds(foam, scene.bubbles.size, scene.outline)
     and (not is_settled or due.none_is_due(foam, scene.filling_areas()))

@@ -242,3 +242,46 @@ test "a wall's end catches on the tip of a hairline crack" {
   [wall] = layout.walls else panic("two bubbles have one wall")
   expect [wall.arc.from, wall.arc.to].has(point(1.5, 1.0))
 }
+
+fn neighbors_in(outcome: Outcome) -> List<List<Int>> {
+  outcome.layout.cells.map(cell => cell.neighbors)
+}
+
+test "a small change to one bubble moves the next frame's foam only a little" {
+  scene = scattered(rectangle(3.0, 2.0), 150, 3.0, each(0..3))
+  first = settle(scene) else panic("there's no first guess")
+  var areas = scene.bubbles.map(bubble => bubble.area)
+  areas[0] *= 1.005
+  grown = with_areas(scene, areas.map(area => area * 6.0 / areas.sum()))
+  next = follow(grown, first)
+  expect_settled(grown, next)
+  expect next.swaps == 0 and neighbors_in(next) == neighbors_in(first)
+  for i, cell in next.layout.cells {
+    move = arc.center(cell.border) - arc.center(first.layout.cells[i].border)
+    expect move.length() < 0.01 * areas[i].sqrt()
+  }
+}
+
+test "a settled foam that's asked for the same again doesn't move at all" (
+  count: Count,
+  is_pinned: Bool,
+  seed: u16,
+) {
+  var scene = scattered(letter_l(), count, 10.0, seed)
+  scene.bubbles[0].is_pinned = is_pinned
+  first = settle(scene, attempts: 2) else return
+  if not first.verdict.is_settled() { return }
+  again = follow(scene, first)
+  expect again.verdict.is_settled() and again.swaps == 0
+  expect again.layout.cells == first.layout.cells and again.layout.walls == first.layout.walls
+}
+
+test "a foam goes on from a frame whose pin couldn't be held" {
+  var scene = scene_of(rectangle(4.0, 1.0), [(1.0, 0.5), (3.0, 0.5)])
+  scene.bubbles[0].is_pinned = true
+  var impossible = copy scene
+  impossible.bubbles[0].center.x = 0.2
+  second = follow(impossible, settle(scene) else panic("there's no first guess"))
+  expect second.verdict.flaws == [:off_pin(0)]
+  expect_settled(scene, follow(scene, second))
+}
