@@ -73,6 +73,8 @@ For a shot:
   is named by its place in the file instead.
 - A frame that asks for the same as a settled one just before it has exactly its drawing. After one
   that didn't settle, it goes on relaxing.
+- If a frame doesn't settle in one leap from a foam that was at rest, it's approached in stages, down
+  to 1/128 of the way. If that fails too, the leap is what's drawn, and only its swaps count.
 - A later frame's `swaps` counts those since the frame before. Two that undo each other both count,
   though no line lists them. Nor does a line list a bubble that meets or leaves the outline.
 - A pressure has one color throughout a shot. Frame 1 sets the scale, so its drawing is the one that

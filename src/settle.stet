@@ -1,4 +1,5 @@
 // Takes a scene all the way to a foam and a verdict on it.
+import ./arc
 import ./due
 import ./foam { holds }
 import ./layout { Layout, shows }
@@ -8,6 +9,9 @@ import ./start
 import ./verdict { Verdict, holds_areas, holds_pins }
 
 pub const default_attempts = 20
+
+// The smallest share of the way from one frame to the next that's tried as a stage of its own.
+const least_stride = 1.0 / 128.0
 
 pub data Outcome {
   layout: Layout,
@@ -56,7 +60,47 @@ pub fn settle(scene: Scene, attempts: Int = default_attempts) -> Outcome? {
 // Takes the foam of one frame on to the next frame's scene, whether or not it had settled.
 pub fn follow(scene: Scene, earlier: Outcome) -> Outcome {
   some(relaxed) = earlier.relaxed else return Outcome.of_one_bubble(scene)
-  Outcome.of(scene, relax.resume(scene, relaxed))
+  direct = Outcome.of(scene, relax.resume(scene, relaxed))
+
+  // A foam that was already jammed would only jam again at each stage.
+  if direct.verdict.is_settled() or not relaxed.is_at_rest { return direct }
+  follow_in_stages(scene, earlier.layout, relaxed) else direct
+}
+
+// A long leap can jam a foam that would have had time to swap along the way. So this goes there in
+// stages, and halves its stride at each one that doesn't settle. It returns none if it gets stuck.
+fn follow_in_stages(scene: Scene, from: Layout, take reached: Relaxed) -> Outcome? {
+  var done = 0.0, stride = 0.5, swaps = 0
+  while stride >= least_stride {
+    is_last = done + stride >= 1.0
+    stage = if is_last { scene } else { partway(from, scene, done + stride) }
+    relaxed = relax.resume(stage, reached)
+    outcome = Outcome.of(stage, relaxed)
+    if not outcome.verdict.is_settled() {
+      stride /= 2.0
+      continue
+    }
+
+    swaps += outcome.swaps
+    if is_last { return Outcome { ..outcome, swaps } }
+    (reached, done) = (relaxed, done + stride)
+  }
+
+  none
+}
+
+// The scene that's a share of the way from where the bubbles are to where they should be. Areas
+// change by equal factors, since a small bubble feels a step that a large one wouldn't.
+fn partway(from: Layout, to: Scene, share: F64) -> Scene {
+  var stage = copy to
+  for i, edit bubble in stage.bubbles {
+    border = from.cells[i].border
+    bubble.area = arc.area(border).pow(1.0 - share) * bubble.area.pow(share)
+    bubble.center = arc.center(border).mix(bubble.center, share)
+  }
+
+  for i, area in stage.filling_areas() { stage.bubbles[i].area = area }
+  stage
 }
 
 fn Outcome.of_one_bubble(scene: Scene) -> Outcome {

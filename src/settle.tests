@@ -3,6 +3,7 @@ import ./arc
 import ./laws
 import ./outline { Outline }
 import ./polygon { point }
+import ./scene { Bubble }
 import ./samples { flower, letter_l, outline_of, rectangle, scattered, scene_of, slotted }
 
 const example: [u8] = embed "../examples/suds.json"
@@ -284,4 +285,24 @@ test "a foam goes on from a frame whose pin couldn't be held" {
   second = follow(impossible, settle(scene) else panic("there's no first guess"))
   expect second.verdict.flaws == [:off_pin(0)]
   expect_settled(scene, follow(scene, second))
+}
+
+test "a pin that leaps across the foam in one frame gets there, and every swap is counted" {
+  var scene = scattered(rectangle(3.0, 2.0), 60, 2.0, each(0..3))
+  scene.bubbles[0] = Bubble { ..scene.bubbles[0], center: point(0.75, 1.0), is_pinned: true }
+  first = settle(scene) else panic("there's no first guess")
+  scene.bubbles[0].center.x = 2.25
+  expect not relax.resume(scene, first.relaxed else panic("it has walls")).is_at_rest
+
+  next = follow(scene, first)
+  expect next.verdict.is_settled()
+  laws.expect_tiling(scene, next.layout)
+  laws.expect_areas(scene, next.layout)
+  laws.expect_no_swap_due(scene, next.layout)
+  expect (arc.center(next.layout.cells[0].border) - point(2.25, 1.0)).length() < 0.004
+
+  // A swap makes at most one new pair, which is listed from both sides.
+  before = neighbors_in(first)
+  gains = List.filled_by(60, i => next.layout.cells[i].neighbors.count(b => not before[i].has(b)))
+  expect 10 <= gains.sum() <= 2 * next.swaps
 }
