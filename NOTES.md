@@ -75,6 +75,8 @@ For a shot:
   that didn't settle, it goes on relaxing.
 - If a frame doesn't settle in one leap from a foam that was at rest, it's approached in stages, down
   to 1/128 of the way. If that fails too, the leap is what's drawn, and only its swaps count.
+- A wall's end that slides into a square corner snaps around it. That isn't a jam, and no line lists
+  it, since no neighbors change.
 - A later frame's `swaps` counts those since the frame before. Two that undo each other both count,
   though no line lists them. Nor does a line list a bubble that meets or leaves the outline.
 - A pressure has one color throughout a shot. Frame 1 sets the scale, so its drawing is the one that

@@ -117,8 +117,19 @@ fn Pen.path(self, arcs: [Arc]) -> Text {
   path
 }
 
-// `share` goes from 0 at the lowest pressure to 1 at the highest.
-fn color(share: F64) -> Text {
+// Gives each pressure its color. A shot uses its first frame's throughout.
+pub type Palette { top_pressure: F64 }
+
+pub fn Palette.of(scene: Scene, outcome: Outcome) -> Palette {
+  // Differences that are far below a bubble's own curvature shouldn't fill the range of colors.
+  highest = outcome.layout.cells.map(cell => cell.pressure).max() else 0.0
+  Palette { top_pressure: max(highest, 1.0 / scene.outline.area().sqrt()) }
+}
+
+fn Palette.color(self, pressure: F64) -> Text {
+  // A later frame may pass the top. The pink then goes on deepening, but stops well short of red.
+  ratio = pressure / @top_pressure
+  share = if ratio > 1.0 { 2.0 - 1.0 / ratio } else { ratio }
   var text = "#"
   for i, low in low_pressure_color {
     text.add((low + (high_pressure_color[i] - low) * share).round().to_int_clamped(0, 255).hex(2))
@@ -168,17 +179,13 @@ fn label(pen: Pen, border: [Arc], captions: [Text; 3]) -> Html {
   "<g transform='translate({spot}) scale({scale})'>{lines}</g>\n"
 }
 
-pub fn Drawing.svg(self, scene: Scene) -> Text {
+pub fn Drawing.svg(self, scene: Scene, palette: Palette) -> Text {
   pen = Pen.for_scene(scene)
   line_width = (scene.outline.area() / F64(@shapes.size)).sqrt() / 70.0
-
-  // Differences that are far below a bubble's own curvature shouldn't fill the range of colors.
-  top_pressure =
-    max(@shapes.map(shape => shape.pressure).max() else 0.0, 1.0 / scene.outline.area().sqrt())
   var bubbles = List<Html>(), labels = List<Html>()
   for i, shape in @shapes {
     lines = captions(scene, shape)
-    fill = color(shape.pressure / top_pressure)
+    fill = palette.color(shape.pressure)
     bubbles.push("""
       <path id='bubble-{i}' fill='{fill}' d='{pen.path(shape.border)}Z'><title>{lines.join("; ")}</title></path>
 

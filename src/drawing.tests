@@ -5,7 +5,8 @@ import ./samples { flower, letter_l, rectangle, scattered, scene_of, slotted }
 import ./scene { Bubble }
 
 fn draw(scene: Scene) -> Text {
-  Drawing.of(scene, settle.settle(scene) else panic("it has a layout")).svg(scene)
+  outcome = settle.settle(scene) else panic("it has a layout")
+  Drawing.of(scene, outcome).svg(scene, Palette.of(scene, outcome))
 }
 
 test "numbers lose only the zeros after the point" {
@@ -64,7 +65,7 @@ test "the SVG has every wall, and each bubble's own shape and label, settled or 
   }
 
   outcome = settle.settle(scene, attempts: 1) else panic("it has a layout")
-  drawing = Drawing.of(scene, outcome).svg(scene)
+  drawing = Drawing.of(scene, outcome).svg(scene, Palette.of(scene, outcome))
   expect drawing.contains("<title>Settled foam</title>") == is_settled
   expect drawing.contains("<title>Foam that did not settle</title>") != is_settled
   expect drawing.count("stroke='#c62828'") == if is_settled { 0 } else { 2 }
@@ -112,7 +113,7 @@ test "each label is on its own bubble, and clear of its border" (
   outline = [rectangle(3.0, 2.0), letter_l(), slotted(), flower()][Int(shape) % 4]
   scene = scattered(outline, count, if is_uneven { 100.0 } else { 2.0 }, seed)
   outcome = settle.settle(scene) else panic("it has a layout")
-  spots = read_label_spots(Drawing.of(scene, outcome).svg(scene))
+  spots = read_label_spots(Drawing.of(scene, outcome).svg(scene, Palette.of(scene, outcome)))
   for i, cell in outcome.layout.cells {
     border = laws.traced(cell.border)
     expect polygon.contains(border, spots[i])
@@ -120,4 +121,9 @@ test "each label is on its own bubble, and clear of its border" (
       expect border.all(at => (at - spots[i]).length() > 0.09 * scene.bubbles[i].area.sqrt())
     }
   }
+}
+
+test "a pressure above the palette's top is pinker still, and never red" {
+  colors = [0.0, 1.0, 2.0, 4.0, 20.0, 1e300].map(p => Palette { top_pressure: 2.0 }.color(p))
+  expect colors == ["#d6eef8", "#e6d0e4", "#f6b2d0", "#ff94bc", "#ff7cac", "#ff76a8"]
 }

@@ -5,7 +5,7 @@ import cli
 import io
 import json
 import system
-import ./drawing { Drawing, depicts }
+import ./drawing { Drawing, Palette, depicts }
 import ./report { Report, describes }
 import ./scene { Mistake, Scene }
 import ./settle { Outcome, is_honest }
@@ -17,7 +17,7 @@ claim before settle.settle(given, _) {
   last scene.parse returned parsed and identical(given, parsed)
 }
 
-claim before Drawing.svg(picture, drawn) {
+claim before Drawing.svg(picture, drawn, _) {
   last settle.settle(given, _) returned some(outcome)
     and identical(drawn, given)
     and depicts(picture, given, outcome)
@@ -144,7 +144,7 @@ fn run(options: Options) -> u8 {
     message: "found no way to divide the outline among these bubbles, so nothing was written",
   }
 
-  write(options.out?.path(), Drawing.of(scene, outcome).svg(scene))
+  write(options.out?.path(), Drawing.of(scene, outcome).svg(scene, Palette.of(scene, outcome)))
   if options.report is some(file) {
     refuse_overwriting(options)  // A new drawing can only be compared now that it exists.
     write(file.path(), Report.of(scene, outcome).json())

@@ -61,7 +61,12 @@ pub fn resume(scene: Scene, earlier: Relaxed) -> Relaxed {
   goal = Goal(scene)
   base = earlier.pressures[goal.unheld]
   multipliers = earlier.pressures.map(pressure => pressure - base) + earlier.pulls
-  relax_from(scene, earlier.foam, multipliers, goal)
+  relaxed = relax_from(scene, earlier.foam, multipliers, goal)
+  if relaxed.is_at_rest { return relaxed }
+
+  peeled = relaxed.foam.peeled() else return relaxed
+  freed = relax_from(scene, peeled, multipliers, goal)
+  if freed.is_at_rest { Relaxed { ..freed, swaps: relaxed.swaps + freed.swaps } } else { relaxed }
 }
 
 fn relax_from(

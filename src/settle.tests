@@ -306,3 +306,19 @@ test "a pin that leaps across the foam in one frame gets there, and every swap i
   gains = List.filled_by(60, i => next.layout.cells[i].neighbors.count(b => not before[i].has(b)))
   expect 10 <= gains.sum() <= 2 * next.swaps
 }
+
+test "a wall's end goes around the corner of a box as its bubble swells" {
+  // A quarter of a disc reaches the next corner at an area of pi / 4, and then spans the box.
+  frames = each(1, 7, 40)
+  start = scene_of(rectangle(3.0, 1.0), [(0.2, 0.2), (0.8, 0.5)])
+  var outcome = settle(with_areas(start, [0.1, 2.9])) else panic("there's no first guess")
+  expect outcome.layout.wall_length().is_near((0.1 * pi).sqrt(), 1e-6)
+  for frame in 1..=frames {
+    area = 0.1 + 0.9 * F64(frame) / F64(frames)
+    scene = with_areas(start, [area, 3.0 - area])
+    outcome = follow(scene, outcome)
+    expect_settled(scene, outcome)
+  }
+
+  expect outcome.layout.wall_length().is_near(1.0, 1e-6)
+}
