@@ -81,6 +81,7 @@ For a shot:
   though no line lists them. Nor does a line list a bubble that meets or leaves the outline.
 - A pressure has one color throughout a shot. Frame 1 sets the scale, so its drawing is the one that
   the scene gives without `--shot`. Higher pressures in later frames go on to a deeper pink.
-- A frame's line is printed once both its files are written.
+- A frame's line is printed once both its files are written. If the lines' reader goes away, the
+  shot ends there with 141.
 - The scene, standard output and all of a shot's results have to be different files. Otherwise the
   shot is refused before anything is written.

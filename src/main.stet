@@ -1,11 +1,15 @@
 // foam SCENE [--out FILE] [--report FILE] [--attempts N]
+// foam SCENE --shot FOLDER [--attempts N]
 //
-// Reads a scene, settles its foam and writes the drawing.
+// Reads a scene, settles its foam and writes the drawing, or does so for every frame of a shot.
+part shot
+
 import cli
 import io
 import json
 import system
 import ./drawing { Drawing, Palette, depicts }
+import ./pops { Pops }
 import ./report { Report, describes }
 import ./scene { Mistake, Scene }
 import ./settle { Outcome, is_honest }
@@ -33,7 +37,7 @@ claim before write(_, text) {
     or (last Report.json returned numbers and text == numbers)
 }
 
-claim never uses files except [files.read, write]
+claim never uses files except [files.read, write, io.make_folders]
 claim never uses Stdout except [write, cli.read, cli.report]
 
 // Relaxes a sheet of soap bubbles to least wall length, and draws it as SVG.
@@ -41,14 +45,15 @@ data Options {
   scene: cli.FileOrDash,  // the outline and the bubbles, as JSON, or - for standard input
   out: cli.File?,         // save the drawing here, instead of printing it
   report: cli.File?,      // also save the bubbles and walls here, as JSON
+  shot: cli.File?,        // play all the scene's frames, and save each one in this folder
   // start at most N times, if the foam doesn't settle
   attempts: Attempts = settle.default_attempts,
-}
+} where shot is none or (out is none and report is none), "--shot can't go with --out or --report"
 
 type Attempts = Int where it >= 1
 
 Options is cli.Cli {
-  scene as "SCENE", out as "-o --out FILE", report as "--report FILE"
+  scene as "SCENE", out as "-o --out FILE", report as "--report FILE", shot as "--shot FOLDER"
 }
 
 table Exit    | code: u8 {
@@ -101,6 +106,13 @@ fn write(file: Path?, text: Str) {
   }
 }
 
+fn settle_afresh(scene: Scene, options: Options) -> Outcome {
+  settle.settle(scene, options.attempts) else fail Stop {
+    exit: :unsettled,
+    message: "found no way to divide the outline among these bubbles, so nothing was written",
+  }
+}
+
 fn summary(scene: Scene, outcome: Outcome) -> Text {
   claim result.starts_with("settled") == outcome.verdict.is_settled()
 
@@ -139,11 +151,7 @@ fn run(options: Options) -> u8 {
 
   scene = read_scene(options)
   refuse_overwriting(options)
-  outcome = settle.settle(scene, options.attempts) else fail Stop {
-    exit: :unsettled,
-    message: "found no way to divide the outline among these bubbles, so nothing was written",
-  }
-
+  outcome = settle_afresh(scene, options)
   write(options.out?.path(), Drawing.of(scene, outcome).svg(scene, Palette.of(scene, outcome)))
   if options.report is some(file) {
     refuse_overwriting(options)  // A new drawing can only be compared now that it exists.
@@ -169,5 +177,11 @@ fn main() -> u8 {
   claim if run failed _ { result != 0 }
 
   options = cli.read<Options>("foam") catch e { return cli.report(e) }
-  run(options) catch stop { finish(stop.exit, stop.message) }
+  (if options.shot is some(folder) {
+    play(options, folder.path())
+  } else {
+    run(options)
+  }) catch stop {
+    finish(stop.exit, stop.message)
+  }
 }
