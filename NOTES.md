@@ -84,4 +84,8 @@ For a shot:
 - A frame's line is printed once both its files are written. If the lines' reader goes away, the
   shot ends there with 141.
 - The scene, standard output and all of a shot's results have to be different files. Otherwise the
-  shot is refused before anything is written.
+  shot is refused before anything is written. So is one where a result's name is a link to a file
+  that isn't there yet.
+- A shot writes nothing outside its folder. A result whose name is any other link can't be written,
+  so the shot stops there with 3. That includes a link out of the folder to a redirected stream's
+  file, which the command can't see to be one.

@@ -5,6 +5,7 @@
 part shot
 
 import cli
+import file_details
 import io
 import json
 import system

@@ -351,3 +351,16 @@ test "a shot stops at the first result that can't be written" with scenarios {
     expect run_command("- --shot one.json", input: straining).exit_code == 3
   })
 }
+
+test "a shot never overwrites its scene, and writes nothing if it would" with scenarios {
+  name = each("0001.svg", "0002.json", "0004.json")
+  with_tool(() => {
+    write_file("shot/{name}", sliding)
+    expect run_command("shot/{name} --shot ./shot") == refusal("{name} would overwrite the scene")
+    expect saved("shot/{name}") == sliding and read_file("shot/0001.json") is none
+
+    write_file("shot/0005.json", sliding)
+    expect run_command("shot/0005.json --shot shot").exit_code == 0
+    expect saved("shot/0005.json") == sliding
+  })
+}
