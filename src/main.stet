@@ -10,32 +10,43 @@ import io
 import json
 import system
 import ./drawing { Drawing, Palette, depicts }
-import ./pops { Pops }
+import ./pops { Pops, are_pops }
 import ./report { Report, describes }
-import ./scene { Mistake, Scene }
-import ./settle { Outcome, is_honest }
+import ./scene { Mistake, Scene, is_frame_of }
+import ./settle { Outcome, has_bubbles_of, is_honest }
 
 const flaws_to_list = 5
 
-// Only the scene that was read is settled, and only that outcome is drawn and reported.
+// Only the scene that was read is settled, and only the latest outcome is drawn and reported.
 claim before settle.settle(given, _) {
   last scene.parse returned parsed and identical(given, parsed)
 }
 
 claim before Drawing.svg(picture, drawn, _) {
-  last settle.settle(given, _) returned some(outcome)
-    and identical(drawn, given)
-    and depicts(picture, given, outcome)
+  if settle.follow called {
+    last settle.follow(given, _) returned outcome
+      and identical(drawn, given)
+      and depicts(picture, given, outcome)
+  } else {
+    last settle.settle(given, _) returned some(outcome)
+      and identical(drawn, given)
+      and depicts(picture, given, outcome)
+  }
 }
 
 claim before Report.json(numbers) {
-  last settle.settle(given, _) returned some(outcome) and describes(numbers, given, outcome)
+  if settle.follow called {
+    last settle.follow(given, _) returned outcome and describes(numbers, given, outcome)
+  } else {
+    last settle.settle(given, _) returned some(outcome) and describes(numbers, given, outcome)
+  }
 }
 
 // Nothing else is written.
 claim before write(_, text) {
   (last Drawing.svg returned svg and text == svg)
     or (last Report.json returned numbers and text == numbers)
+    or (last Pops.line returned line and text == line)
 }
 
 claim never uses files except [files.read, write, io.make_folders]
@@ -174,8 +185,16 @@ fn main() -> u8 {
       and outcome.verdict.is_settled()
       and is_honest(given, outcome))
 
+  // With --shot, that takes the whole shot.
+  claim result != 0
+    or cli.read<Options> failed _
+    or (last cli.read<Options> returned given
+      and (given.shot is none
+        or (given.shot is some(place) and play(given, place.path()) returned 0)))
+
   claim every run returned code { result == code }
-  claim if run failed _ { result != 0 }
+  claim every play returned code { result == code }
+  claim if run failed _ or play failed _ { result != 0 }
 
   options = cli.read<Options>("foam") catch e { return cli.report(e) }
   (if options.shot is some(folder) {

@@ -14,6 +14,7 @@ pub const default_tolerance = 0.001
 
 const most_frames = 9999
 
+pub type Frames = Int where 1 <= it <= most_frames
 type FrameCount = F64 where is_frame(it, 1, most_frames), "must be a whole number from 1 to 9999"
 
 fn is_frame(number: F64, first: Int, last: Int) -> Bool {
@@ -60,7 +61,7 @@ pub data Scene {
 }
 
 // There's a motion for each bubble. Its areas are the artist's, before any scaling.
-pub data Animation { frames: Int, fit_areas: Bool, motions: List<Motion> }
+pub data Animation { frames: Frames, fit_areas: Bool, motions: List<Motion> }
 pub data Motion { area: Track, x: Track, y: Track }
 
 pub type Mistake =
@@ -99,7 +100,9 @@ pub fn Mistake.message(self) -> Text {
 
 pub fn parse(source: [u8]) -> Scene {
   claim if succeeds {
-    last json.decode_strict<SceneFile> returned file and is_scene_of(file, result)
+    last json.decode_strict<SceneFile> returned file
+      and is_scene_of(file, result)
+      and result.animation?.frames == file.frames?.to_int()
   }
 
   file = json.decode_strict<SceneFile>(source, accepts_non_finite: false)
@@ -194,6 +197,8 @@ fn motion_from(entry: BubbleEntry, frames: Int) -> Motion {
 
 // What a later frame asks for. It's checked like frame 1, in all that keys can change.
 pub fn Scene.at_frame(self, animation: Animation, frame: Int) -> Scene {
+  claim if succeeds { is_frame_of(self, animation, frame, result) }
+
   areas = animation.motions.map(motion => motion.area.at(frame))
   if areas.find_where(area => not area > 0.0) is some(i) { fail Mistake.no_area(@bubbles[i].name) }
   (total, room) = (areas.sum(), @outline.area())
@@ -211,6 +216,22 @@ pub fn Scene.at_frame(self, animation: Animation, frame: Int) -> Scene {
   })
 
   Scene { outline: @outline, bubbles, tolerance: @tolerance }
+}
+
+// A frame has the same outline and bubbles, with the areas and centers that their keys give it.
+pub spec fn is_frame_of(first: Scene, animation: Animation, frame: Int, scene: Scene) -> Bool {
+  identical(scene.outline, first.outline)
+    and identical(scene.tolerance, first.tolerance)
+    and scene.bubbles.size == first.bubbles.size
+    and every i, bubble in scene.bubbles {
+      bubble.name == first.bubbles[i].name
+        and bubble.is_pinned == first.bubbles[i].is_pinned
+        and frame >= 1
+        and animation.motions.get(i) is some(motion)
+        and identical(bubble.center.x, motion.x.at(frame))
+        and identical(bubble.center.y, motion.y.at(frame))
+        and (animation.fit_areas or identical(bubble.area, motion.area.at(frame)))
+    }
 }
 
 // The scene has the artist's outline, and the artist's bubbles in order. No two share a name.

@@ -3,6 +3,7 @@ import ./arc
 import ./due
 import ./foam { holds }
 import ./layout { Layout, shows }
+import ./network
 import ./relax { Relaxed }
 import ./scene { Scene }
 import ./start
@@ -59,6 +60,32 @@ pub fn settle(scene: Scene, attempts: Int = default_attempts) -> Outcome? {
 
 // Takes the foam of one frame on to the next frame's scene, whether or not it had settled.
 pub fn follow(scene: Scene, earlier: Outcome) -> Outcome {
+  proved require has_bubbles_of(scene, earlier)
+  claim is_honest(scene, result)
+
+  // It never starts afresh. It builds no network, so neighbors change only by swaps.
+  claim network.Network.of never called
+  claim before relax.resume(_, from) {
+    (earlier.relaxed is some(start) and identical(from, start))
+      or any relax.resume returned stage { identical(from, stage) }
+  }
+
+  // As in `settle`, what's laid out and judged is the foam that was just relaxed and checked.
+  claim before Layout.of(foam, _, pressures) {
+    foam.is_sound()
+      and last relax.resume returned relaxed
+      and identical(foam, relaxed.foam)
+      and identical(pressures, relaxed.pressures)
+  }
+
+  claim before verdict.judge(judged, layout, is_at_rest) {
+    scene.bubbles.size == 1
+      or (last relax.resume(given, _) returned relaxed
+        and identical(judged, given)
+        and is_at_rest == relaxed.is_at_rest
+        and shows(layout, relaxed.foam))
+  }
+
   some(relaxed) = earlier.relaxed else return Outcome.of_one_bubble(scene)
   direct = Outcome.of(scene, relax.resume(scene, relaxed))
 
@@ -70,8 +97,13 @@ pub fn follow(scene: Scene, earlier: Outcome) -> Outcome {
 // A long leap can jam a foam that would have had time to swap along the way. So this goes there in
 // stages, and halves its stride at each one that doesn't settle. It returns none if it gets stuck.
 fn follow_in_stages(scene: Scene, from: Layout, take reached: Relaxed) -> Outcome? {
+  proved require holds(reached.foam, scene.bubbles.size, scene.outline)
+  claim if result is some(outcome) { is_honest(scene, outcome) }
+
   var done = 0.0, stride = 0.5, swaps = 0
   while stride >= least_stride {
+    invariant holds(reached.foam, scene.bubbles.size, scene.outline)
+
     is_last = done + stride >= 1.0
     stage = if is_last { scene } else { partway(from, scene, done + stride) }
     relaxed = relax.resume(stage, reached)
@@ -92,6 +124,8 @@ fn follow_in_stages(scene: Scene, from: Layout, take reached: Relaxed) -> Outcom
 // The scene that's a share of the way from where the bubbles are to where they should be. Areas
 // change by equal factors, since a small bubble feels a step that a large one wouldn't.
 fn partway(from: Layout, to: Scene, share: F64) -> Scene {
+  claim result.bubbles.size == to.bubbles.size and identical(result.outline, to.outline)
+
   var stage = copy to
   for i, edit bubble in stage.bubbles {
     border = from.cells[i].border
@@ -104,11 +138,17 @@ fn partway(from: Layout, to: Scene, share: F64) -> Scene {
 }
 
 fn Outcome.of_one_bubble(scene: Scene) -> Outcome {
+  proved require scene.bubbles.size == 1
+  claim is_honest(scene, result)
+
   layout = Layout.of_one_bubble(scene.outline)
   Outcome { layout, verdict: verdict.judge(scene, layout, true) }
 }
 
 fn Outcome.of(scene: Scene, take relaxed: Relaxed) -> Outcome {
+  proved require holds(relaxed.foam, scene.bubbles.size, scene.outline)
+  claim is_honest(scene, result)
+
   if not relaxed.foam.is_sound() { panic("relaxing keeps a foam sound") }
   layout = Layout.of(relaxed.foam, scene.filling_areas(), relaxed.pressures)
   Outcome {
@@ -117,6 +157,12 @@ fn Outcome.of(scene: Scene, take relaxed: Relaxed) -> Outcome {
     swaps: relaxed.swaps,
     relaxed,
   }
+}
+
+// Whether an outcome's foam has as many bubbles as a scene, in the same outline.
+pub spec fn has_bubbles_of(scene: Scene, outcome: Outcome) -> Bool {
+  some(relaxed) = outcome.relaxed else return scene.bubbles.size == 1
+  holds(relaxed.foam, scene.bubbles.size, scene.outline)
 }
 
 // There's a shape for each bubble, taken from one foam, which is called settled only if it is.

@@ -3,8 +3,62 @@ part of main
 
 fn drawing_name(frame: Int) -> Text { "{frame.zero_pad(4)}.svg" }
 fn report_name(frame: Int) -> Text { "{frame.zero_pad(4)}.json" }
+fn result_path(folder: Path, name: Str) -> Path { "{folder}/{name}" }
 
 fn play(options: Options, folder: Path) -> u8 {
+  // It gets to the end only once every frame is written, and gives 0 only if they all settled.
+  claim if succeeds {
+    last scene.parse returned parsed
+      and parsed.animation is some(animation)
+      and write_frame.calls.size == animation.frames
+      and write_frame never failed _
+      and result <= 1
+      and (result == 0)
+        == every write_frame(outcome: written) returned _ { written.verdict.is_settled() }
+  }
+
+  claim if succeeds and result == 0 {
+    last settle.settle(given, _) returned some(outcome)
+      and outcome.verdict.is_settled()
+      and is_honest(given, outcome)
+  }
+
+  claim if fails stop { stop.exit.code != 0 }
+
+  // It's one foam. Each frame goes on from the one that was just written, toward its own scene.
+  claim settle.settle.calls.size <= 1
+  claim before write_frame(frame: frame) { settle.follow.calls.size == frame - 1 }
+  claim before settle.follow(asked, earlier) {
+    last write_frame(outcome: written) returned _
+      and identical(earlier, written)
+      and last scene.parse returned parsed
+      and parsed.animation is some(animation)
+      and is_frame_of(parsed, animation, write_frame.calls.size + 1, asked)
+  }
+
+  // Frames are written in order, each with its changes from the one before, in one palette.
+  claim before write_frame(place, frame, _, outcome, pops, palette) {
+    identical(place, folder)
+      and frame == write_frame.calls.size + 1
+      and if frame == 1 {
+        pops.parted.is_empty() and pops.met.is_empty()
+      } else {
+        last write_frame(outcome: written, palette: colors) returned _
+          and are_pops(pops, written.layout, outcome.layout)
+          and identical(palette, colors)
+      }
+  }
+
+  // Nothing is made or written until that's known to overwrite nothing, and there's a foam.
+  claim before io.make_folders(_, _) {
+    last scene.parse returned parsed
+      and parsed.animation is some(animation)
+      and refuse_overwriting_in(folder, animation.frames, options) returned _
+      and last settle.settle returned some(_)
+  }
+
+  claim before write(_, _) { io.make_folders returned _ }
+
   first = read_scene(options)
   animation = first.animation
     else fail Stop { exit: :bad_input, message: `--shot needs a scene that gives "frames"` }
@@ -16,7 +70,12 @@ fn play(options: Options, folder: Path) -> u8 {
   write_frame(folder, 1, first, outcome, Pops {}, palette)
 
   var unsettled = Int(not outcome.verdict.is_settled())
-  for frame in 2..=animation.frames {
+  for frame in 2..animation.frames + 1 {
+    invariant has_bubbles_of(first, outcome)
+    invariant last write_frame(outcome: written, palette: colors) returned _
+      and identical(written, outcome)
+      and identical(colors, palette)
+
     scene = first.at_frame(animation, frame) catch _ { panic("parsing checked every frame") }
     next = settle.follow(scene, outcome)
     write_frame(folder, frame, scene, next, Pops.between(outcome.layout, next.layout), palette)
@@ -37,8 +96,22 @@ fn write_frame(
   pops: Pops,
   palette: Palette,
 ) {
-  write("{folder}/{drawing_name(frame)}", Drawing.of(scene, outcome).svg(scene, palette))
-  write("{folder}/{report_name(frame)}", Report.of(scene, outcome).json())
+  proved require is_honest(scene, outcome)
+  claim if succeeds {
+    (last Drawing.svg(palette: colors) returned svg
+        and identical(colors, palette)
+        and write(result_path(folder, drawing_name(frame)), svg) returned _)
+      and (last Report.json returned numbers
+        and write(result_path(folder, report_name(frame)), numbers) returned _)
+      and last Pops.line(listed, number, named, judged) returned line
+      and identical((listed, number, named, judged), (pops, frame, scene, outcome))
+      and write(none, line) returned _
+  }
+
+  claim write.calls.size <= 3
+
+  write(result_path(folder, drawing_name(frame)), Drawing.of(scene, outcome).svg(scene, palette))
+  write(result_path(folder, report_name(frame)), Report.of(scene, outcome).json())
   write(none, pops.line(frame, scene, outcome))
   if not outcome.verdict.is_settled() {
     Log.line("foam: frame {frame}: {system.unquoted_line(summary(scene, outcome))}")
@@ -53,7 +126,7 @@ fn refuse_overwriting_in(folder: Path, frames: Int, options: Options) {
   if if_redirected("/dev/stdout") is some(file) { reserve(edit owners, file, "standard output") }
   for frame in 1..=frames {
     for name in [drawing_name(frame), report_name(frame)] {
-      reserve(edit owners, "{folder}/{name}", name)
+      reserve(edit owners, result_path(folder, name), name)
     }
   }
 }
