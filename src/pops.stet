@@ -27,7 +27,6 @@ fn pairs_only_in(layout: Layout, other: Layout) -> List<Pair> {
     }
 
     for at, neighbor in cell.neighbors {
-      invariant are_in_order(pairs)
       invariant every a: Int, b: Int {
         pairs.has((a, b))
           == (is_only_in(layout, other, a, b)

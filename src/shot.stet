@@ -71,6 +71,10 @@ fn play(options: Options, folder: Path) -> u8 {
 
   var unsettled = Int(not outcome.verdict.is_settled())
   for frame in 2..animation.frames + 1 {
+    // These say how far the shot has got, which keeps the proof quick.
+    invariant write_frame.calls.size == frame - 1 and unsettled >= 0
+    invariant (unsettled == 0)
+      == every write_frame(outcome: written) returned _ { written.verdict.is_settled() }
     invariant has_bubbles_of(first, outcome)
     invariant last write_frame(outcome: written, palette: colors) returned _
       and identical(written, outcome)
