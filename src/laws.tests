@@ -6,8 +6,8 @@ import ./polygon { Point, point }
 import ./scene { Scene }
 
 // A polygon that's close enough to a border to measure it without the formulas for arcs.
-pub fn traced(border: [Arc]) -> List<Point> {
-  border.flat_map(side => List.filled_by(64, i => side.point_along(F64(i) / 64.0)))
+pub fn traced(border: [Arc], pieces: Int = 64) -> List<Point> {
+  border.flat_map(side => List.filled_by(pieces, i => side.point_along(F64(i) / F64(pieces))))
 }
 
 fn distance_to(side: Arc, spot: Point) -> F64 {
@@ -35,7 +35,11 @@ fn meetings(layout: Layout) -> List<List<Arc>> {
 
 // These hold whether or not the foam settled.
 pub fn expect_tiling(scene: Scene, layout: Layout) {
-  expect layout.cells.size == scene.bubbles.size
+  expect_junctions(scene, layout)
+  expect_cover(scene, layout)
+}
+
+fn expect_junctions(scene: Scene, layout: Layout) {
   for walls in meetings(layout) {
     expect walls.size == if sides_through(scene, walls[0].from).is_empty() { 3 } else { 1 }
   }
@@ -43,7 +47,11 @@ pub fn expect_tiling(scene: Scene, layout: Layout) {
   for junction in layout.junctions {
     expect junction.is_on_outline == not sides_through(scene, junction.at).is_empty()
   }
+}
 
+// The bubbles fill the outline, and none overlaps another or leaves it.
+pub fn expect_cover(scene: Scene, layout: Layout) {
+  expect layout.cells.size == scene.bubbles.size
   for spot in traced(layout.walls.map(wall => wall.arc)) {
     expect polygon.contains(scene.outline.corners, spot)
       or not sides_through(scene, spot).is_empty()
@@ -69,9 +77,10 @@ pub fn expect_tiling(scene: Scene, layout: Layout) {
   }
 }
 
+// One wall can go nearly all around a bubble, and 64 pieces would then miss 0.16% of its area.
 pub fn expect_areas(scene: Scene, layout: Layout) {
   for i, bubble in scene.bubbles {
-    expect (polygon.area(traced(layout.cells[i].border)) / bubble.area).is_near(
+    expect (polygon.area(traced(layout.cells[i].border, pieces: 256)) / bubble.area).is_near(
       1.0,
       scene.tolerance,
     )
@@ -80,10 +89,12 @@ pub fn expect_areas(scene: Scene, layout: Layout) {
 
 // How far it is around the outline to a spot on it.
 fn distance_around(scene: Scene, spot: Point) -> F64 {
+  // Near the tip of a notch, a spot may be within rounding of both sides.
+  nearest = sides_through(scene, spot).min_by(side => distance_to(side, spot))
   var distance = 0.0
   for i in 0..scene.outline.corners.size {
     side = scene.outline.side(i)
-    if sides_through(scene, spot).has(side) { return distance + (spot - side.from).length() }
+    if nearest == side { return distance + (spot - side.from).length() }
     distance += side.chord()
   }
 

@@ -3,6 +3,7 @@ import ./arc
 import ./laws
 import ./outline { Outline }
 import ./polygon { point }
+import ./pops
 import ./scene { Bubble }
 import ./samples { flower, letter_l, outline_of, rectangle, scattered, scene_of, slotted }
 
@@ -321,4 +322,65 @@ test "a wall's end goes around the corner of a box as its bubble swells" {
   }
 
   expect outcome.layout.wall_length().is_near(1.0, 1e-6)
+}
+
+// Each step picks a bubble, and makes it up to four times as large or as small.
+type Steps = List<(u8, i8)> where it.size <= 6
+
+fn expect_rules_in_every_frame(take scene: Scene, is_soap: Bool, steps: Steps) {
+  var outcome = settle(scene, attempts: 2) else return
+  for (choice, swell) in steps {
+    scene.bubbles[Int(choice) % scene.bubbles.size].area *= 4.0.pow(F64(swell) / 128.0)
+    scene = with_areas(scene, scene.filling_areas())
+    next = follow(scene, outcome)
+
+    // A jam can press a junction so close to the outline that its shape can't show it's inside.
+    if next.layout.walls.any(wall => wall.arc.chord() < 1e-9 * scene.outline.perimeter()) {
+      expect next.verdict.flaws.any(flaw => flaw is :swap_due(_, _))
+      laws.expect_cover(scene, next.layout)
+    } else {
+      laws.expect_tiling(scene, next.layout)
+    }
+
+    if next.verdict.is_settled() {
+      laws.expect_areas(scene, next.layout)
+      laws.expect_no_swap_due(scene, next.layout)
+      if is_soap { laws.expect_soap(scene, next.layout) }
+    }
+
+    changes = pops.Pops.between(outcome.layout, next.layout)
+    expect max(changes.parted.size, changes.met.size) <= next.swaps
+    outcome = next
+  }
+}
+
+test "every frame keeps the rules for one foam, whether or not the one before settled" (
+  shape: u8,
+  count: Count,
+  is_pinned: Bool,
+  seed: u16,
+  steps: Steps,
+) {
+  set_time_limit(120s)
+  outline = [rectangle(3.0, 2.0), letter_l(), slotted(), flower()][Int(shape) % 4]
+  var scene = scattered(outline, count, 3.0, seed)
+  scene.bubbles[0].is_pinned = is_pinned
+  expect_rules_in_every_frame(scene, shape % 4 == 0 and not is_pinned, steps)
+}
+
+test "a frame that jams on a notch, with a junction against the outline, is still a tiling" {
+  steps: Steps = [(4, 41), (46, 69), (64, -19), (0, 105)]
+  expect_rules_in_every_frame(scattered(flower(), 5, 3.0, 2), false, steps)
+}
+
+test "a pinned bubble that's nearly all one wall has its area" {
+  var scene = scattered(slotted(), 8, 3.0, 4103)
+  scene.bubbles[0].is_pinned = true
+  expect_rules_in_every_frame(scene, false, [(0, 72), (122, 107), (122, 105)])
+}
+
+test "two walls can rest a hair to either side of a notch's tip" {
+  var scene = scattered(flower(), 13, 3.0, 7)
+  scene.bubbles[0].is_pinned = true
+  expect_rules_in_every_frame(scene, false, [(185, 121), (185, -33), (185, -33)])
 }
