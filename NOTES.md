@@ -1,7 +1,10 @@
 # Notes
 
 ## Open questions about the spec
-None.
+- **Is a jam acceptable in about 1 ordinary shot in 100?** A pinned bubble that crosses half a box
+  of 150 uneven ones can press the middle of its wall on another. Here the rule on jams wins, so
+  the shot is red from there. The alternative is to swap a wall of the pinched bubble before it's
+  due.
 
 ## Rules that must always hold
 1. Every bubble keeps its identity. None is lost, created or split, by a swap or otherwise.
@@ -77,6 +80,8 @@ For a shot:
   to 1/128 of the way. If that fails too, the leap is what's drawn, and only its swaps count.
 - A wall's end that slides into a square corner snaps around it. That isn't a jam, and no line lists
   it, since no neighbors change.
+- A foam at rest doesn't move until some area is off by a tenth of the tolerance, so with a loose
+  tolerance a slow swell goes in steps.
 - A later frame's `swaps` counts those since the frame before. Two that undo each other both count,
   though no line lists them. Nor does a line list a bubble that meets or leaves the outline.
 - A pressure has one color throughout a shot. Frame 1 sets the scale, so its drawing is the one that
@@ -86,6 +91,6 @@ For a shot:
 - The scene, standard output and all of a shot's results have to be different files. Otherwise the
   shot is refused before anything is written. So is one where a result's name is a link to a file
   that isn't there yet.
-- A shot writes nothing outside its folder. A result whose name is any other link can't be written,
-  so the shot stops there with 3. That includes a link out of the folder to a redirected stream's
-  file, which the command can't see to be one.
+- A shot writes nothing outside its folder. A result whose name is any other link can't be
+  written, so the shot stops there with 3. That includes a link out of the folder to a redirected
+  stream's file, which the command can't see to be one.

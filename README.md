@@ -2,7 +2,8 @@
 
 Settles a flat sheet of soap bubbles inside an outline. It shortens the walls while it holds each
 bubble's area, swaps neighbors when a wall shrinks to nothing, and keeps pinned bubbles in place. It
-draws the curved walls as SVG, with each bubble's name, pressure and neighbors.
+draws the curved walls as SVG, with each bubble's name, pressure and neighbors. It can also play a
+shot, in which one foam follows the artist's keys from frame to frame.
 
     stet build -o tmp/foam
     tmp/foam examples/suds.json --out tmp/suds.svg --report tmp/suds.json
@@ -34,6 +35,8 @@ A few hundred bubbles take a fraction of a second, 3,000 a few seconds, and 20,0
 | `pinned` | Optional. Holds the bubble's center of area on `center`, to within 1% of its width. |
 | `fit_areas` | Optional. Scales all the areas to fill the outline, so only their proportions matter. |
 | `tolerance` | Optional. How far an area may be off, as a fraction of it. It's 0.001 by default. |
+| `frames` | Optional. How many frames the shot has, from 1 to 9999. |
+| `keys` | Optional, if there are `frames`. A bubble's area or center in later frames. |
 
 ## The results
 
@@ -56,6 +59,37 @@ If a foam jams or a pin can't be held, the command starts again from a shaken la
 `--attempts` times (20 by default). A pin holds best, and bends its bubble least, where there's room
 for that bubble and its neighbors.
 
+## A shot
+
+Give the scene `"frames": 24`, and give any bubble keys, with rising frames from 2 to 24:
+
+```json
+{"name": "hero", "area": 2, "center": [150, 90], "pinned": true,
+ "keys": [{"frame": 12, "area": 3}, {"frame": 24, "center": [170, 100]}]}
+```
+
+A bubble's own area and center are frame 1's. Each changes linearly between the frames that give it,
+and holds after the last. Only a pinned bubble's keys may give a center. `fit_areas` scales each
+frame's areas, and every frame has to be a valid scene.
+
+    tmp/foam scene.json --shot tmp/shot
+
+This saves each frame's drawing and report in the folder, as `0001.svg`, `0001.json` and so on, and
+leaves other files alone. It can't go with `--out` or `--report`. Without `--shot`, every frame is
+checked but only the first is settled.
+
+Frame 1 is that same foam, and `--attempts` applies to it alone. Each later frame goes on from the
+one before, and its report's `swaps` counts those since then. A pressure has one color throughout.
+Standard output has a line for each frame, with the neighbors that changed:
+
+    frame 3: settled
+    frame 4: settled; "a" and "b" part; "c" and "d" meet
+    frame 5: not settled
+
+A frame that doesn't settle is drawn in red, standard error says why, and the shot goes on from it.
+The exit code is 0 if every frame settled, 1 if any didn't, and 3 as soon as a result can't be
+written. 100 frames of 150 bubbles take about two seconds, and of 3,000 over a minute.
+
 ## Limits
 
 - **There's no open air.** The foam fills the outline, so a cluster can't float inside it.
@@ -72,6 +106,11 @@ for that bubble and its neighbors.
   guess measures in straight lines. In a comb, 1 scene in 20 has such a bubble.
 - **A foam jams if a wall's middle presses on the outline or on another wall,** since no bubble is
   ever split. In a C or a spiral, 1 or 2% of scenes with two or three bubbles jam on every attempt.
+- **A shot gets no fresh start after a jam,** so its frames stay red until the keys ease the jam. In
+  240 random boxes of 150 bubbles, a pinned one that swelled fourfold never jammed. One that crossed
+  half the box jammed in 2, both where areas differed fourfold or more, and among 8 to 40 bubbles
+  12 such shots had an unsettled frame. Typically a small bubble is dragged deep into a large one,
+  until it meets the far wall.
 
 ## What's proved, and what isn't
 
@@ -94,6 +133,13 @@ a crash.
   the closing message all follow it. Once the command line is accepted, the exit code is 0 only if
   the foam was judged settled, and the drawing and any report were written. If all is written, it's
   1 for a foam that wasn't.
+- **A shot is one foam.** Only frame 1 starts afresh. Each later one is relaxed from the frame that
+  was just written, and no network of walls is built anew, so neighbors change only by swaps. The
+  pairs that go into a frame's line are just those that parted or met, each once and in order.
+- **Each frame is judged by its own scene,** which has the same outline, names and pinned bubbles.
+  All that's said here of a foam, its drawing and its report holds for every frame.
+- **A shot exits with 0 only if every frame was judged settled,** and its drawing, report and line
+  were written. It has as many frames as the file says, written in order with one palette.
 
 **Checked on every run,** with a proof that the check can't be skipped
 - A foam is judged settled only if every area is within tolerance, every pinned bubble is on its
@@ -106,18 +152,22 @@ a crash.
   two arcs cross, distances and paths along the outline, which corners jut in, and the areas that
   the solver aims for, which give the bubbles' widths.
 - Making an outline from the file's corners, which drops repeats and refuses a crossing.
-- That no result overwrites the scene or the other result. It's proved only that the check for this
+- Reading keys and refusing bad ones, the areas and centers between keys, and that a bad frame is
+  refused before anything is written.
+- That no result overwrites the scene or another result. It's proved only that the check for this
   runs before anything is written.
 - That passing the check on borders means that no bubble overlaps another or leaves the outline. It
   solves for where arcs cross, so it's exact but for rounding.
 - That a junction which counts as being on the outline lies on it.
 - The last step to text. The proofs reach the values that go into the SVG and the JSON, and the
-  tests read those files back, and see that each label is on its own bubble.
+  tests read those files back, and see that each label is on its own bubble. The same goes for a
+  shot's file names, its colors and the words of its lines.
+- That a frame which asks for the same as a settled one just before it has exactly its drawing.
 - Scaling the areas by `fit_areas`, the report's `wall_length` and `swaps`, and the reasons that are
   given when a foam doesn't settle.
 - That the solver finds each bubble's pressure, and starts it near its own center. In an outline
   with gaps it may not start there (see Limits).
-- That foams do settle, that a swap which is due finds room, and that a foam on a saddle isn't at
+- That foams and shots do settle, that a swap which is due finds room, and that a foam on a saddle isn't at
   rest. A whole run seldom swaps, so the tests also keep one foam moving through over 200 swaps,
   and hold most scenes to their first attempt.
 - That away from pins, walls meet at 120 degrees and curve by the difference in pressure.

@@ -1,6 +1,6 @@
 #!/usr/bin/env python3
-# Plays the ticket's ordinary shots, and the longest one, with the built program, $PROGRAM. It checks
-# each frame's files against that frame's keys, and the lines against the files.
+# Plays the ticket's ordinary shots, and the longest one, with the built program, $PROGRAM. It
+# checks each frame's files against that frame's keys, and the lines against the files.
 import json
 import math
 import os
@@ -26,7 +26,11 @@ def play(scene, folder):
 def check_ordinary(folder, seed, start, end, swell):
     rng = random.Random(seed)
     bubbles = [
-        {"name": f"b{i}", "area": 3 ** rng.random(), "center": [1500 * rng.random(), 1000 * rng.random()]}
+        {
+            "name": f"b{i}",
+            "area": 3 ** rng.random(),
+            "center": [1500 * rng.random(), 1000 * rng.random()],
+        }
         for i in range(150)
     ]
     key = {"frame": 100, "area": 2 * swell, "center": [end, 500]}
@@ -49,7 +53,8 @@ def check_ordinary(folder, seed, start, end, swell):
         pin = [start + (end - start) * done, 500]
         assert math.dist(hero["center"], pin) <= 0.01 * math.sqrt(hero["area"])
 
-        pairs = {tuple(sorted(int(name[1:]) for name in wall["between"])) for wall in report["walls"]}
+        sides = [wall["between"] for wall in report["walls"]]
+        pairs = {tuple(sorted(int(name[1:]) for name in names)) for names in sides}
         parted, met = (sorted(before - pairs), sorted(pairs - before)) if before else ([], [])
         pops = [(pair, "part") for pair in parted] + [(pair, "meet") for pair in met]
         assert line == f"frame {frame}: settled" + "".join(
@@ -70,4 +75,5 @@ pair = [
 ]
 lines = play({"outline": BOX, "fit_areas": True, "frames": 9999, "bubbles": pair}, "longest")
 assert lines == [f"frame {frame}: settled" for frame in range(1, 10000)]
-assert abs(json.loads(pathlib.Path("longest/9999.json").read_text())["bubbles"][0]["area"] - 1e6) < 1e3
+last = json.loads(pathlib.Path("longest/9999.json").read_text())
+assert abs(last["bubbles"][0]["area"] / 1e6 - 1) <= 0.001
