@@ -167,7 +167,7 @@ a crash.
   given when a foam doesn't settle.
 - That the solver finds each bubble's pressure, and starts it near its own center. In an outline
   with gaps it may not start there (see Limits).
-- That foams and shots do settle, that a swap which is due finds room, and that a foam on a saddle isn't at
-  rest. A whole run seldom swaps, so the tests also keep one foam moving through over 200 swaps,
-  and hold most scenes to their first attempt.
+- That foams and shots do settle, that a swap which is due finds room, and that a foam on a saddle
+  isn't at rest. A still seldom swaps, so the tests also keep one foam moving through over 200
+  swaps, and hold most scenes to their first attempt.
 - That away from pins, walls meet at 120 degrees and curve by the difference in pressure.
