@@ -1,10 +1,15 @@
 # Notes
 
 ## Open questions about the spec
-- **Is a jam acceptable in about 1 ordinary shot in 100?** A pinned bubble that crosses half a box
-  of 150 uneven ones can press the middle of its wall on another. Here the rule on jams wins, so
-  the shot is red from there. The alternative is to swap a wall of the pinched bubble before it's
-  due.
+- **What should a loop do if its foam doesn't come back?** Foam remembers: a swap on the way out
+  isn't always undone on the way back. Showing frame 1 last would then change neighbors with no
+  swap, against rule 7. Here that rule wins, so the last frame is the foam as it arrived, and the
+  shot exits with 1. This is common once a loop swaps at all (see Limits in README.md). The
+  alternatives are to allow that one pop, or to play the cycle until it repeats and start from
+  there, so that frame 1 is no longer the still.
+- **Should a loop close if its foam comes back joined the same way, but lying elsewhere?** A bubble
+  may have slid to another corner, say. No swap is missing, so here the last frame is frame 1 and
+  the shot exits with 0, though the bubble jumps. The alternative is a limit on that jump.
 
 ## Rules that must always hold
 1. Every bubble keeps its identity. None is lost, created or split, by a swap or otherwise.
@@ -19,6 +24,8 @@
    output list just those changes.
 8. Every frame keeps all the rules for a single foam, judged by its own areas and pins.
 9. A shot exits with 0 only if every frame settled and was written.
+10. A loop that exits with 0 ends on exactly the drawing that it began with.
+11. A scene that doesn't loop gives just the results that it gave before there were loops.
 
 ## Other rules that a user would notice
 The owner has settled these seven, and README.md gives their limits.
@@ -29,7 +36,8 @@ The owner has settled these seven, and README.md gives their limits.
 - There's no limit on how far a pin may bend the junctions beside it.
 - A pin is tried from `--attempts` starts, and a run can't start from an earlier report.
 - An unpinned bubble may start across a gap in the outline from its center.
-- A jam leaves its attempt, or its frame, unsettled. No piece of a bubble is given away.
+- A jam leaves its attempt, or its frame, unsettled. No piece of a bubble is given away, and no wall
+  is swapped before it's due. A jam in about 1 ordinary shot in 100 is acceptable.
 
 For any foam:
 - A bubble's width is the square root of its area.
@@ -69,13 +77,13 @@ For any foam:
   Otherwise the command is refused, and no file that was there is changed.
 
 For a shot:
-- Keys are checked before frames, and both are checked with or without `--shot`. `keys` in a scene
-  with no `frames` is refused, even if it's empty.
+- Keys are checked before frames, and both are checked with or without `--shot`. In a scene with
+  no `frames`, `keys` is refused even if it's empty, and `loop` even if it's false.
 - A key's area or center is judged by the frames that it leads to, so the frame that's named may
   come before the key's own. A value of the wrong form, or a bubble's own area that isn't above 0,
   is named by its place in the file instead.
-- A frame that asks for the same as a settled one just before it has exactly its drawing. After one
-  that didn't settle, it goes on relaxing.
+- A frame that asks for the same as a settled one just before it has exactly its drawing, unless
+  it closes a loop. After one that didn't settle, it goes on relaxing.
 - If a frame doesn't settle in one leap from a foam that was at rest, it's approached in stages, down
   to 1/128 of the way. If that fails too, the leap is what's drawn, and only its swaps count.
 - A wall's end that slides into a square corner snaps around it. That isn't a jam, and no line lists
@@ -94,3 +102,17 @@ For a shot:
 - A shot writes nothing outside its folder. A result whose name is any other link can't be
   written, so the shot stops there with 3. That includes a link out of the folder to a redirected
   stream's file, which the command can't see to be one.
+
+For a loop:
+- Every bubble acts as if it had one more key, at the last frame, with frame 1's area and center. A
+  key of its own there is refused. A loop of one frame is just that frame.
+- Two foams are joined the same way if each bubble has the same neighbors and contacts with the
+  outline, in the same order around it. So a mirror image doesn't count.
+- The loop closes if its foam is joined as in frame 1 once it has been relaxed for the last frame.
+  That frame is then frame 1 again, in its drawing, its verdict and all of its report but `swaps`,
+  which counts those that it took to get there.
+- Failing that, it closes if the foam was joined as in frame 1 in the frame before. Then `swaps`
+  is 0.
+- Otherwise the last frame is drawn, judged and listed like any other, so it may well be settled.
+  Standard error says that the loop doesn't close, and the shot exits with 1.
+- Without `--shot`, nothing says whether a loop would close.
