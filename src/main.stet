@@ -17,11 +17,18 @@ import ./settle { Outcome, has_bubbles_of, is_honest }
 
 const flaws_to_list = 5
 
-// Only the scene that was read is settled, and only the latest outcome is drawn and reported.
+// Only the scene that was read is settled, and only once.
 claim before settle.settle(given, _) {
-  last scene.parse returned parsed and identical(given, parsed)
+  settle.settle never called and last scene.parse returned parsed and identical(given, parsed)
 }
 
+// Only a shot takes that foam further. So a still draws and reports the one that gives its exit
+// code.
+claim before settle.follow(_, _) {
+  last cli.read<Options> returned given and given.shot is not none
+}
+
+// Only the latest outcome is drawn and reported.
 claim before Drawing.svg(picture, drawn, _) {
   if settle.follow called {
     last settle.follow(given, _) returned outcome
