@@ -364,3 +364,48 @@ test "a shot never overwrites its scene, and writes nothing if it would" with sc
     expect saved("shot/0005.json") == sliding
   })
 }
+
+const cutting_back = """
+  \{"outline": [[0, 0], [600, 0], [600, 150], [250, 150], [250, 400], [0, 400]], "frames": 7,
+    "loop": true, "fit_areas": true, "bubbles": [
+    \{"name": "hero", "area": 1, "center": [500, 75], "pinned": true,
+      "keys": [\{"frame": 2, "center": [100, 75]}, \{"frame": 3, "center": [100, 355]}]},
+    \{"name": "rest", "area": 4, "center": [120, 120]}]}
+  """
+
+const out_of_step = """
+  \{"outline": [[0, 0], [300, 0], [300, 100], [0, 100]], "frames": 4, "loop": true, "bubbles": [
+    \{"name": "left", "area": 10000, "center": [50, 50],
+      "keys": [\{"frame": 2, "area": 14000}, \{"frame": 3, "area": 14000}]},
+    \{"name": "right", "area": 20000, "center": [200, 50], "keys": [\{"frame": 2, "area": 16000}]}]}
+  """
+
+const keyed_too_late = """
+  \{"outline": [[0, 0], [300, 0], [300, 100], [0, 100]], "frames": 4, "loop": true,
+    "fit_areas": true, "bubbles": [
+    \{"name": "early", "area": 1, "center": [75, 50], "keys": [\{"frame": 3, "area": 2}]},
+    \{"name": "tardy", "area": 1, "center": [225, 50], "keys": [\{"frame": 4, "area": 1}]}]}
+  """
+
+const frameless = """
+  \{"outline": [[0, 0], [300, 0], [300, 100], [0, 100]], "loop": true, "bubbles": [
+    \{"name": "left", "area": 10000, "center": [50, 50]},
+    \{"name": "right", "area": 20000, "center": [200, 50]}]}
+  """
+
+test "a bad loop is refused, with or without --shot, and nothing is written" with scenarios {
+  command = each("- --shot shot", "- --out shot/0001.svg")
+  with_tool(() => {
+    write_file("shot/0001.svg", "old")
+    expect run_command(command, input: cutting_back)
+      == refusal(`frame 5: the center of "hero" isn't inside the outline`)
+    expect run_command(command, input: out_of_step) == refusal(
+      `frame 3: the areas add up to 32000, but the outline holds 30000. To scale them, add "fit_areas": true`
+    )
+    expect run_command(command, input: keyed_too_late)
+      == refusal(`"tardy" has a key at the last frame, which in a loop is frame 1 again`)
+    expect run_command(command, input: frameless)
+      == refusal(`the scene gives "loop", but has no "frames"`)
+    expect drawing_of(1) == "old" and read_file("shot/0001.json") is none
+  })
+}

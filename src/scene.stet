@@ -33,9 +33,13 @@ data SceneFile {
   tolerance: Tolerance = default_tolerance,
   fit_areas: Bool = false,
   frames: FrameCount? = none,
+  is_loop: Bool? = none,
 }
 
-SceneFile is Json { null_is_none = false }
+SceneFile is Json {
+  null_is_none = false
+  is_loop as "loop"
+}
 
 data BubbleEntry {
   name: Name,
@@ -61,7 +65,7 @@ pub data Scene {
 }
 
 // There's a motion for each bubble. Its areas are the artist's, before any scaling.
-pub data Animation { frames: Frames, fit_areas: Bool, motions: List<Motion> }
+pub data Animation { frames: Frames, fit_areas: Bool, is_loop: Bool, motions: List<Motion> }
 pub data Motion { area: Track, x: Track, y: Track }
 
 pub type Mistake =
@@ -72,6 +76,7 @@ pub type Mistake =
   | area_out_of_range(Text)
   | areas_differ(total: F64, room: F64)
   | no_area(Text)
+  | loop_without_frames
   | bad_key(bubble: Text, KeyMistake)
   | in_frame(Int, Mistake)
 
@@ -81,6 +86,7 @@ pub table KeyMistake | message: Str {
   out_of_order       | "has keys whose frames don't rise"
   empty              | "has a key that gives neither an area nor a center"
   unpinned           | "has a key that gives a center, but isn't pinned"
+  ends_loop          | "has a key at the last frame, which in a loop is frame 1 again"
 }
 
 pub fn Mistake.message(self) -> Text {
@@ -93,6 +99,7 @@ pub fn Mistake.message(self) -> Text {
     :areas_differ(total, room) => "the areas add up to {total}, but the outline holds {room}. "
       + `To scale them, add "fit_areas": true`
     :no_area(name) => "the area of {json.quote(name)} must be more than 0"
+    :loop_without_frames => `the scene gives "loop", but has no "frames"`
     :bad_key(name, mistake) => "{json.quote(name)} {mistake.message}"
     :in_frame(frame, mistake) => "frame {frame}: {mistake.message()}"
   }
@@ -103,6 +110,7 @@ pub fn parse(source: [u8]) -> Scene {
     last json.decode_strict<SceneFile> returned file
       and is_scene_of(file, result)
       and result.animation?.frames == file.frames?.to_int()
+      and (result.animation?.is_loop == true) == (file.is_loop == true)
   }
 
   file = json.decode_strict<SceneFile>(source, accepts_non_finite: false)
@@ -156,19 +164,21 @@ fn fitted(name: Str, share: F64, room: F64) -> F64 {
 
 fn animation_from(file: SceneFile) -> Animation? {
   some(count) = file.frames else {
+    if file.is_loop is not none { fail Mistake.loop_without_frames }
     keyed = try file.bubbles.first_where(entry => entry.keys is not none)
     fail Mistake.bad_key(keyed.name, :no_frames)
   }
 
   frames = count.to_int() else panic("a count of frames is in range")
+  is_loop = file.is_loop else false
   motions = file.bubbles.map(entry => {
-    motion_from(entry, frames) catch mistake { fail Mistake.bad_key(entry.name, mistake) }
+    motion_from(entry, frames, is_loop) catch mistake { fail Mistake.bad_key(entry.name, mistake) }
   })
 
-  Animation { frames, fit_areas: file.fit_areas, motions }
+  Animation { frames, fit_areas: file.fit_areas, is_loop, motions }
 }
 
-fn motion_from(entry: BubbleEntry, frames: Int) -> Motion {
+fn motion_from(entry: BubbleEntry, frames: Int, is_loop: Bool) -> Motion {
   var motion = Motion {
     area: Track(entry.area),
     x: Track(entry.center[0]),
@@ -182,6 +192,7 @@ fn motion_from(entry: BubbleEntry, frames: Int) -> Motion {
     if not is_frame(number, 2, frames) { fail KeyMistake.out_of_range }
     frame = number.to_int() else panic("the frame is in range")
     if frame <= latest { fail KeyMistake.out_of_order }
+    if is_loop and frame == frames { fail KeyMistake.ends_loop }
     latest = frame
 
     if key.area is some(area) { motion.area.add(Key { frame, value: area }) }
@@ -190,6 +201,12 @@ fn motion_from(entry: BubbleEntry, frames: Int) -> Motion {
       motion.x.add(Key { frame, value: x })
       motion.y.add(Key { frame, value: y })
     }
+  }
+
+  if is_loop and frames > 1 {
+    motion.area.add(Key { frame: frames, value: entry.area })
+    motion.x.add(Key { frame: frames, value: entry.center[0] })
+    motion.y.add(Key { frame: frames, value: entry.center[1] })
   }
 
   motion

@@ -127,3 +127,52 @@ test "the first frame that isn't a valid scene is named" {
   expect refusal_of(keyed(`{"frame": 2, "area": 1e300}`).replace(`"area": 1,`, `"area": 1e-300,`))
     == `frame 2: the area of "a" can't be scaled to fit`
 }
+
+fn looping(source: Str) -> Text { source.replace(`"bubbles"`, `"loop": true, "bubbles"`) }
+
+test "in a loop, area and center each go back from the last frame that gave them" {
+  keys = `{"frame": 2, "area": 9}, {"frame": 3, "center": [2, 0.25]}`
+  first = parse(looping(keyed(keys)))
+  animation = first.animation else panic("it has frames")
+  for (frame, share, x, y) in [(2, 9.0, 2.5, 0.375), (3, 7.0, 2.0, 0.25), (4, 5.0, 2.5, 0.375)] {
+    [a, b] = first.at_frame(animation, frame).bubbles else panic("it has two bubbles")
+    expect a == Bubble { name: "a", area: 4.0 / (1.0 + share), center: point(1.0, 0.5) }
+    expect b.center == point(x, y) and b.area.is_near(share * a.area, 1e-15)
+  }
+
+  expect first.at_frame(animation, 5).bubbles == first.bubbles
+}
+
+test "a loop has the motions of a shot that's keyed back by hand" (gives: [(Bool, Bool); 3]) {
+  var keys = List<Text>()
+  for i, (has_area, has_center) in gives {
+    area = if has_area { `, "area": ` + "{i}.7" } else { "" }
+    center = if has_center { `, "center": ` + "[{i}.3, 0.{i + 1}]" } else { "" }
+    if has_area or has_center { keys.push(`{"frame": ` + "{i + 2}{area}{center}" + "}") }
+  }
+
+  back = `{"frame": 5, "area": 3, "center": [3, 0.5]}`
+  looped = parse(looping(keyed(keys.join(", "))))
+  by_hand = parse(keyed((keys + [back]).join(", ")))
+  frame = each(2..=5)
+  expect looped.at_frame(looped.animation else panic("it has frames"), frame).bubbles
+    == by_hand.at_frame(by_hand.animation else panic("it has frames"), frame).bubbles
+}
+
+test "loop is true or false, and needs frames either way" {
+  plain = keyed(`{"frame": 5, "area": 1}`)
+  expect parse(looping(plain).replace(`"loop": true`, `"loop": false`)).animation
+    == parse(plain).animation
+  expect refusal_of(looping(two_bubbles).replace("true", each("true", "false")))
+    == `the scene gives "loop", but has no "frames"`
+  for text in ["null", "1", `"true"`] {
+    source = looping(keyed("")).replace(`"loop": true`, `"loop": ` + text)
+    expect parse(source) fails json.Error { path: "loop", .. }
+  }
+}
+
+test "a loop refuses a key at its last frame, even one that gives frame 1's values" {
+  key = each(`{"frame": 5, "area": 3}`, `{"frame": 5, "center": [3, 0.5]}`)
+  expect refusal_of(looping(keyed(key)))
+    == `"b" has a key at the last frame, which in a loop is frame 1 again`
+}
