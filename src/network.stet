@@ -234,12 +234,27 @@ pub fn Network.beyond(self, bubble: Int) -> List<Int> {
   claim every other: Int { result.has(other) == adjoins(self, bubble, other) }
   claim every i in 1..result.size { result[i - 1] < result[i] }
 
-  var regions = @border(bubble).map(dart => @right(dart)).sorted()
+  var regions = @ring(bubble).sorted()
   regions.dedup()
   spec darts = @border(bubble)
   prove every dart in darts { regions.has(@right(dart)) }
 
   regions
+}
+
+// Whether each bubble has the same regions around it in the same order, so that it would take no
+// swap to turn one network into the other. Their edges may be numbered differently.
+pub fn Network.is_joined_like(self, other: Network) -> Bool {
+  require other.bubble_count() == @bubble_count()
+
+  every bubble in 0..@bubble_count() { is_same_ring(@ring(bubble), other.ring(bubble)) }
+}
+
+// The region across each edge of a bubble's border, counterclockwise.
+fn Network.ring(self, bubble: Int) -> List<Int> { @border(bubble).map(dart => @right(dart)) }
+
+fn is_same_ring(one: [Int], other: [Int]) -> Bool {
+  any start in 0..one.size { one[start..] + one[..start] == other }
 }
 
 // A swap would put the regions at the edge's two ends on its two sides, so they have to differ.

@@ -79,3 +79,25 @@ test "a bubble in two pieces is noticed" {
 
   expect not (Network.of(edges, 3) else panic("its edges agree")).has_no_strays()
 }
+
+test "a network is joined as it was once a swap is undone, and not before" {
+  dart = each(0..18)
+  var network = four()
+  if not network.can_swap(dart) { return }
+  network.swap(dart)
+  expect not network.is_joined_like(four()) and not four().is_joined_like(network)
+  network.swap(dart)
+  expect network.is_joined_like(four()) and four().is_joined_like(network)
+}
+
+test "a network is joined the same way however its edges are numbered" {
+  first = each(0..9)
+  edges = four_edges()[first..] + four_edges()[..first]
+  expect (Network.of(edges, 4) else panic("its edges agree")).is_joined_like(four())
+}
+
+test "a mirror image has the same neighbors, but isn't joined the same way" {
+  edges = four_edges().map(edge => Edge { ..edge, left: edge.right, right: edge.left })
+  mirrored = Network.of(edges, 4) else panic("its edges agree")
+  expect mirrored.neighbors() == four().neighbors() and not mirrored.is_joined_like(four())
+}

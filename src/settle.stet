@@ -121,6 +121,19 @@ fn follow_in_stages(scene: Scene, from: Layout, take reached: Relaxed) -> Outcom
   none
 }
 
+// Ends a loop on its first frame again, given the frame before its last and the foam that was
+// reached from there. It returns none if that would take a swap that the foam never made.
+pub fn close_loop(opening: Outcome, earlier: Outcome, reached: Outcome) -> Outcome? {
+  if reached.is_joined_like(opening) { return Outcome { ..opening, swaps: reached.swaps } }
+  if earlier.is_joined_like(opening) { return Outcome { ..opening, swaps: 0 } }
+  none
+}
+
+fn Outcome.is_joined_like(self, other: Outcome) -> Bool {
+  (some(ours), some(theirs)) = (@relaxed, other.relaxed) else return true  // It's a lone bubble.
+  ours.foam.network.is_joined_like(theirs.foam.network)
+}
+
 // The scene that's a share of the way from where the bubbles are to where they should be. Areas
 // change by equal factors, since a small bubble feels a step that a large one wouldn't.
 fn partway(from: Layout, to: Scene, share: F64) -> Scene {

@@ -384,3 +384,19 @@ test "two walls can rest a hair to either side of a notch's tip" {
   scene.bubbles[0].is_pinned = true
   expect_rules_in_every_frame(scene, false, [(185, 121), (185, -33), (185, -33)])
 }
+
+test "a loop closes only from a foam that's joined as it began, and counts that foam's swaps" {
+  // In a strip, the bubbles go 0 1 2 or 1 0 2.
+  scene = scene_of(rectangle(6.0, 1.0), [(1.0, 0.5), (3.0, 0.5), (5.0, 0.5)])
+  shuffled = scene_of(scene.outline, [(3.0, 0.5), (1.0, 0.5), (5.0, 0.5)])
+  opening = Outcome { ..settle(scene) else panic("it has a layout"), swaps: 7 }
+  alike = Outcome { ..follow(with_areas(scene, [1.0, 2.0, 3.0]), opening), swaps: 2 }
+  unlike = Outcome { ..settle(shuffled) else panic("it has a layout"), swaps: 3 }
+
+  for (earlier, reached, swaps) in [(unlike, alike, 2), (alike, alike, 2), (alike, unlike, 0)] {
+    last = close_loop(opening, earlier, reached) else panic("it closes")
+    expect last.layout.cells == opening.layout.cells and last.swaps == swaps
+  }
+
+  expect close_loop(opening, unlike, unlike) is none
+}
