@@ -409,3 +409,122 @@ test "a bad loop is refused, with or without --shot, and nothing is written" wit
     expect drawing_of(1) == "old" and read_file("shot/0001.json") is none
   })
 }
+
+fn expect_first_again(frame: Int, swaps: Int) {
+  expect drawing_of(frame) == drawing_of(1)
+  expect saved("shot/000{frame}.json") == Report { ..report_of(1), swaps }.json()
+}
+
+const sliding_and_back = """
+  \{"outline": [[0, 0], [300, 0], [300, 100], [0, 100]], "frames": 7, "loop": true, "bubbles": [
+    \{"name": "left", "area": 8000, "center": [40, 50], "keys": [\{"frame": 3, "area": 12000}]},
+    \{"name": "hero", "area": 10000, "center": [130, 50], "pinned": true,
+      "keys": [\{"frame": 3, "center": [170, 50]}]},
+    \{"name": "right", "area": 12000, "center": [240, 50], "keys": [\{"frame": 3, "area": 8000}]}]}
+  """
+
+test "a loop goes back to its start, and ends on the drawing that it began with" with scenarios {
+  with_tool(() => {
+    expect run_command("- --shot shot", input: sliding_and_back) == CommandResult {
+      stdout: settled_lines(["", "", "", "", "", "", ""]),
+      stderr: "foam: settled 7 frames\n",
+    }
+
+    for i, x in [130.0, 150.0, 170.0, 160.0, 150.0, 140.0, 130.0] {
+      expect report_of(i + 1).bubbles[1].center[0].is_near(x, 1.0)
+    }
+
+    expect_first_again(7, swaps: 0)
+    expect run_command("-", input: sliding_and_back).stdout == drawing_of(1)
+  })
+}
+
+test "a shot whose loop is false may have a key at its last frame, and stays there" with scenarios {
+  source = sliding_and_back.replace(`"frames": 7, "loop": true`, `"frames": 3, "loop": false`)
+  with_tool(() => {
+    result = run_command("- --shot shot", input: source)
+    expect result.exit_code == 0 and result.stdout == settled_lines(["", "", ""])
+    expect report_of(3).bubbles[1].center[0].is_near(170.0, 1.0)
+  })
+}
+
+const parting_and_back = """
+  \{"outline": [[0, 0], [200, 0], [200, 200], [0, 200]], "frames": 8, "loop": true, "bubbles": [
+    \{"name": "a", "area": 8400, "center": [50, 30], "keys": [\{"frame": 4, "area": 1200}]},
+    \{"name": "b", "area": 8400, "center": [150, 30], "keys": [\{"frame": 4, "area": 1200}]},
+    \{"name": "c", "area": 23200, "center": [100, 130], "keys": [\{"frame": 4, "area": 37600}]}]}
+  """
+
+test "the swap that closes a loop is listed and counted" with scenarios {
+  with_tool(() => {
+    expect run_command("- --shot shot", input: parting_and_back) == CommandResult {
+      stdout: settled_lines(["", "", "", `; "a" and "b" part`, "", "", "", `; "a" and "b" meet`]),
+      stderr: "foam: settled 8 frames\n",
+    }
+
+    expect_first_again(8, swaps: 1)
+  })
+}
+
+test "a loop isn't closed by a swap that the foam never made" with scenarios {
+  // At this size, "a" and "b" stay together if they start so, but don't meet again once parted.
+  source = parting_and_back.replace("8400", "6000").replace("23200", "28000")
+  with_tool(() => {
+    expect run_command("- --shot shot", input: source) == CommandResult {
+      exit_code: 1,
+      stdout: settled_lines(["", "", "", `; "a" and "b" part`, "", "", "", ""]),
+      stderr: "foam: the loop doesn't close, since the walls of frame 8 aren't joined as in frame 1\n",
+    }
+
+    last = report_of(8)
+    expect report_of(1).bubbles[0].neighbors == ["b", "c"] and last.bubbles[0].neighbors == ["c"]
+    expect last.settled and last.swaps == 0 and last.bubbles[0].area.is_near(6000.0, 6.0)
+    expect run_command("- --out still.svg", input: source).exit_code == 0
+  })
+}
+
+const straining_and_back = """
+  \{"outline": [[0, 0], [300, 0], [300, 100], [0, 100]], "frames": 3, "loop": true, "bubbles": [
+    \{"name": "hero", "area": 15000, "center": [75, 50], "pinned": true,
+      "keys": [\{"frame": 2, "center": [20, 50]}]},
+    \{"name": "other", "area": 15000, "center": [225, 50]}]}
+  """
+
+test "a loop closes after a frame that didn't settle" with scenarios {
+  with_tool(() => {
+    expect run_command("- --shot shot", input: straining_and_back) == CommandResult {
+      exit_code: 1,
+      stdout: "frame 1: settled\nframe 2: not settled\nframe 3: settled\n",
+      stderr: "foam: frame 2: not settled: \"hero\" couldn't be held on its pin\n"
+        + "foam: not settled: 1 of 3 frames\n",
+    }
+
+    expect_first_again(3, swaps: 0)
+  })
+}
+
+test "a loop whose first frame didn't settle ends on that frame too" with scenarios {
+  source = straining_and_back
+    .replace(`[20, 50]}`, `[75, 50]}`)
+    .replace(`[75, 50], "pinned"`, `[20, 50], "pinned"`)
+  with_tool(() => {
+    result = run_command("- --shot shot", input: source)
+    expect result.exit_code == 1 and result.stderr.ends_with("not settled: 2 of 3 frames\n")
+    expect result.stdout == "frame 1: not settled\nframe 2: settled\nframe 3: not settled\n"
+    expect_first_again(3, swaps: 0)
+  })
+}
+
+test "a loop of one frame is just that frame, and one of two shows it twice" with scenarios {
+  frames = each(1, 2)
+  still = each(one_bubble, three_bubbles, free.utf8_lossy())
+  source = still.replace(`"bubbles"`, `"loop": true, "frames": ` + "{frames}" + `, "bubbles"`)
+  with_tool(() => {
+    result = run_command("- --shot shot", input: source)
+    expect result.exit_code == 0 and result.stdout == settled_lines(List.filled(frames, ""))
+    expect drawing_of(1) == run_command("- --report r.json", input: still).stdout
+    expect saved("shot/0001.json") == saved("r.json")
+    if frames == 2 { expect_first_again(2, swaps: 0) }
+    expect read_file("shot/000{frames + 1}.svg") is none
+  })
+}

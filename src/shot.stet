@@ -64,12 +64,12 @@ fn play(options: Options, folder: Path) -> u8 {
     else fail Stop { exit: :bad_input, message: `--shot needs a scene that gives "frames"` }
 
   refuse_overwriting_in(folder, animation.frames, options)
-  var outcome = settle_afresh(first, options)
-  palette = Palette.of(first, outcome)
+  opening = settle_afresh(first, options)
+  palette = Palette.of(first, opening)
   io.make_folders(folder) catch e { fail Stop { exit: :lost_output, message: "{e}" } }
-  write_frame(folder, 1, first, outcome, Pops {}, palette)
+  write_frame(folder, 1, first, opening, Pops {}, palette)
 
-  var unsettled = Int(not outcome.verdict.is_settled())
+  var outcome = opening, unsettled = Int(not opening.verdict.is_settled()), is_left_open = false
   for frame in 2..animation.frames + 1 {
     // These say how far the shot has got, which keeps the proof quick.
     invariant write_frame.calls.size == frame - 1 and unsettled >= 0
@@ -80,16 +80,32 @@ fn play(options: Options, folder: Path) -> u8 {
       and identical(written, outcome)
       and identical(colors, palette)
 
-    scene = first.at_frame(animation, frame) catch _ { panic("parsing checked every frame") }
-    next = settle.follow(scene, outcome)
+    var scene = first.at_frame(animation, frame) catch _ { panic("parsing checked every frame") }
+    var next = settle.follow(scene, outcome)
+    if animation.is_loop and frame == animation.frames {
+      match settle.close_loop(opening, outcome, next) {
+        some(again) => (scene, next) = (first, again)
+        none => is_left_open = true
+      }
+    }
+
     write_frame(folder, frame, scene, next, Pops.between(outcome.layout, next.layout), palette)
     unsettled += Int(not next.verdict.is_settled())
     outcome = next
   }
 
   frames = animation.frames.with_noun("frame", "frames")
-  if unsettled == 0 { return finish(:settled, "settled {frames}") }
-  finish(:unsettled, "not settled: {unsettled} of {frames}")
+  if unsettled == 0 and not is_left_open { return finish(:settled, "settled {frames}") }
+
+  var problems = List<Text>()
+  if unsettled > 0 { problems.push("not settled: {unsettled} of {frames}") }
+  if is_left_open {
+    problems.push(
+      "the loop doesn't close, since the walls of frame {animation.frames} aren't joined as in frame 1"
+    )
+  }
+
+  finish(:unsettled, problems.join("; "))
 }
 
 fn write_frame(
