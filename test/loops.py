@@ -1,0 +1,141 @@
+#!/usr/bin/env python3
+# Plays random loops, and the longest one, with the built program, $PROGRAM. Each is compared with
+# the same shot keyed back to its start by hand, which shows where its foam really goes.
+import collections
+import copy
+import json
+import math
+import os
+import pathlib
+import random
+import subprocess
+import tempfile
+
+BOX = [[0, 0], [1500, 0], [1500, 1000], [0, 1000]]
+
+Frame = collections.namedtuple("Frame", "drawing report line")
+
+
+def play(scene):
+    with tempfile.TemporaryDirectory(dir=".") as folder:
+        run = subprocess.run(
+            [os.environ["PROGRAM"], "-", "--shot", folder],
+            input=json.dumps(scene),
+            capture_output=True,
+            text=True,
+        )
+        frames = [
+            Frame(
+                pathlib.Path(folder, f"{frame:04}.svg").read_bytes(),
+                json.loads(pathlib.Path(folder, f"{frame:04}.json").read_text()),
+                line,
+            )
+            for frame, line in enumerate(run.stdout.splitlines(), 1)
+        ]
+    assert len(frames) == scene["frames"], run.stderr
+    return run, frames
+
+
+def keyed_back(loop):
+    scene = copy.deepcopy(loop)
+    del scene["loop"]
+    for bubble in scene["bubbles"]:
+        key = {"frame": scene["frames"], "area": bubble["area"]}
+        if bubble.get("pinned"):
+            key["center"] = bubble["center"]
+        bubble.setdefault("keys", []).append(key)
+    return scene
+
+
+# The neighbors around each bubble, with "" for the outline, worked out from the walls' ends.
+def rings(frame):
+    sides = collections.defaultdict(list)
+    for wall in frame.report["walls"]:
+        (left, right), start, end = wall["between"], tuple(wall["from"]), tuple(wall["to"])
+        sides[left].append((start, end, right))
+        sides[right].append((end, start, left))
+
+    found = {}
+    for name, own in sides.items():
+        ring, side = [], own[0]
+        for _ in own:
+            ring.append(side[2])
+            after = min(own, key=lambda other: (other[0] != side[1], lap(side[1], other[0])))
+            if after[0] != side[1]:
+                ring.append("")
+            side = after
+        found[name] = min(ring[i:] + ring[:i] for i in range(len(ring)))
+    return found
+
+
+# How far around the box it is from one point to another, or infinity if that one's inside.
+def lap(start, end):
+    if min(end[0], end[1], 1500 - end[0], 1000 - end[1]) > 1e-9:
+        return math.inf
+    first, second = (math.atan2(y - 500, x - 750) for x, y in (start, end))
+    return (second - first) % math.tau
+
+
+def check(loop):
+    run, frames = play(loop)
+    _, by_hand = play(keyed_back(loop))
+    assert frames[:-1] == by_hand[:-1]
+
+    first, last = frames[0], frames[-1]
+    verdict = "settled" if first.report["settled"] else "not settled"
+    line = f"frame {len(frames)}: {verdict}"
+    if rings(by_hand[-1]) == rings(first):
+        ending = "closed"
+        report = first.report | {"swaps": by_hand[-1].report["swaps"]}
+        line += "".join(by_hand[-1].line.partition(";")[1:])
+        assert last == Frame(first.drawing, report, line)
+    elif rings(by_hand[-2]) == rings(first):
+        ending = "closed early"
+        assert last == Frame(first.drawing, first.report | {"swaps": 0}, line)
+    else:
+        ending = "open"
+        assert last == by_hand[-1]
+
+    is_settled = all(frame.report["settled"] for frame in frames)
+    assert run.returncode == (0 if is_settled and ending != "open" else 1)
+    assert ("doesn't close" in run.stderr) == (ending == "open")
+    return ending
+
+
+def random_loop(seed, count, frames):
+    rng = random.Random(seed)
+    bubbles = [
+        {
+            "name": f"b{i}",
+            "area": 3 ** rng.random(),
+            "center": [1500 * rng.random(), 1000 * rng.random()],
+        }
+        for i in range(count)
+    ]
+    key = {"frame": rng.randrange(2, frames), "area": bubbles[0]["area"] * 6 ** rng.uniform(-1, 1)}
+    bubbles[0]["keys"] = [key]
+    if rng.random() < 0.5:
+        bubbles[0].update(center=[600, 500], pinned=True)
+        key["center"] = [rng.uniform(400, 800), rng.uniform(400, 600)]
+    return {"outline": BOX, "fit_areas": True, "frames": frames, "loop": True, "bubbles": bubbles}
+
+
+def small_loop(seed):
+    return random_loop(seed, 2 + seed % 12, 3 + seed % 7)
+
+
+assert {check(small_loop(seed)) for seed in range(150)} == {"closed", "open"}
+check(random_loop(0, 150, 100))
+
+# These are rare. The first swaps away in its very last step, and the second comes back with all
+# the same neighbors, but joined another way.
+assert check(small_loop(1487)) == "closed early"
+assert check(small_loop(337)) == "open"
+
+pair = [
+    {"name": "a", "area": 1, "center": [400, 500], "keys": [{"frame": 5000, "area": 2}]},
+    {"name": "b", "area": 1, "center": [1100, 500]},
+]
+longest = {"outline": BOX, "fit_areas": True, "frames": 9999, "loop": True, "bubbles": pair}
+run, frames = play(longest)
+assert run.returncode == 0 and frames[-1].drawing == frames[0].drawing != frames[4999].drawing
