@@ -13,7 +13,7 @@ import ./drawing { Drawing, Palette, depicts }
 import ./pops { Pops, are_pops }
 import ./report { Report, describes }
 import ./scene { Mistake, Scene, is_frame_of }
-import ./settle { Outcome, has_bubbles_of, is_honest }
+import ./settle { Outcome, are_comparable, has_bubbles_of, is_honest, repeats }
 
 const flaws_to_list = 5
 
@@ -28,9 +28,13 @@ claim before settle.follow(_, _) {
   last cli.read<Options> returned given and given.shot is not none
 }
 
-// Only the latest outcome is drawn and reported.
+// Only the latest outcome is drawn and reported, which is the first again once a loop has closed.
+spec fn has_moved_on() -> Bool {
+  settle.follow called and settle.close_loop never returned some(_)
+}
+
 claim before Drawing.svg(picture, drawn, _) {
-  if settle.follow called {
+  if has_moved_on() {
     last settle.follow(given, _) returned outcome
       and identical(drawn, given)
       and depicts(picture, given, outcome)
@@ -42,7 +46,7 @@ claim before Drawing.svg(picture, drawn, _) {
 }
 
 claim before Report.json(numbers) {
-  if settle.follow called {
+  if has_moved_on() {
     last settle.follow(given, _) returned outcome and describes(numbers, given, outcome)
   } else {
     last settle.settle(given, _) returned some(outcome) and describes(numbers, given, outcome)

@@ -246,14 +246,35 @@ pub fn Network.beyond(self, bubble: Int) -> List<Int> {
 // swap to turn one network into the other. Their edges may be numbered differently.
 pub fn Network.is_joined_like(self, other: Network) -> Bool {
   require other.bubble_count() == @bubble_count()
+  claim if result and is_unsplit(self) and is_unsplit(other) {
+    every bubble in 0..@bubble_count() {
+      every region: Int {
+        adjoins(self, bubble, region) == adjoins(other, bubble, region)
+      }
+    }
+  }
 
   every bubble in 0..@bubble_count() { is_same_ring(@ring(bubble), other.ring(bubble)) }
 }
 
 // The region across each edge of a bubble's border, counterclockwise.
-fn Network.ring(self, bubble: Int) -> List<Int> { @border(bubble).map(dart => @right(dart)) }
+fn Network.ring(self, bubble: Int) -> List<Int> {
+  require 0 <= bubble < @bubble_count()
+  claim if is_unsplit(self) {
+    every region: Int { result.has(region) == adjoins(self, bubble, region) }
+  }
+
+  darts = @border(bubble)
+  regions = darts.map(dart => @right(dart))
+  prove every dart in darts { regions.has(@right(dart)) }
+  regions
+}
 
 fn is_same_ring(one: [Int], other: [Int]) -> Bool {
+  claim if result {
+    every region: Int { one.has(region) == other.has(region) }
+  }
+
   any start in 0..one.size { one[start..] + one[..start] == other }
 }
 

@@ -3,7 +3,7 @@ import ./arc
 import ./due
 import ./foam { holds }
 import ./layout { Layout, shows }
-import ./network
+import ./network { is_unsplit }
 import ./relax { Relaxed }
 import ./scene { Scene }
 import ./start
@@ -124,12 +124,24 @@ fn follow_in_stages(scene: Scene, from: Layout, take reached: Relaxed) -> Outcom
 // Ends a loop on its first frame again, given the frame before its last and the foam that was
 // reached from there. It returns none if that would take a swap that the foam never made.
 pub fn close_loop(opening: Outcome, earlier: Outcome, reached: Outcome) -> Outcome? {
+  proved require are_comparable(earlier, opening) and are_comparable(reached, opening)
+  claim if result is some(again) { repeats(again, opening) }
+
+  // It has the neighbors that the foam reached by those swaps, or else they haven't changed.
+  claim if result is some(again) {
+    (have_same_neighbors(reached.layout, again.layout) and again.swaps == reached.swaps)
+      or (have_same_neighbors(earlier.layout, again.layout) and again.swaps == 0)
+  }
+
   if reached.is_joined_like(opening) { return Outcome { ..opening, swaps: reached.swaps } }
   if earlier.is_joined_like(opening) { return Outcome { ..opening, swaps: 0 } }
   none
 }
 
 fn Outcome.is_joined_like(self, other: Outcome) -> Bool {
+  proved require are_comparable(self, other)
+  claim if result { have_same_neighbors(@layout, other.layout) }
+
   (some(ours), some(theirs)) = (@relaxed, other.relaxed) else return true  // It's a lone bubble.
   ours.foam.network.is_joined_like(theirs.foam.network)
 }
@@ -172,6 +184,28 @@ fn Outcome.of(scene: Scene, take relaxed: Relaxed) -> Outcome {
   }
 }
 
+// Whether an outcome is an earlier one, in all but its count of swaps.
+pub spec fn repeats(again: Outcome, opening: Outcome) -> Bool {
+  identical(again, Outcome { ..opening, swaps: again.swaps })
+}
+
+spec fn have_same_neighbors(one: Layout, other: Layout) -> Bool {
+  one.cells.size == other.cells.size and every bubble, cell in one.cells {
+    every neighbor: Int {
+      cell.neighbors.has(neighbor) == other.cells[bubble].neighbors.has(neighbor)
+    }
+  }
+}
+
+pub spec fn are_comparable(one: Outcome, other: Outcome) -> Bool {
+  one.layout.cells.size == other.layout.cells.size and is_laid_out(one) and is_laid_out(other)
+}
+
+spec fn is_laid_out(outcome: Outcome) -> Bool {
+  some(foam) = outcome.relaxed?.foam else return outcome.layout.cells.size == 1
+  shows(outcome.layout, foam) and is_unsplit(foam.network)
+}
+
 // Whether an outcome's foam has as many bubbles as a scene, in the same outline.
 pub spec fn has_bubbles_of(scene: Scene, outcome: Outcome) -> Bool {
   some(relaxed) = outcome.relaxed else return scene.bubbles.size == 1
@@ -192,6 +226,7 @@ pub spec fn is_honest(scene: Scene, outcome: Outcome) -> Bool {
 
   some(foam) = outcome.relaxed?.foam else return scene.bubbles.size == 1 and layout.walls.is_empty()
   shows(layout, foam)
+    and is_unsplit(foam.network)
     and holds(foam, scene.bubbles.size, scene.outline)
     and (not is_settled or due.none_is_due(foam, scene.filling_areas()))
 }

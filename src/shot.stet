@@ -6,7 +6,8 @@ fn report_name(frame: Int) -> Text { "{frame.zero_pad(4)}.json" }
 fn result_path(folder: Path, name: Str) -> Path { "{folder}/{name}" }
 
 fn play(options: Options, folder: Path) -> u8 {
-  // It gets to the end only once every frame is written, and gives 0 only if they all settled.
+  // It gets to the end only once every frame is written, and gives 0 only if they all settled
+  // and no loop was left open.
   claim if succeeds {
     last scene.parse returned parsed
       and parsed.animation is some(animation)
@@ -14,7 +15,18 @@ fn play(options: Options, folder: Path) -> u8 {
       and write_frame never failed _
       and result <= 1
       and (result == 0)
-        == every write_frame(outcome: written) returned _ { written.verdict.is_settled() }
+        == (settle.close_loop never returned none
+          and every write_frame(outcome: written) returned _ { written.verdict.is_settled() })
+  }
+
+  // A loop that gives 0 saves the very same text as its first drawing and as its last.
+  claim if succeeds and result == 0 {
+    last scene.parse returned parsed
+      and parsed.animation is some(animation)
+      and (not animation.is_loop
+        or (last Drawing.svg returned svg
+          and write(result_path(folder, drawing_name(1)), svg) returned _
+          and write(result_path(folder, drawing_name(animation.frames)), svg) returned _))
   }
 
   claim if succeeds and result == 0 {
@@ -34,6 +46,17 @@ fn play(options: Options, folder: Path) -> u8 {
       and last scene.parse returned parsed
       and parsed.animation is some(animation)
       and is_frame_of(parsed, animation, write_frame.calls.size + 1, asked)
+  }
+
+  // Only a loop's last frame goes back to the first, and only from where the foam has got to.
+  claim before settle.close_loop(start, earlier, reached) {
+    last scene.parse returned parsed
+      and parsed.animation is some(animation)
+      and animation.is_loop
+      and write_frame.calls.size + 1 == animation.frames
+      and (last settle.settle returned some(settled) and identical(start, settled))
+      and last settle.follow(_, from) returned followed
+      and identical((earlier, reached), (from, followed))
   }
 
   // Frames are written in order, each with its changes from the one before, in one palette.
@@ -75,7 +98,15 @@ fn play(options: Options, folder: Path) -> u8 {
     invariant write_frame.calls.size == frame - 1 and unsettled >= 0
     invariant (unsettled == 0)
       == every write_frame(outcome: written) returned _ { written.verdict.is_settled() }
-    invariant has_bubbles_of(first, outcome)
+    invariant has_bubbles_of(first, outcome) and are_comparable(outcome, opening)
+    invariant is_left_open == (settle.close_loop returned none)
+    invariant frame > animation.frames or settle.close_loop never called
+    invariant if animation.is_loop and frame > animation.frames and not is_left_open {
+      last Drawing.svg returned svg
+        and svg == Drawing.of(first, opening).svg(first, palette)
+        and write(result_path(folder, drawing_name(animation.frames)), svg) returned _
+    }
+
     invariant last write_frame(outcome: written, palette: colors) returned _
       and identical(written, outcome)
       and identical(colors, palette)
@@ -94,14 +125,20 @@ fn play(options: Options, folder: Path) -> u8 {
     outcome = next
   }
 
-  frames = animation.frames.with_noun("frame", "frames")
-  if unsettled == 0 and not is_left_open { return finish(:settled, "settled {frames}") }
+  finish_shot(animation.frames, unsettled, is_left_open)
+}
+
+fn finish_shot(frames: Int, unsettled: Int, is_left_open: Bool) -> u8 {
+  claim result == if unsettled == 0 and not is_left_open { 0 } else { 1 }
+
+  all = frames.with_noun("frame", "frames")
+  if unsettled == 0 and not is_left_open { return finish(:settled, "settled {all}") }
 
   var problems = List<Text>()
-  if unsettled > 0 { problems.push("not settled: {unsettled} of {frames}") }
+  if unsettled > 0 { problems.push("not settled: {unsettled} of {all}") }
   if is_left_open {
     problems.push(
-      "the loop doesn't close, since the walls of frame {animation.frames} aren't joined as in frame 1"
+      "the loop doesn't close, since the walls of frame {frames} aren't joined as in frame 1"
     )
   }
 
@@ -120,6 +157,7 @@ fn write_frame(
   claim if succeeds {
     (last Drawing.svg(palette: colors) returned svg
         and identical(colors, palette)
+        and svg == Drawing.of(scene, outcome).svg(scene, palette)
         and write(result_path(folder, drawing_name(frame)), svg) returned _)
       and (last Report.json returned numbers
         and write(result_path(folder, report_name(frame)), numbers) returned _)
