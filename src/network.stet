@@ -264,10 +264,7 @@ fn Network.ring(self, bubble: Int) -> List<Int> {
     every region: Int { result.has(region) == adjoins(self, bubble, region) }
   }
 
-  darts = @border(bubble)
-  regions = darts.map(dart => @right(dart))
-  prove every dart in darts { regions.has(@right(dart)) }
-  regions
+  @border(bubble).map(dart => @right(dart))
 }
 
 fn is_same_ring(one: [Int], other: [Int]) -> Bool {

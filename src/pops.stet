@@ -21,6 +21,7 @@ fn pairs_only_in(layout: Layout, other: Layout) -> List<Pair> {
 
   var pairs = List<Pair>()
   for bubble, cell in layout.cells {
+    // The list so far is just the pairs whose first bubble is done.
     invariant are_in_order(pairs)
     invariant every a: Int, b: Int {
       pairs.has((a, b)) == (a < bubble and is_only_in(layout, other, a, b))

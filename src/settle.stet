@@ -47,6 +47,7 @@ pub fn settle(scene: Scene, attempts: Int = default_attempts) -> Outcome? {
 
   var best: Outcome? = none
   for attempt in 0..attempts {
+    // The closest foam so far is as honest as a settled one.
     invariant if best is some(earlier) { is_honest(scene, earlier) }
 
     outcome = Outcome.of(scene, relax.relax(scene, start.first_guess(scene, attempt) else continue))
@@ -189,6 +190,7 @@ pub spec fn repeats(again: Outcome, opening: Outcome) -> Bool {
   identical(again, Outcome { ..opening, swaps: again.swaps })
 }
 
+// Whether each bubble has the same neighbors in both.
 spec fn have_same_neighbors(one: Layout, other: Layout) -> Bool {
   one.cells.size == other.cells.size and every bubble, cell in one.cells {
     every neighbor: Int {
@@ -197,6 +199,7 @@ spec fn have_same_neighbors(one: Layout, other: Layout) -> Bool {
   }
 }
 
+// Whether two outcomes have as many bubbles, and each shows its own foam.
 pub spec fn are_comparable(one: Outcome, other: Outcome) -> Bool {
   one.layout.cells.size == other.layout.cells.size and is_laid_out(one) and is_laid_out(other)
 }

@@ -101,6 +101,8 @@ fn play(options: Options, folder: Path) -> u8 {
     invariant has_bubbles_of(first, outcome) and are_comparable(outcome, opening)
     invariant is_left_open == (settle.close_loop returned none)
     invariant frame > animation.frames or settle.close_loop never called
+
+    // A closed loop's last frame is drawn from the same values as its first.
     invariant if animation.is_loop and frame > animation.frames and not is_left_open {
       last Drawing.svg returned svg
         and svg == Drawing.of(first, opening).svg(first, palette)
