@@ -13,7 +13,7 @@ import ./drawing { Drawing, Palette, depicts }
 import ./pops { Pops, are_pops }
 import ./report { Report, describes }
 import ./scene { Mistake, Scene, is_frame_of }
-import ./settle { Outcome, are_comparable, has_bubbles_of, is_honest, repeats }
+import ./settle { Outcome, are_comparable, has_bubbles_of, is_honest }
 
 const flaws_to_list = 5
 

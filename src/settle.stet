@@ -186,7 +186,7 @@ fn Outcome.of(scene: Scene, take relaxed: Relaxed) -> Outcome {
 }
 
 // Whether an outcome is an earlier one, in all but its count of swaps.
-pub spec fn repeats(again: Outcome, opening: Outcome) -> Bool {
+spec fn repeats(again: Outcome, opening: Outcome) -> Bool {
   identical(again, Outcome { ..opening, swaps: again.swaps })
 }
 
