@@ -3,7 +3,7 @@
 Settles a flat sheet of soap bubbles inside an outline. It shortens the walls while it holds each
 bubble's area, swaps neighbors when a wall shrinks to nothing, and keeps pinned bubbles in place. It
 draws the curved walls as SVG, with each bubble's name, pressure and neighbors. It can also play a
-shot, in which one foam follows the artist's keys from frame to frame.
+shot, in which one foam follows the artist's keys from frame to frame, and may loop.
 
     stet build -o tmp/foam
     tmp/foam examples/suds.json --out tmp/suds.svg --report tmp/suds.json
@@ -37,6 +37,7 @@ A few hundred bubbles take a fraction of a second, 3,000 a few seconds, and 20,0
 | `tolerance` | Optional. How far an area may be off, as a fraction of it. It's 0.001 by default. |
 | `frames` | Optional. How many frames the shot has, from 1 to 9999. |
 | `keys` | Optional, if there are `frames`. A bubble's area or center in later frames. |
+| `loop` | Optional, if there are `frames`. If it's true, the shot goes back to its first frame. |
 
 ## The results
 
@@ -50,8 +51,8 @@ and its chord, positive when it curves out of the first bubble in `between`.
 
 | Exit code | Meaning |
 |-|-|
-| 0 | The foam settled. |
-| 1 | It didn't, and standard error says why. The closest foam found, if any, is drawn in red. |
+| 0 | The foam settled, and any loop that was played closed. |
+| 1 | It didn't, and standard error says why. The closest foam found, if any, is drawn in red. Or a loop didn't close. |
 | 2 | The scene or the command line is wrong. |
 | 3 | A result couldn't be written. |
 
@@ -87,8 +88,23 @@ Standard output has a line for each frame, with the neighbors that changed:
     frame 5: not settled
 
 A frame that doesn't settle is drawn in red, standard error says why, and the shot goes on from it.
-The exit code is 0 if every frame settled, 1 if any didn't, and 3 as soon as a result can't be
-written. 100 frames of 150 bubbles take about two seconds, and of 3,000 over a minute.
+The exit code is 0 if every frame settled, 1 if any didn't or a loop didn't close, and 3 as soon as
+a result can't be written. 100 frames of 150 bubbles take about two seconds, and of 3,000 over a
+minute.
+
+## A loop
+
+With `"loop": true`, each bubble's area and center go linearly back to frame 1's, from the last
+frame that gave them. They arrive at the last frame, where no bubble may have a key of its own.
+
+The last frame is then frame 1 again. Its drawing is the same, byte for byte, and so is its report,
+but for `swaps`. Drop it, and cut back to the start.
+
+That needs the foam to come back joined as it began, with the same neighbors and contacts with the
+outline around each bubble. If it doesn't, no swap is made up to hide that. The last frame shows the
+foam as it arrived, standard error says that the loop doesn't close, and the exit code is 1. Look in
+the frames' lines for a pair that parts and never meets again, or the reverse, and ease the keys
+that lead to it.
 
 ## Limits
 
@@ -111,6 +127,13 @@ written. 100 frames of 150 bubbles take about two seconds, and of 3,000 over a m
   half the box jammed in 2, both where areas differed fourfold or more, and among 8 to 40 bubbles
   12 such shots had an unsettled frame. Typically a small bubble is dragged deep into a large one,
   until it meets the far wall.
+- **A loop that swaps often doesn't close,** since going back needn't undo a swap. In 150 random
+  boxes of 8 to 150 bubbles, a loop in which one swelled by a tenth closed in 148. It closed in 122
+  if that bubble doubled, in 35 if it swelled sixfold, and in 70 if it was pinned and moved half a
+  typical bubble's width.
+- **A loop that closes may still jump into its last frame,** if the foam came back joined the same
+  way but lying elsewhere. That happened in 16 of 360 random loops of 2 to 4 bubbles, by up to about
+  a bubble's width, and in none of 360 with 8 or more.
 
 ## What's proved, and what isn't
 
@@ -132,12 +155,18 @@ a crash.
 - **Everything gives the same verdict.** The drawing's title and color, the report's `settled` and
   the closing message all follow it. Once the command line is accepted, the exit code is 0 only if
   the foam was judged settled, and the drawing and any report were written. If all is written, it's
-  1 for a foam that wasn't.
+  1 for a foam that wasn't. Without `--shot`, the scene is settled once, and that one foam is drawn,
+  reported and gives the exit code.
 - **A shot is one foam.** Only frame 1 starts afresh. Each later one is relaxed from the frame that
-  was just written, and no network of walls is built anew, so neighbors change only by swaps. The
-  pairs that go into a frame's line are just those that parted or met, each once and in order.
+  was just written, and no network of walls is built anew, so neighbors change only by swaps. A
+  loop's last frame may then be frame 1's foam instead, but only if that has the same neighbors as
+  the relaxed one, or as the frame before. The pairs that go into a frame's line are just those that
+  parted or met, each once and in order.
+- **A loop that exits with 0 saves the very same text as its first drawing and its last.** No other
+  frame, and no scene that doesn't loop, goes back to frame 1's foam.
 - **Each frame is judged by its own scene,** which has the same outline, names and pinned bubbles.
-  All that's said here of a foam, its drawing and its report holds for every frame.
+  A frame that closes a loop has frame 1's scene and verdict. All that's said here of a foam, its
+  drawing and its report holds for every frame.
 - **A shot exits with 0 only if every frame was judged settled,** and its drawing, report and line
   were written. It has as many frames as the file says, written in order with one palette.
 
@@ -152,8 +181,10 @@ a crash.
   two arcs cross, distances and paths along the outline, which corners jut in, and the areas that
   the solver aims for, which give the bubbles' widths.
 - Making an outline from the file's corners, which drops repeats and refuses a crossing.
-- Reading keys and refusing bad ones, the areas and centers between keys, and that a bad frame is
-  refused before anything is written.
+- Reading keys and refusing bad ones, the areas and centers between keys and on a loop's way back,
+  and that a bad frame is refused before anything is written.
+- That a loop closes just when its foam is joined as it began, down to the order of the neighbors
+  and the contacts with the outline, and that its last report is then its first, but for `swaps`.
 - That no result overwrites the scene or another result. It's proved only that the check for this
   runs before anything is written.
 - That passing the check on borders means that no bubble overlaps another or leaves the outline. It
@@ -162,7 +193,8 @@ a crash.
 - The last step to text. The proofs reach the values that go into the SVG and the JSON, and the
   tests read those files back, and see that each label is on its own bubble. The same goes for a
   shot's file names, its colors and the words of its lines.
-- That a frame which asks for the same as a settled one just before it has exactly its drawing.
+- That a frame which asks for the same as a settled one just before it has exactly its drawing,
+  unless it closes a loop.
 - Scaling the areas by `fit_areas`, the report's `wall_length` and `swaps`, and the reasons that are
   given when a foam doesn't settle.
 - That the solver finds each bubble's pressure, and starts it near its own center. In an outline
