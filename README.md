@@ -151,19 +151,19 @@ a crash.
   at its ends, and every other edge keeps its own two. Only that edge, its junctions and the edges
   that end on them move. A swap that's refused changes nothing.
 - **An edge counts as due to be swapped just when NOTES.md says so.** src/due.stet states the 1%
-  limit and both exceptions apart from the solver's code, and the two are proved to agree.
-- **Everything gives the same verdict.** The drawing's title and color, the report's `settled` and
-  the closing message all follow it. Once the command line is accepted, the exit code is 0 only if
-  the foam was judged settled, and the drawing and any report were written. If all is written, it's
-  1 for a foam that wasn't. Without `--shot`, the scene is settled once, and that one foam is drawn,
-  reported and gives the exit code.
+  limit and both exceptions apart from the solver's code, and the two are proved to agree. It isn't
+  proved that the solver swaps only those edges.
+- **Everything gives the same verdict.** The drawing's title and color and the report's `settled`
+  all follow it.
+- **Without `--shot`, the scene is settled once,** and that one foam is drawn and reported. Once the
+  results are written, the closing message gives its verdict, and the exit code is 0 if it was
+  judged settled and 1 if not. A run that fails before then never exits with 0.
 - **A shot is one foam.** Only frame 1 starts afresh. Each later one is relaxed from the frame that
-  was just written, and no network of walls is built anew, so neighbors change only by swaps. A
-  loop's last frame may then be frame 1's foam instead, but only if that has the same neighbors as
-  the relaxed one, or as the frame before. The pairs that go into a frame's line are just those that
-  parted or met, each once and in order.
-- **A loop that exits with 0 saves the very same text as its first drawing and its last.** No other
-  frame, and no scene that doesn't loop, goes back to frame 1's foam.
+  was just written, and no network of walls is built anew, so neighbors change only by swaps. The
+  pairs that go into a frame's line are just those that parted or met, each once and in order.
+- **A loop that exits with 0 has the very same drawing first and last.** Frame 1's foam is reused
+  only for a loop's last frame, and only if the foam has frame 1's neighbors again, there or in the
+  frame before. That doesn't rule out a jump (see Limits).
 - **Each frame is judged by its own scene,** which has the same outline, names and pinned bubbles.
   A frame that closes a loop has frame 1's scene and verdict. All that's said here of a foam, its
   drawing and its report holds for every frame.
@@ -190,9 +190,12 @@ a crash.
 - That passing the check on borders means that no bubble overlaps another or leaves the outline. It
   solves for where arcs cross, so it's exact but for rounding.
 - That a junction which counts as being on the outline lies on it.
-- The last step to text. The proofs reach the values that go into the SVG and the JSON, and the
-  tests read those files back, and see that each label is on its own bubble. The same goes for a
-  shot's file names, its colors and the words of its lines.
+- That a run without `--shot` uses the options that you gave, such as `--out` and `--report`.
+- Turning the results into text, and saving that text unchanged. The proofs reach the values that go
+  into the SVG and the JSON. The tests read those files back, and see that each label is on its own
+  bubble.
+- A shot's file names and colors, and the words of its lines and its closing message, including
+  whether they say "settled".
 - That a frame which asks for the same as a settled one just before it has exactly its drawing,
   unless it closes a loop.
 - Scaling the areas by `fit_areas`, the report's `wall_length` and `swaps`, and the reasons that are
