@@ -88,3 +88,91 @@ names each gap.
 - `write` saves its text with the file's name added, so a loop's first and last drawings differ.
 - `swap_vanished` swaps edge 0 whether or not it's due.
 - `finish_shot` begins its message with "settled" for a shot that wasn't.
+
+## 2027-01-09, second review, at 8f78b0e
+Three more bugs, all in shots. The two above are still open, since the code hasn't changed. I saw no
+crash and no lost data. I didn't check what's called proved.
+
+### What I tried
+- About 35,000 shots: bubbles that pop or grow from almost nothing, symmetric rings and grids, one
+  to 100 pins, keys that go out and back, and up to 600 frames. The outlines had sharp notches,
+  cusps, curves, slight tapers or far-off coordinates. For the first red frame of many of them, I
+  measured whether any wall was really pressing on something.
+- In about 6,500 of those, I checked every settled frame's angles and curvature. All were right.
+- Stills with areas that differ up to a millionfold, and 3,000 bubbles in 21 kinds of scene, which
+  took 12 s at most.
+- 385 shots that don't loop, against the program from before loops (5b8948e), and again on one core
+  with `"loop": false`. All gave the same bytes.
+- Pipes, closed streams, odd folders, a shot that's interrupted or killed, three at once into one
+  folder, 9,999 red frames, and names with emoji or right-to-left text.
+
+### Bug 3: a swap that's due on the tip of a notch is never made, and the shot freezes
+```json
+{"outline": [[0,0],[145,0],[150,100],[155,0],[300,0],[300,200],[0,200]], "fit_areas": true,
+ "frames": 24, "bubbles": [
+  {"name": "a", "area": 2, "center": [240,80], "keys": [{"frame": 24, "area": 6}]},
+  {"name": "b", "area": 2, "center": [70,70]}, {"name": "c", "area": 2, "center": [140,160]}]}
+```
+Run it with `--shot`. The two walls of "c" close in on the tip at (150, 100).
+
+**Right:** `frame 10: settled; "a" and "b" meet`, and 0. SPEC.md says that bubbles are reconnected
+"whenever a wall shrinks to nothing". No wall's middle presses on anything, so it isn't a jam.
+There's room, too: frame 10's areas settle as a still, with a junction just off the tip.
+
+**Seen:** frames 10 to 24 are red, with no swap, and it exits with 1. Each says `the wall between
+"c" and the outline is still due to be swapped`, and that contact is 3e-14 long. "a" stops at
+29,752, where frame 24 asks for 35,700. It failed with each count of frames that I tried, from 2 to
+200.
+
+In that outline, 30 of 1,200 random shots of 3 to 5 bubbles had a frame with a swap still due. So
+did 3 of 1,200 with a notch four times as wide, and 6 of 800 shots of 3 to 20 bubbles in a heart.
+
+### Bug 4: a pin that moves a little makes frames flicker red, though nothing is wrong with them
+```json
+{"outline": [[0,0],[300,0],[300,200],[0,200]], "fit_areas": true, "frames": 24, "bubbles": [
+  {"name": "hero", "area": 2, "center": [45,100], "pinned": true,
+   "keys": [{"frame": 24, "center": [55,100]}]},
+  {"name": "b", "area": 1, "center": [255,155]}, {"name": "c", "area": 1, "center": [255,45]},
+  {"name": "d", "area": 3, "center": [150,100]}]}
+```
+Run it with `--shot`. The pin moves 10 units in all, and its bubble is 131 wide.
+
+**Right:** 24 settled frames, and 0. In every frame the areas and the pin are held, no swap is due,
+and nothing jams. If the pin stops where frame 10 has it, frame 11 settles, with no junction more
+than 0.0001 from where it was. So that foam does come to rest.
+
+**Seen:** frames 10, 12, 14, 16 and 18 are red, each with only `the walls haven't come to rest`, and
+it exits with 1. In 100 frames, 20 are red. Unlike bug 2, the areas fill the outline exactly.
+
+With three pins that each move under a bubble's width, among 6 to 25 bubbles in a convex outline, 15
+of 251 shots first went red for only that reason, with no jam. Another 22 failed in other ways.
+
+### Bug 5: a shot spends minutes on frames that don't change, once a pin is out of reach
+```python
+import json
+across, down = 15, 10
+bubbles = [{"name": f"b{i}_{j}", "area": 400, "center": [20 * i + 10, 20 * j + 10]}
+           for j in range(down) for i in range(across)]
+bubbles[5 * across + 2].update(pinned=True, keys=[{"frame": 20, "center": [5, 110]}])
+w, h = 20 * across, 20 * down
+print(json.dumps({"outline": [[0,0],[w,0],[w,h],[0,h]], "frames": 100, "bubbles": bubbles}))
+```
+Run what it prints with `--shot`. The pin ends too near the edge, so frames 20 to 100 are
+rightly red.
+
+**Right:** a few seconds. README.md gives about two for 100 frames of 150 bubbles, and this shot
+takes 1.1 s if the pin stops at x = 20. Nothing is asked to change after frame 20.
+
+**Seen:** 84 s on an idle machine, and the last 81 drawings are the same, byte for byte. With `40,
+25`, for 1,000 bubbles, I stopped it after 9 minutes, at frame 53. That one takes 12 s if the pin
+stops at x = 20.
+
+### For the owner to decide
+- **Keying back to frame 1's values doesn't always clear the red.** README.md says that frames stay
+  red "until the keys ease the jam". I sent a pin to a random spot in a box of 2 to 10 bubbles, and
+  back. In 13 of 120 shots, frame 1 settled, but the foam was still red 24 frames after its return.
+- **A sharp notch or a star turns many shots red.** With one bubble keyed and no pins, a frame was
+  red in 97 of 800 shots in a box with one thin notch, and in 45 of 790 in a five-pointed star. Most
+  are true jams. In a few, a junction presses on the tip, which the notes don't name.
+- **A very thin outline loses part of its labels.** With two bubbles in a strip of 1000 by 10, the
+  line of neighbors lies below the drawing's `viewBox`. It's still in each bubble's `title`.
