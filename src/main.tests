@@ -145,9 +145,9 @@ test "a scene that needs several swaps settles at the first attempt" with scenar
 
 fn saved(path: Str) -> Text { read_file(path) else panic("it was saved") }
 
-fn report_of(frame: Int) -> Report { json.decode<Report>(saved("shot/000{frame}.json")) }
+fn report_of(frame: Int) -> Report { json.decode<Report>(saved("shot/{report_name(frame)}")) }
 
-fn drawing_of(frame: Int) -> Text { saved("shot/000{frame}.svg") }
+fn drawing_of(frame: Int) -> Text { saved("shot/{drawing_name(frame)}") }
 
 // The lines of a shot whose frames all settle, given what's added to each.
 fn settled_lines(endings: [Str]) -> Text {
@@ -412,7 +412,7 @@ test "a bad loop is refused, with or without --shot, and nothing is written" wit
 
 fn expect_first_again(frame: Int, swaps: Int) {
   expect drawing_of(frame) == drawing_of(1)
-  expect saved("shot/000{frame}.json") == Report { ..report_of(1), swaps }.json()
+  expect saved("shot/{report_name(frame)}") == Report { ..report_of(1), swaps }.json()
 }
 
 const sliding_and_back = """
@@ -526,5 +526,58 @@ test "a loop of one frame is just that frame, and one of two shows it twice" wit
     expect saved("shot/0001.json") == saved("r.json")
     if frames == 2 { expect_first_again(2, swaps: 0) }
     expect read_file("shot/000{frames + 1}.svg") is none
+  })
+}
+
+fn all_settled(frames: Int) -> Text { settled_lines(List.filled(frames, "")) }
+
+const jumping = """
+  \{"outline": [[0, 0], [300, 0], [300, 200], [0, 200]], "fit_areas": true, "frames": 24,
+    "loop": true, "bubbles": [
+    \{"name": "big", "area": 4, "center": [252, 72], "keys": [\{"frame": 12, "area": 2}]},
+    \{"name": "drifter", "area": 2, "center": [204, 151], "keys": [\{"frame": 12, "area": 4}]},
+    \{"name": "swell", "area": 3, "center": [26, 63], "keys": [\{"frame": 12, "area": 9}]}]}
+  """
+
+const straying = """
+  \{"outline": [[60, 0], [240, 0], [300, 60], [300, 140], [240, 200], [60, 200], [0, 140], [0, 60]],
+    "fit_areas": true, "frames": 24, "loop": true, "bubbles": [
+    \{"name": "stray", "area": 4, "center": [256, 58], "keys": [\{"frame": 12, "area": 8}]},
+    \{"name": "b", "area": 2, "center": [60, 142]},
+    \{"name": "c", "area": 2, "center": [76, 90]},
+    \{"name": "d", "area": 5, "center": [145, 120]}]}
+  """
+
+test "a loop that comes back out of place doesn't close, and names the farthest bubble"
+    with scenarios {
+  (source, stray) = each((jumping, `"drifter" is 0.69`), (straying, `"stray" is 0.14`))
+  with_tool(() => {
+    expect run_command("- --shot shot", input: source) == CommandResult {
+      exit_code: 1,
+      stdout: all_settled(24),
+      stderr: "foam: the loop doesn't close, since in frame 24 {stray} widths from its place in frame 1\n",
+    }
+
+    // The last frame goes on from the one before, with no jump.
+    for i, bubble in report_of(24).bubbles {
+      before = report_of(23).bubbles[i].center
+      expect (bubble.center[0] - before[0]).hypot(bubble.center[1] - before[1]) < 10.0
+    }
+  })
+}
+
+const nearly_back = """
+  \{"outline": [[0, 0], [300, 0], [300, 200], [150, 200], [150, 180], [0, 180]], "fit_areas": true,
+    "frames": 24, "loop": true, "bubbles": [
+    \{"name": "a", "area": 5, "center": [220, 144], "keys": [\{"frame": 12, "area": 10}]},
+    \{"name": "b", "area": 3, "center": [59, 105]},
+    \{"name": "c", "area": 4, "center": [187, 131]}]}
+  """
+
+test "a loop that comes back 0.08 widths from its place closes" with scenarios {
+  with_tool(() => {
+    expect run_command("- --shot shot", input: nearly_back)
+      == CommandResult { stdout: all_settled(24), stderr: "foam: settled 24 frames\n" }
+    expect_first_again(24, swaps: 0)
   })
 }
