@@ -128,10 +128,10 @@ pub fn close_loop(opening: Outcome, earlier: Outcome, reached: Outcome) -> Outco
   proved require are_comparable(earlier, opening) and are_comparable(reached, opening)
   claim if result is some(again) { repeats(again, opening) }
 
-  // It has the neighbors that the foam reached by those swaps, or else they haven't changed.
+  // It's next to the foam that those swaps reached, or else to the one in the frame before.
   claim if result is some(again) {
-    (have_same_neighbors(reached.layout, again.layout) and again.swaps == reached.swaps)
-      or (have_same_neighbors(earlier.layout, again.layout) and again.swaps == 0)
+    (is_smooth_cut(reached.layout, again.layout) and again.swaps == reached.swaps)
+      or (is_smooth_cut(earlier.layout, again.layout) and again.swaps == 0)
   }
 
   if reached.is_joined_like(opening) { return Outcome { ..opening, swaps: reached.swaps } }
@@ -188,6 +188,15 @@ fn Outcome.of(scene: Scene, take relaxed: Relaxed) -> Outcome {
 // Whether an outcome is an earlier one, in all but its count of swaps.
 spec fn repeats(again: Outcome, opening: Outcome) -> Bool {
   identical(again, Outcome { ..opening, swaps: again.swaps })
+}
+
+// Whether a film can cut from one foam to another with no bubble changing its neighbors, or jumping
+// by more than a tenth of its width.
+spec fn is_smooth_cut(from: Layout, to: Layout) -> Bool {
+  have_same_neighbors(from, to) and every bubble, cell in to.cells {
+    jump = arc.center(from.cells[bubble].border) - arc.center(cell.border)
+    jump.length() / arc.area(cell.border).sqrt() <= 0.1
+  }
 }
 
 // Whether each bubble has the same neighbors in both.

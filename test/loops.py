@@ -8,6 +8,7 @@ import math
 import os
 import pathlib
 import random
+import re
 import subprocess
 import tempfile
 
@@ -76,6 +77,18 @@ def lap(start, end):
     return (second - first) % math.tau
 
 
+# How far each bubble is from where the first frame has it, in the widths that it has there.
+def drifts(frame, first):
+    return {
+        home["name"]: math.dist(bubble["center"], home["center"]) / math.sqrt(home["area"])
+        for bubble, home in zip(frame.report["bubbles"], first.report["bubbles"], strict=True)
+    }
+
+
+def is_back(frame, first):
+    return rings(frame) == rings(first) and max(drifts(frame, first).values()) <= 0.1
+
+
 def check(loop):
     run, frames = play(loop)
     _, by_hand = play(keyed_back(loop))
@@ -84,21 +97,28 @@ def check(loop):
     first, last = frames[0], frames[-1]
     verdict = "settled" if first.report["settled"] else "not settled"
     line = f"frame {len(frames)}: {verdict}"
-    if rings(by_hand[-1]) == rings(first):
+    if is_back(by_hand[-1], first):
         ending = "closed"
         report = first.report | {"swaps": by_hand[-1].report["swaps"]}
         line += "".join(by_hand[-1].line.partition(";")[1:])
         assert last == Frame(first.drawing, report, line)
-    elif rings(by_hand[-2]) == rings(first):
+    elif is_back(by_hand[-2], first):
         ending = "closed early"
         assert last == Frame(first.drawing, first.report | {"swaps": 0}, line)
     else:
-        ending = "open"
+        ending = "out of place" if rings(last) == rings(first) else "open"
         assert last == by_hand[-1]
 
+    # Only a foam that's out of place has a bubble named, and that's the farthest.
+    closing = run.stderr.splitlines()[-1]
+    name, widths = max(drifts(last, first).items(), key=lambda item: item[1])
+    named = [f'"{name}" is {widths:.2f} widths'] if ending == "out of place" else []
+    assert re.findall(r'"\w+"(?: is \S+ widths)?', closing) == named
+
     is_settled = all(frame.report["settled"] for frame in frames)
-    assert run.returncode == (0 if is_settled and ending != "open" else 1)
-    assert ("doesn't close" in run.stderr) == (ending == "open")
+    is_closed = ending.startswith("closed")
+    assert run.returncode == (0 if is_settled and is_closed else 1)
+    assert ("doesn't close" in run.stderr) == (not is_closed)
     return ending
 
 
@@ -124,7 +144,7 @@ def small_loop(seed):
     return random_loop(seed, 2 + seed % 12, 3 + seed % 7)
 
 
-assert {check(small_loop(seed)) for seed in range(150)} == {"closed", "open"}
+assert {check(small_loop(seed)) for seed in range(150)} == {"closed", "out of place", "open"}
 check(random_loop(0, 150, 100))
 
 # These are rare. The first swaps away in its very last step, and the second comes back with all
