@@ -1,21 +1,13 @@
 # Notes
 
 ## Open questions about the spec
-- **What should a loop do if its foam doesn't come back?** Foam remembers: a swap on the way out
-  isn't always undone on the way back. Showing frame 1 last would then change neighbors with no
-  swap, against rule 7. Here that rule wins, so the last frame is the foam as it arrived, and the
-  shot exits with 1. This is common once a loop swaps at all (see Limits in README.md). The
-  alternatives are to allow that one pop, or to play the cycle until it repeats and start from
-  there, so that frame 1 is no longer the still.
-- **Should a loop close if its foam comes back joined the same way, but lying elsewhere?** A bubble
-  may have slid to another corner, say. No swap is missing, so here the last frame is frame 1 and
-  the shot exits with 0, though the bubble jumps. The alternative is a limit on that jump.
+None.
 
 ## Rules that must always hold
 1. Every bubble keeps its identity. None is lost, created or split, by a swap or otherwise.
 2. Exactly three walls meet at each interior junction.
-3. The foam is called settled only when every area is within tolerance and no wall is still due to
-   be swapped.
+3. The foam is called settled only when it's at rest, every area is within tolerance and no wall is
+   still due to be swapped.
 4. In a settled foam, each pinned bubble is where I put it.
 5. A settled foam looks like soap: away from pins, walls meet at 120 degrees, and each one curves
    by the difference between the pressures on its two sides.
@@ -24,8 +16,8 @@
    output list just those changes.
 8. Every frame keeps all the rules for a single foam, judged by its own areas and pins.
 9. A shot exits with 0 only if every frame settled and was written.
-10. A loop that exits with 0 ends on exactly the drawing that it began with.
-11. A scene that doesn't loop gives just the results that it gave before there were loops.
+10. A loop that exits with 0 ends on exactly its first drawing, and its foam came back joined as it
+    began and in place.
 
 ## Other rules that a user would notice
 The owner has settled these seven, and README.md gives their limits.
@@ -108,11 +100,15 @@ For a loop:
   key of its own there is refused. A loop of one frame is just that frame.
 - Two foams are joined the same way if each bubble has the same neighbors and contacts with the
   outline, in the same order around it. So a mirror image doesn't count.
-- The loop closes if its foam is joined as in frame 1 once it has been relaxed for the last frame.
-  That frame is then frame 1 again, in its drawing, its verdict and all of its report but `swaps`,
-  which counts those that it took to get there.
-- Failing that, it closes if the foam was joined as in frame 1 in the frame before. Then `swaps`
-  is 0.
+- A foam is in place if each bubble's center of area is at most a tenth of its width from where
+  frame 1 has it. That width comes from the area that frame 1 draws.
+- The loop closes if its foam is joined as in frame 1, and in place, once it has been relaxed for
+  the last frame. That frame is then frame 1 again, in its drawing, its verdict and all of its
+  report but `swaps`, which counts those that it took to get there.
+- Failing that, it closes if the foam of the frame before passes both tests. Then `swaps` is 0.
 - Otherwise the last frame is drawn, judged and listed like any other, so it may well be settled.
   Standard error says that the loop doesn't close, and the shot exits with 1.
+- If that last foam is joined as in frame 1, the message names the bubble that's the most widths
+  from its place, and how many, to two decimals. Of those within a millionth of a width of the
+  farthest, it's the earliest in the scene.
 - Without `--shot`, nothing says whether a loop would close.

@@ -14,6 +14,12 @@ pub const default_attempts = 20
 // The smallest share of the way from one frame to the next that's tried as a stage of its own.
 const least_stride = 1.0 / 128.0
 
+// A loop's foam is in place if no bubble has drifted by more than this many of its widths.
+const most_drift = 0.1
+
+// Two drifts that are this close are a tie, since a foam at rest is no more exact than that.
+const tied_drift = 1e-6
+
 pub data Outcome {
   layout: Layout,
   verdict: Verdict,
@@ -123,7 +129,8 @@ fn follow_in_stages(scene: Scene, from: Layout, take reached: Relaxed) -> Outcom
 }
 
 // Ends a loop on its first frame again, given the frame before its last and the foam that was
-// reached from there. It returns none if that would take a swap that the foam never made.
+// reached from there. It returns none if that would take a jump, or a swap that the foam never
+// made.
 pub fn close_loop(opening: Outcome, earlier: Outcome, reached: Outcome) -> Outcome? {
   proved require are_comparable(earlier, opening) and are_comparable(reached, opening)
   claim if result is some(again) { repeats(again, opening) }
@@ -134,9 +141,37 @@ pub fn close_loop(opening: Outcome, earlier: Outcome, reached: Outcome) -> Outco
       or (is_smooth_cut(earlier.layout, again.layout) and again.swaps == 0)
   }
 
-  if reached.is_joined_like(opening) { return Outcome { ..opening, swaps: reached.swaps } }
-  if earlier.is_joined_like(opening) { return Outcome { ..opening, swaps: 0 } }
+  if reached.is_back_to(opening) { return Outcome { ..opening, swaps: reached.swaps } }
+  if earlier.is_back_to(opening) { return Outcome { ..opening, swaps: 0 } }
   none
+}
+
+pub data Stray { bubble: Int, widths: F64 }
+
+// The bubble that's farthest from its place in a loop's first frame, or the earliest of those that
+// tie. It returns none if the foam is joined another way.
+pub fn farthest_stray(opening: Outcome, reached: Outcome) -> Stray? {
+  proved require are_comparable(reached, opening)
+
+  if not reached.is_joined_like(opening) { return none }
+  drifts = reached.drifts_from(opening)
+  farthest = drifts.max() else panic("a foam has bubbles")
+  bubble = drifts.find_where(drift => drift >= farthest - tied_drift) else panic("one is farthest")
+  Stray { bubble, widths: drifts[bubble] }
+}
+
+fn Outcome.is_back_to(self, opening: Outcome) -> Bool {
+  proved require are_comparable(self, opening)
+
+  @is_joined_like(opening) and @drifts_from(opening).all(drift => drift <= most_drift)
+}
+
+// How far each bubble's center is from where the opening has it, in the widths that it has there.
+fn Outcome.drifts_from(self, opening: Outcome) -> List<F64> {
+  List.filled_by(opening.layout.cells.size, bubble => {
+    home = opening.layout.cells[bubble].border
+    (arc.center(@layout.cells[bubble].border) - arc.center(home)).length() / arc.area(home).sqrt()
+  })
 }
 
 fn Outcome.is_joined_like(self, other: Outcome) -> Bool {

@@ -385,18 +385,35 @@ test "two walls can rest a hair to either side of a notch's tip" {
   expect_rules_in_every_frame(scene, false, [(185, 121), (185, -33), (185, -33)])
 }
 
-test "a loop closes only from a foam that's joined as it began, and counts that foam's swaps" {
-  // In a strip, the bubbles go 0 1 2 or 1 0 2.
-  scene = scene_of(rectangle(6.0, 1.0), [(1.0, 0.5), (3.0, 0.5), (5.0, 0.5)])
-  shuffled = scene_of(scene.outline, [(3.0, 0.5), (1.0, 0.5), (5.0, 0.5)])
-  opening = Outcome { ..settle(scene) else panic("it has a layout"), swaps: 7 }
-  alike = Outcome { ..follow(with_areas(scene, [1.0, 2.0, 3.0]), opening), swaps: 2 }
+// Bubbles of these areas in a row, along a strip that's 1 high.
+fn in_a_row(areas: [F64]) -> Outcome {
+  centers = List.filled_by(areas.size, i => (areas[..i].sum() + areas[i] / 2.0, 0.5))
+  scene = with_areas(scene_of(rectangle(areas.sum(), 1.0), centers), areas)
+  settle(scene) else panic("it has a layout")
+}
+
+test "a loop closes only from a foam that's joined as it began and in place, and counts its swaps" {
+  // The first bubble is 2 wide, and its center moves by half of what it gains.
+  opening = Outcome { ..in_a_row([4.0, 9.0, 9.0]), swaps: 7 }
+  alike = Outcome { ..in_a_row([4.399, 8.601, 9.0]), swaps: 2 }
+  adrift = Outcome { ..in_a_row([4.401, 8.599, 9.0]), swaps: 4 }
+  shuffled = scene_of(rectangle(22.0, 1.0), [(11.0, 0.5), (4.0, 0.5), (18.0, 0.5)])
   unlike = Outcome { ..settle(shuffled) else panic("it has a layout"), swaps: 3 }
 
-  for (earlier, reached, swaps) in [(unlike, alike, 2), (alike, alike, 2), (alike, unlike, 0)] {
+  away = each(unlike, adrift)
+  for (earlier, reached, swaps) in [(away, alike, 2), (alike, alike, 2), (alike, away, 0)] {
     last = close_loop(opening, earlier, reached) else panic("it closes")
     expect last.layout.cells == opening.layout.cells and last.swaps == swaps
   }
 
-  expect close_loop(opening, unlike, unlike) is none
+  expect close_loop(opening, away, each(unlike, adrift)) is none
+  expect farthest_stray(opening, unlike) is none
+}
+
+test "the farthest stray is measured in widths, and a tie goes to the earlier bubble" {
+  // The first two bubbles both move by 0.5.
+  (areas, farthest) = each(([9.0, 4.0, 4.0], 1), ([4.0, 9.0, 4.0], 0), ([4.0, 4.0 - 1e-7, 4.0], 0))
+  reached = in_a_row([areas[0] + 1.0, areas[1] - 1.0, areas[2]])
+  stray = farthest_stray(in_a_row(areas), reached) else panic("they're joined alike")
+  expect stray.bubble == farthest and stray.widths.is_near(0.25, 1e-6)
 }

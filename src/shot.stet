@@ -127,23 +127,30 @@ fn play(options: Options, folder: Path) -> u8 {
     outcome = next
   }
 
-  finish_shot(animation.frames, unsettled, is_left_open)
+  gap = if is_left_open { describe_gap(first, animation.frames, opening, outcome) } else { none }
+  finish_shot(animation.frames, unsettled, gap)
 }
 
-fn finish_shot(frames: Int, unsettled: Int, is_left_open: Bool) -> u8 {
-  claim result == if unsettled == 0 and not is_left_open { 0 } else { 1 }
+// What keeps a loop's last frame from being its first again.
+fn describe_gap(scene: Scene, frame: Int, opening: Outcome, reached: Outcome) -> Text {
+  proved require are_comparable(reached, opening)
+
+  stray = settle.farthest_stray(opening, reached)
+    else return "the walls of frame {frame} aren't joined as in frame 1"
+  name = json.quote(scene.bubbles[stray.bubble].name)
+  "in frame {frame} {name} is {stray.widths.to_fixed(2)} widths from its place in frame 1"
+}
+
+// There's a gap only if a loop was left open.
+fn finish_shot(frames: Int, unsettled: Int, gap: Text?) -> u8 {
+  claim result == if unsettled == 0 and gap is none { 0 } else { 1 }
 
   all = frames.with_noun("frame", "frames")
-  if unsettled == 0 and not is_left_open { return finish(:settled, "settled {all}") }
+  if unsettled == 0 and gap is none { return finish(:settled, "settled {all}") }
 
   var problems = List<Text>()
   if unsettled > 0 { problems.push("not settled: {unsettled} of {all}") }
-  if is_left_open {
-    problems.push(
-      "the loop doesn't close, since the walls of frame {frames} aren't joined as in frame 1"
-    )
-  }
-
+  if gap is some(reason) { problems.push("the loop doesn't close, since {reason}") }
   finish(:unsettled, problems.join("; "))
 }
 

@@ -147,9 +147,10 @@ def small_loop(seed):
 assert {check(small_loop(seed)) for seed in range(150)} == {"closed", "out of place", "open"}
 check(random_loop(0, 150, 100))
 
-# These are rare. The first swaps away in its very last step, and the second comes back with all
-# the same neighbors, but joined another way.
-assert check(small_loop(1487)) == "closed early"
+# These are rare. The first two swap away in their very last step, but only one was in place until
+# then. The third comes back with all the same neighbors, but joined another way.
+assert check(random_loop(12417, 6, 12)) == "closed early"
+assert check(small_loop(1487)) == "open"
 assert check(small_loop(337)) == "open"
 
 pair = [
