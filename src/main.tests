@@ -581,3 +581,20 @@ test "a loop that comes back 0.08 widths from its place closes" with scenarios {
     expect_first_again(24, swaps: 0)
   })
 }
+
+const over_a_notch = """
+  \{"outline": [[0, 0], [145, 0], [150, 100], [155, 0], [300, 0], [300, 200], [0, 200]],
+    "fit_areas": true, "frames": 24, "bubbles": [
+    \{"name": "a", "area": 2, "center": [240, 80], "keys": [\{"frame": 24, "area": 6}]},
+    \{"name": "b", "area": 2, "center": [70, 70]},
+    \{"name": "c", "area": 2, "center": [140, 160]}]}
+  """
+
+test "two bubbles meet over the tip of a notch" with scenarios {
+  with_tool(() => {
+    expect run_command("- --shot shot", input: over_a_notch) == CommandResult {
+      stdout: all_settled(24).replace("10: settled", `10: settled; "a" and "b" meet`),
+      stderr: "foam: settled 24 frames\n",
+    }
+  })
+}
