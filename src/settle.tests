@@ -1,4 +1,5 @@
 import math { pi }
+import random
 import ./arc
 import ./laws
 import ./outline { Outline }
@@ -416,4 +417,50 @@ test "the farthest stray is measured in widths, and a tie goes to the earlier bu
   reached = in_a_row([areas[0] + 1.0, areas[1] - 1.0, areas[2]])
   stray = farthest_stray(in_a_row(areas), reached) else panic("they're joined alike")
   expect stray.bubble == farthest and stray.widths.is_near(0.25, 1e-6)
+}
+
+// Plays a shot in which the first bubble's share grows by a factor, up to its first red frame.
+// Returns that frame's flaws, or an empty list if every frame settled.
+fn first_flaws(start: Scene, swell: F64, frames: Int) -> List<verdict.Flaw> {
+  var outcome = settle(start) else panic("there's no first guess")
+  expect outcome.verdict.is_settled()
+  for frame in 1..frames {
+    var scene = copy start
+    scene.bubbles[0].area *= 1.0 + (swell - 1.0) * F64(frame) / F64(frames - 1)
+    outcome = follow(with_areas(scene, scene.filling_areas()), outcome)
+    if not outcome.verdict.is_settled() { break }
+  }
+
+  outcome.verdict.flaws
+}
+
+test "a swap that's due on the tip of a notch is made, however sharp the notch" {
+  set_time_limit(120s)
+
+  // These are half the notch's width at its mouth, and at its tip.
+  (mouth, tip) = each((1e-5, 0.0), (0.05, 0.0), (0.2, 0.0), (0.05, 0.001))
+  outline = outline_of([
+    (0.0, 0.0),
+    (1.5 - mouth, 0.0),
+    (1.5 - tip, 1.0),
+    (1.5 + tip, 1.0),
+    (1.5 + mouth, 0.0),
+    (3.0, 0.0),
+    (3.0, 2.0),
+    (0.0, 2.0),
+  ])
+  var rng = random.new(1), settled_shots = 0
+  for _ in 0..40 {
+    // There's a bubble on each side of the notch, and one beyond its tip.
+    var scene = scene_of(outline, [(2.4, 0.6), (0.6, 0.6), (1.5, 1.6)])
+    for edit bubble in scene.bubbles { bubble.area *= 1.5.pow(rng.float()) }
+    scene = with_areas(scene, scene.filling_areas())
+    flaws = first_flaws(scene, 4.0.pow(2.0 * rng.float() - 1.0), 24)
+
+    // The middle of a wall may jam on the tip, but a swap is never what's stuck.
+    expect not flaws.any(flaw => flaw is :swap_due(_, _))
+    settled_shots += Int(flaws.is_empty())
+  }
+
+  expect settled_shots >= 30
 }
