@@ -38,7 +38,12 @@ type Relaxation {
   drag: F64 = 0.1,  // This acts on every edge.
   // Each edge has its own extra drag, so that one hard spot can't stall the rest.
   cautions: List<F64>,
+  turns: List<Turns>,  // There's one for each edge.
 }
+
+// A swap upsets the areas, and putting them right can shrink the new edge before it has begun to
+// grow. So each time that an edge is swapped again, it's left alone for one step more.
+data Turns { taken: Int = 0, steps_to_wait: Int = 0 }
 
 // The foam has to be sound, and it stays so.
 pub fn relax(scene: Scene, take foam: Foam) -> Relaxed {
@@ -77,7 +82,14 @@ fn relax_from(
 ) -> Relaxed {
   claim keeps_bubbles(old foam, result.foam)
 
-  var state = Relaxation { cautions: List.filled(foam.bulges.size, 0.0), multipliers, goal, foam }
+  var state = Relaxation {
+    cautions: List.filled(foam.bulges.size, 0.0),
+    turns: List.filled(foam.bulges.size, Turns {}),
+    multipliers,
+    goal,
+    foam,
+  }
+
   is_at_rest = state.run(scene.tolerance)
   Relaxed {
     pressures: state.multipliers[..scene.bubbles.size],
@@ -122,8 +134,12 @@ fn Relaxation.run(edit self, tolerance: F64) -> Bool {
       // An edge that was just swapped is still short, but it's growing, and should be left to.
       before = List.filled_by(@cautions.size, edge => @foam.length(2 * edge))
       if not @advance(equations) { break }
-      after = List.filled_by(@cautions.size, edge => @foam.length(2 * edge))
-      _ = @swap_vanished(edge => after[edge] < before[edge])
+      is_ready = List.filled_by(@cautions.size, edge => {
+        @foam.length(2 * edge) < before[edge] and @turns[edge].steps_to_wait <= 0
+      })
+
+      for edit turns in @turns { turns.steps_to_wait -= 1 }
+      _ = @swap_vanished(edge => is_ready[edge])
     }
   }
 
@@ -140,6 +156,7 @@ fn Relaxation.swap_vanished(edit self, is_ready: fn(Int) -> Bool) -> Bool {
         and @foam.has_vanished(2 * edge, @goal.areas)
         and swapping.try_swap(edit @foam, edge) {
       @cautions[edge] = 0.0
+      @turns[edge] = Turns { taken: @turns[edge].taken + 1, steps_to_wait: @turns[edge].taken }
       @swaps += 1
     }
   }

@@ -2,13 +2,27 @@
 import ./foam { Foam, Place }
 import ./network { Network, is_swap, outside, twin }
 
-// A swap tries these in turn. The first number is the share of the edge's length that the new one
-// gets, and the second is the share of their bulges that the walls at its ends keep. Two walls that
-// lean together would cross once they're joined, unless they're flattened.
-const trials = [(1.0, 1.0), (0.3, 1.0), (0.1, 1.0), (1.0, 0.5)]
+// One way to lay out a swap.
+data Trial {
+  length: F64 = 1.0,  // The share of the edge's length that the new one gets.
+  bulge: F64 = 1.0,   // The share of their bulges that the walls at its ends keep.
+  // How far along the stretch of outline that's lost or gained the single wall ends, from 0 to 1.
+  foot: F64 = 0.5,
+}
 
-// Swaps an edge, and lays the new one across the old one's middle. Returns false, and leaves the
-// foam as it was, if there's no room for that.
+// A swap tries these in turn. Two walls that lean together would cross once they're joined, unless
+// they're flattened. And a wall on the tip of a notch would cut across it, unless it stays there.
+const trials = [
+  Trial {},
+  Trial { length: 0.3 },
+  Trial { length: 0.1 },
+  Trial { bulge: 0.5 },
+  Trial { foot: 0.0 },
+  Trial { foot: 1.0 },
+]
+
+// Swaps an edge, and lays the new one across the old one. Returns false, and leaves the foam as it
+// was, if there's no room for that.
 pub fn try_swap(edit foam: Foam, edge: Int) -> Bool {
   claim foam.network.bubble_count() == (old foam).network.bubble_count()
   claim if not result { identical(foam, old foam) }
@@ -58,13 +72,13 @@ pub fn try_swap(edit foam: Foam, edge: Int) -> Bool {
     foam.network.turn(twin(dart)),
     foam.network.next(twin(dart)),
   ]
-  for (share, bulge_share) in trials {
+  for way in trials {
     var trial = copy foam
-    (start, end) = new_places(foam, dart, foam.length(dart) * share)
+    (start, end) = new_places(foam, dart, way)
     trial.network.swap(dart)
     trial.places[trial.network.start(dart)] = start
     trial.places[trial.network.end(dart)] = end
-    for side in sides { trial.bulges[side / 2] *= bulge_share }
+    for side in sides { trial.bulges[side / 2] *= way.bulge }
     trial.bulges[edge] = 0.0
     if around.all(bubble => trial.is_whole(bubble)) and trial.goes_around_once() {
       foam = trial
@@ -82,20 +96,20 @@ spec fn shares_junction(network: Network, edge: Int, other: Int) -> Bool {
 }
 
 // Where a dart's start and end go when it's swapped. Its end moves off to the old dart's left.
-fn new_places(foam: Foam, dart: Int, length: F64) -> (Place, Place) {
-  outline = foam.outline
+fn new_places(foam: Foam, dart: Int, way: Trial) -> (Place, Place) {
+  (outline, length) = (foam.outline, foam.length(dart) * way.length)
   if foam.network.behind(dart) == outside {
     // A junction has run into the outline, and two walls now end there.
     station = foam.station(foam.network.start(dart))
     return (
-      Place.on(outline, outline.advanced(station, length / 2.0)),
-      Place.on(outline, outline.advanced(station, -length / 2.0)),
+      Place.on(outline, outline.advanced(station, length * (1.0 - way.foot))),
+      Place.on(outline, outline.advanced(station, -length * way.foot)),
     )
   }
 
   if foam.network.right(dart) == outside {
     // Two walls have met on the outline, and lift off it as a junction.
-    foot = Place.on(outline, outline.advanced(foam.stretch(dart).0, foam.length(dart) / 2.0))
+    foot = Place.on(outline, outline.advanced(foam.stretch(dart).0, foam.length(dart) * way.foot))
     return (foot, Place { at: foot.at + foam.pull_to_left(dart).normalize_or_zero() * length })
   }
 
