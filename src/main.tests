@@ -598,3 +598,30 @@ test "two bubbles meet over the tip of a notch" with scenarios {
     }
   })
 }
+
+const past_a_step = """
+  \{"outline": [[0, 0], [300, 0], [300, 200], [150, 200], [150, 180], [0, 180]], "frames": 100,
+    "bubbles": [
+    \{"name": "a", "area": 28000, "center": [75, 90], "keys": [\{"frame": 100, "area": 25000}]},
+    \{"name": "b", "area": 29000, "center": [225, 100], "keys": [\{"frame": 100, "area": 32000}]}]}
+  """
+
+const past_a_small_step = """
+  \{"outline": [[0, 0], [300, 0], [300, 199], [299, 199], [299, 200], [0, 200]], "fit_areas": true,
+    "frames": 24, "bubbles": [
+    \{"name": "a", "area": 1, "center": [180, 190], "keys": [\{"frame": 24, "area": 0.5}]},
+    \{"name": "b", "area": 2, "center": [120, 90]},
+    \{"name": "c", "area": 4, "center": [140, 170]}]}
+  """
+
+fn expect_every_frame_settled(source: Str, frames: Int) {
+  with_tool(() => {
+    expect run_command("- --shot shot", input: source)
+      == CommandResult { stdout: all_settled(frames), stderr: "foam: settled {frames} frames\n" }
+  })
+}
+
+test "a wall's end snaps around a square corner beside a step" with scenarios {
+  (source, frames) = each((past_a_step, 100), (past_a_small_step, 24))
+  expect_every_frame_settled(source, frames)
+}
