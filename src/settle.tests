@@ -464,3 +464,45 @@ test "a swap that's due on the tip of a notch is made, however sharp the notch" 
 
   expect settled_shots >= 30
 }
+
+// A box that's 3 by 2, whose left half is lower by `height`. Each stair has `pieces` sides in line.
+fn stepped(height: F64, stairs: Int, pieces: Int, is_mirrored: Bool) -> Outline {
+  var corners: List<(F64, F64)> = [(0.0, 2.0 - height), (0.0, 0.0), (3.0, 0.0), (3.0, 2.0)]
+  rise = height / F64(stairs)
+  for stair in 0..stairs {
+    for piece in 0..=pieces {
+      corners.push((1.5 - rise * F64(stair), 2.0 - rise * (F64(stair) + F64(piece) / F64(pieces))))
+    }
+  }
+
+  outline_of(corners.map(((x, y)) => (x, if is_mirrored { -y } else { y })))
+}
+
+test "a straight wall slides past any step, at any pace" {
+  set_time_limit(120s)
+  var rng = random.new(each(0..60))
+  is_mirrored = rng.below(2) == 0
+  height = [0.001, 0.01, 0.02, 0.1, 0.2, 0.5, 1.0][rng.below(7)]
+  stairs = if height < 0.2 { 1 + rng.below(3) } else { 1 }
+  outline = stepped(height, stairs, 1 + rng.below(3), is_mirrored)
+
+  // The wall starts at x = 1.55, and the bubble on its right then gains up to a fifth.
+  y = if is_mirrored { -0.5 } else { 0.5 }
+  scene = with_areas(scene_of(outline, [(2.3, y), (0.8, y)]), [2.9, outline.area() - 2.9])
+  expect first_flaws(scene, 1.1 + 0.1 * rng.float(), 2 + rng.below(100)) == []
+}
+
+test "a curved wall's end gets past a small step, at any pace" {
+  var rng = random.new(each(0..30))
+  step = 0.002 * 10.0.pow(rng.float())
+  (x, y) = (3.0 - step, 2.0 - step)
+  outline = outline_of([(0.0, 0.0), (3.0, 0.0), (3.0, y), (x, y), (x, 2.0), (0.0, 2.0)])
+  scene = with_areas(scene_of(outline, [(1.8, 1.9), (1.2, 0.9), (1.4, 1.7)]), [1.0, 2.0, 4.0])
+  expect first_flaws(with_areas(scene, scene.filling_areas()), 0.5, 2 + rng.below(60)) == []
+}
+
+test "a wall whose middle presses on a step's corner stays jammed" {
+  // This is a quarter of a circle around (3, 0), which meets that corner at an area of 2.55.
+  tall = with_areas(scene_of(stepped(1.0, 1, 1, false), [(2.8, 0.2), (2.2, 0.8)]), [0.5, 4.0])
+  expect first_flaws(tall, 10.0, 24) == [] and first_flaws(tall, 11.0, 24).has(:still_moving)
+}
