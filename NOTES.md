@@ -78,8 +78,10 @@ For a shot:
   it closes a loop. After one that didn't settle, it goes on relaxing.
 - If a frame doesn't settle in one leap from a foam that was at rest, it's approached in stages, down
   to 1/128 of the way. If that fails too, the leap is what's drawn, and only its swaps count.
-- A wall's end that slides into a square corner snaps around it. That isn't a jam, and no line lists
-  it, since no neighbors change.
+- A wall's end that slides into a square corner snaps around it, and past a step that the wall then
+  lies along. That isn't a jam, and no line lists it, since no neighbors change. The end has to be
+  within 1% of the wall's chord from the corner. If the wall presses on the step before then, or
+  jams on its way to rest, the frame is red and shows the wall before its snap.
 - A foam at rest doesn't move until some area is off by a tenth of the tolerance, so with a loose
   tolerance a slow swell goes in steps.
 - A later frame's `swaps` counts those since the frame before. Two that undo each other both count,

@@ -12,8 +12,8 @@ const vanishing_share = 0.01
 // just that angle from being joined and parted forever.
 const wedging_pull = 1.1
 
-// A wall lies along the outline if, this share of its chord from its end, the cosine of the angle
-// between them is over the second number.
+// A wall lies along a side that begins within this share of its chord from its end, if the cosine
+// of the angle between them is over the second number.
 const grazing_reach = 0.01
 const grazing_cosine = 0.95
 
@@ -196,13 +196,9 @@ pub fn Foam.peeled(self) -> Foam? {
     junction = @network.start(dart)
     station = @places[junction].station else continue
     if not @network.is_wall(dart) { continue }
-    wall = @wall(dart)
     for sign in [1.0, -1.0] {
-      nearby = @outline.advanced(station, sign * grazing_reach * wall.chord())
-      if sign * @outline.heading_at(nearby).dot(wall.heading()) <= grazing_cosine { continue }
-
+      further = @peeling_station(@wall(dart), station, sign) else continue
       var trial = copy peeled else self
-      further = @outline.advanced(station, sign * peeling_reach * wall.chord())
       trial.places[junction] = Place.on(@outline, further)
       trial.bulges[dart / 2] *= peeling_bulge
       if trial.is_sound() { peeled = trial }
@@ -210,6 +206,24 @@ pub fn Foam.peeled(self) -> Foam? {
   }
 
   peeled
+}
+
+// Where the end of a wall goes if the wall lies along a side, looking one way from its station.
+// If it does so all the way to a corner that juts in, as at a step, there's no room short of that.
+fn Foam.peeling_station(self, wall: Arc, station: F64, sign: F64) -> F64? {
+  reach = grazing_reach * wall.chord()
+  grazed = try @outline.walk(station, sign * reach)
+    .find_last_where(leg => leg.heading.dot(wall.heading()) > grazing_cosine)
+
+  ahead = @outline.walk(station, sign * wall.chord())
+  if ahead[grazed..].first_where(leg => @outline.heading_into_corner(leg.end) is not none)
+      is some(step) {
+    corner = @outline.point_at(step.end)
+    along = (corner - wall.from).length() / wall.length()
+    if along < 1.0 and (wall.point_along(along) - corner).length() < reach { return step.end }
+  }
+
+  @outline.advanced(station, sign * peeling_reach * wall.chord())
 }
 
 // The bubbles on an edge's two sides and at its two ends.

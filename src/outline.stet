@@ -119,6 +119,29 @@ pub fn Outline.slid(self, station: F64, distance: F64) -> F64 {
   stop else end
 }
 
+// A side as it's met on a walk along the outline, with the station at which the walk leaves it.
+pub data Leg { heading: Point, end: F64 }
+
+// The sides on the way from a station to the one that's `distance` further on, or back.
+pub fn Outline.walk(self, station: F64, distance: F64) -> List<Leg> {
+  count = @corners.size
+  var legs = List<Leg>()
+  for passed in 0..count {
+    side = (@side_at(station) + if distance > 0.0 { passed } else { -passed }).floor_mod(count)
+    (heading, end, walked) = if distance > 0.0 {
+      next = @stations[(side + 1) % count]
+      (@side(side).heading(), next, @distance(station, next))
+    } else {
+      (-@side(side).heading(), @stations[side], @distance(@stations[side], station))
+    }
+
+    if walked > 0.0 { legs.push(Leg { heading, end }) }
+    if walked > distance.abs() { break }
+  }
+
+  legs
+}
+
 // How far it is counterclockwise from one station to another.
 pub fn Outline.distance(self, from: F64, to: F64) -> F64 {
   if to >= from { to - from } else { to - from + @perimeter() }

@@ -83,3 +83,12 @@ test "a notch juts in and a spike doesn't, from the bluntest to the sharpest" {
     expect outline.juts_in_between(0.0, 0.0) == is_notch
   }
 }
+
+test "a walk meets each side in turn, in either direction" {
+  outline = rectangle(2.0, 1.0)
+  expect outline.walk(0.5, 1.0) == [Leg { heading: point(1.0, 0.0), end: 2.0 }]
+  expect outline.walk(4.0, 2.5).map(leg => leg.end) == [5.0, 0.0, 2.0]
+  expect outline.walk(2.0, -1.0).map(leg => leg.end) == [0.0]
+  expect outline.walk(0.5, -1.0)
+    == [Leg { heading: point(-1.0, 0.0), end: 0.0 }, Leg { heading: point(0.0, 1.0), end: 5.0 }]
+}
