@@ -625,3 +625,17 @@ test "a wall's end snaps around a square corner beside a step" with scenarios {
   (source, frames) = each((past_a_step, 100), (past_a_small_step, 24))
   expect_every_frame_settled(source, frames)
 }
+
+const nudged_pin = """
+  \{"outline": [[0, 0], [300, 0], [300, 200], [0, 200]], "fit_areas": true, "frames": 24,
+    "bubbles": [
+    \{"name": "hero", "area": 2, "center": [45, 100], "pinned": true,
+      "keys": [\{"frame": 24, "center": [55, 100]}]},
+    \{"name": "b", "area": 1, "center": [255, 155]},
+    \{"name": "c", "area": 1, "center": [255, 45]},
+    \{"name": "d", "area": 3, "center": [150, 100]}]}
+  """
+
+test "a pin that moves a little leaves every frame settled" with scenarios {
+  expect_every_frame_settled(nudged_pin, 24)
+}
