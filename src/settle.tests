@@ -506,3 +506,24 @@ test "a wall whose middle presses on a step's corner stays jammed" {
   tall = with_areas(scene_of(stepped(1.0, 1, 1, false), [(2.8, 0.2), (2.2, 0.8)]), [0.5, 4.0])
   expect first_flaws(tall, 10.0, 24) == [] and first_flaws(tall, 11.0, 24).has(:still_moving)
 }
+
+test "a frame whose pin holds isn't given up on while it's coming to rest" {
+  set_time_limit(120s)
+  seed = each(0..30)
+  var scene = scattered(rectangle(3.0, 2.0), 3 + seed % 6, 3.0, seed)
+  home = arc.center(settled(scene, default_attempts).cells[0].border)
+  scene.bubbles[0] = Bubble { ..scene.bubbles[0], center: home, is_pinned: true }
+  var outcome = settle(scene) else panic("there's no first guess")
+
+  // The pin creeps toward a side, and pulls ever harder until it gives way.
+  stride = point(F64(seed).cos(), F64(seed).sin()) * 0.01
+  for _ in 0..60 {
+    scene.bubbles[0].center += stride
+    outcome = follow(scene, outcome)
+    if outcome.verdict.is_settled() { continue }
+
+    // It may be off its pin, or jammed, but more time wouldn't have helped.
+    expect not follow(scene, outcome).verdict.is_settled()
+    break
+  }
+}
