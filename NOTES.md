@@ -50,7 +50,8 @@ For any foam:
   they may stop just short of the tip.
 - A wall never bends around a corner. If its middle presses on the outline or on another wall, that
   attempt has jammed.
-- An attempt is given up after 40 steps that get nowhere, or 2,000 in all.
+- An attempt or a frame is given up after 40 steps that get nowhere, or 2,000 in all. Forces that
+  come ten times nearer to balance count as getting somewhere.
 - If no attempt settles, the closest is the one with the fewest wrong areas, then one that's at
   rest, then the one with the fewest faults, and then the earliest. The size of a fault doesn't
   count.

@@ -105,15 +105,19 @@ data Progress {
   least_gain: F64,
   error: F64 = F64.infinity(),
   merit: F64 = F64.infinity(),
+  imbalance: F64 = F64.infinity(),  // This is from the last step that got somewhere.
   steps: Int = 0,
   idle_steps: Int = 0,
 }
 
-fn Progress.note(edit self, error: F64, merit: F64) {
+fn Progress.note(edit self, error: F64, merit: F64, imbalance: F64) {
   @steps += 1
   @idle_steps += 1
   if error < 0.9 * @error { (@error, @idle_steps) = (error, 0) }
   if error < 0.01 and merit + @least_gain < @merit { (@merit, @idle_steps) = (merit, 0) }
+
+  // A pin that pulls hard comes to rest slowly, long after the gains are too small to count.
+  if @idle_steps == 0 or imbalance < 0.1 * @imbalance { (@imbalance, @idle_steps) = (imbalance, 0) }
 }
 
 // Returns whether the foam came to rest.
@@ -125,9 +129,9 @@ fn Relaxation.run(edit self, tolerance: F64) -> Bool {
   while progress.idle_steps < patience and progress.steps < most_steps {
     equations = Equations(@foam, @goal, @multipliers)
     error = @goal.worst(equations.errors)
-    is_balanced =
-      equations.imbalance(@foam, @goal) <= resting_imbalance and error <= tolerance / 10.0
-    progress.note(error, @goal.merit(@foam, equations.errors, @multipliers))
+    imbalance = equations.imbalance(@foam, @goal)
+    is_balanced = imbalance <= resting_imbalance and error <= tolerance / 10.0
+    progress.note(error, @goal.merit(@foam, equations.errors, @multipliers), imbalance)
     if is_balanced and @is_stable(equations) {
       if not @swap_vanished(_ => true) { return true }
     } else {
