@@ -639,3 +639,14 @@ const nudged_pin = """
 test "a pin that moves a little leaves every frame settled" with scenarios {
   expect_every_frame_settled(nudged_pin, 24)
 }
+
+const barely_filled = """
+  \{"outline": [[0, 0], [300, 0], [300, 100], [0, 100]], "frames": 100, "bubbles": [
+    \{"name": "a", "area": 15000, "center": [75, 50], "keys": [\{"frame": 100, "area": 15100}]},
+    \{"name": "b", "area": 14971, "center": [225, 50], "keys": [\{"frame": 100, "area": 14871}]}]}
+  """
+
+test "a slow swell stays settled, though the areas' total is barely within tolerance"
+    with scenarios {
+  expect_every_frame_settled(barely_filled, 100)
+}
