@@ -527,3 +527,29 @@ test "a frame whose pin holds isn't given up on while it's coming to rest" {
     break
   }
 }
+
+test "a foam follows a slow swell within tolerance, however nearly its total misses" (
+  is_overfull: Bool,
+  looseness: u8,
+  nearness: u8,
+  pace: i8,
+  seed: u16,
+) {
+  // The total uses up from none of the tolerance to all but a millionth of it.
+  var scene = scattered(rectangle(6.0, 1.0), 2 + Int(seed) % 3, 2.0, seed)
+  scene.tolerance = [0.001, 0.01, 0.05][Int(looseness) % 3]
+  miss = scene.tolerance * (1.0 - 0.1.powi(Int(nearness) % 7))
+  for edit bubble in scene.bubbles {
+    bubble.area /= 1.0 + if is_overfull { -miss } else { miss }
+  }
+
+  var outcome = settle(scene) else panic("there's no first guess")
+  expect outcome.verdict.flaws == []
+  shift = scene.tolerance * F64(pace) / 1000.0
+  for _ in 0..10 {
+    scene.bubbles[0].area += shift
+    scene.bubbles[1].area -= shift
+    outcome = follow(scene, outcome)
+    expect outcome.verdict.flaws == []
+  }
+}
