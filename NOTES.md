@@ -83,8 +83,8 @@ For a shot:
   lies along. That isn't a jam, and no line lists it, since no neighbors change. The end has to be
   within 1% of the wall's chord from the corner. If the wall presses on the step before then, or
   jams on its way to rest, the frame is red and shows the wall before its snap.
-- A foam at rest doesn't move until some area is off by a tenth of the tolerance, so with a loose
-  tolerance a slow swell goes in steps.
+- A foam at rest doesn't move until some area is a tenth of the tolerance from its share of the
+  outline, or is out of tolerance. So with a loose tolerance a slow swell goes in steps.
 - A later frame's `swaps` counts those since the frame before. Two that undo each other both count,
   though no line lists them. Nor does a line list a bubble that meets or leaves the outline.
 - A pressure has one color throughout a shot. Frame 1 sets the scale, so its drawing is the one that

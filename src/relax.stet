@@ -1,4 +1,5 @@
 // Shortens a foam's walls by damped Newton steps, while it holds the goal.
+import ./arc
 import ./foam { Foam, keeps_bubbles }
 import ./goal { Goal }
 import ./newton { Equations, Step }
@@ -90,7 +91,7 @@ fn relax_from(
     foam,
   }
 
-  is_at_rest = state.run(scene.tolerance)
+  is_at_rest = state.run(scene)
   Relaxed {
     pressures: state.multipliers[..scene.bubbles.size],
     pulls: state.multipliers[scene.bubbles.size..],
@@ -121,7 +122,7 @@ fn Progress.note(edit self, error: F64, merit: F64, imbalance: F64) {
 }
 
 // Returns whether the foam came to rest.
-fn Relaxation.run(edit self, tolerance: F64) -> Bool {
+fn Relaxation.run(edit self, scene: Scene) -> Bool {
   claim keeps_bubbles(old @foam, @foam)
 
   smallest = @goal.areas.min() else panic("a foam has bubbles")
@@ -130,9 +131,9 @@ fn Relaxation.run(edit self, tolerance: F64) -> Bool {
     equations = Equations(@foam, @goal, @multipliers)
     error = @goal.worst(equations.errors)
     imbalance = equations.imbalance(@foam, @goal)
-    is_balanced = imbalance <= resting_imbalance and error <= tolerance / 10.0
+    is_balanced = imbalance <= resting_imbalance and error <= scene.tolerance / 10.0
     progress.note(error, @goal.merit(@foam, equations.errors, @multipliers), imbalance)
-    if is_balanced and @is_stable(equations) {
+    if is_balanced and @has_areas_of(scene) and @is_stable(equations) {
       if not @swap_vanished(_ => true) { return true }
     } else {
       // An edge that was just swapped is still short, but it's growing, and should be left to.
@@ -166,6 +167,11 @@ fn Relaxation.swap_vanished(edit self, is_ready: fn(Int) -> Bool) -> Bool {
   }
 
   @swaps > before
+}
+
+// The goal's areas fill the outline, so they may have used up nearly all of the scene's tolerance.
+fn Relaxation.has_areas_of(self, scene: Scene) -> Bool {
+  every bubble in 0..scene.bubbles.size { scene.tolerates(bubble, arc.area(@foam.border(bubble))) }
 }
 
 // A balanced foam may still be at a saddle, from which the least push would shorten its walls.

@@ -268,6 +268,11 @@ spec fn is_as_given(file: SceneFile, entry: BubbleEntry, bubble: Bubble) -> Bool
     and (file.fit_areas or identical(bubble.area, entry.area))
 }
 
+// Whether a bubble may have this area. A NaN fails the test, as it should.
+pub fn Scene.tolerates(self, bubble: Int, area: F64) -> Bool {
+  (area - @bubbles[bubble].area).abs() <= @tolerance * @bubbles[bubble].area
+}
+
 // The areas to aim for. They share out any difference between the bubbles' total and the outline's
 // area, so that they fill it exactly.
 pub fn Scene.filling_areas(self) -> List<F64> {

@@ -32,11 +32,9 @@ pub fn judge(scene: Scene, layout: Layout, is_at_rest: Bool) -> Verdict {
 
   var flaws = List<Flaw>()
   for i, bubble in scene.bubbles {
-    // A NaN fails these tests, as it should.
-    is_held =
-      (arc.area(layout.cells[i].border) - bubble.area).abs() <= scene.tolerance * bubble.area
-    if not is_held { flaws.push(:wrong_area(i)) }
+    if not scene.tolerates(i, arc.area(layout.cells[i].border)) { flaws.push(:wrong_area(i)) }
     if bubble.is_pinned {
+      // A NaN fails this test too.
       offset = arc.center(layout.cells[i].border) - bubble.center
       if not offset.length() <= pin_tolerance * bubble.area.sqrt() { flaws.push(:off_pin(i)) }
     }
