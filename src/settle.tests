@@ -501,6 +501,12 @@ test "a curved wall's end gets past a small step, at any pace" {
   expect first_flaws(with_areas(scene, scene.filling_areas()), 0.5, 2 + rng.below(60)) == []
 }
 
+test "a wall's end that snaps from one corner into another goes around that too" {
+  centers = [(1.12, 1.64), (1.21, 0.3), (2.84, 0.7), (1.23, 0.61)]
+  scene = with_areas(scene_of(stepped(0.2, 1, 1, false), centers), [1.64, 1.41, 1.57, 3.62])
+  expect first_flaws(with_areas(scene, scene.filling_areas()), 4.4 / 1.64, each(12, 24, 100)) == []
+}
+
 test "a wall whose middle presses on a step's corner stays jammed" {
   // This is a quarter of a circle around (3, 0), which meets that corner at an area of 2.55.
   tall = with_areas(scene_of(stepped(1.0, 1, 1, false), [(2.8, 0.2), (2.2, 0.8)]), [0.5, 4.0])
