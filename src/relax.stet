@@ -22,6 +22,9 @@ const patience = 40
 const least_gain_share = 1e-4
 const most_steps = 2000
 
+// A wall's end can snap around one corner and into another, but a jam can send it back forever.
+const most_snaps = 4
+
 // `pulls` has the multipliers of the pins' holds.
 pub data Relaxed {
   foam: Foam,
@@ -70,9 +73,15 @@ pub fn resume(scene: Scene, earlier: Relaxed) -> Relaxed {
   relaxed = relax_from(scene, earlier.foam, multipliers, goal)
   if relaxed.is_at_rest { return relaxed }
 
-  peeled = relaxed.foam.peeled() else return relaxed
-  freed = relax_from(scene, peeled, multipliers, goal)
-  if freed.is_at_rest { Relaxed { ..freed, swaps: relaxed.swaps + freed.swaps } } else { relaxed }
+  var stuck = copy relaxed
+  for _ in 0..most_snaps {
+    peeled = stuck.foam.peeled() else break
+    freed = relax_from(scene, peeled, copy multipliers, copy goal)
+    stuck = Relaxed { ..freed, swaps: stuck.swaps + freed.swaps }
+    if stuck.is_at_rest { return stuck }
+  }
+
+  relaxed
 }
 
 fn relax_from(
