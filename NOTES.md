@@ -1,7 +1,11 @@
 # Notes
 
 ## Open questions about the spec
-None.
+- **How near a corner must a wall's end be to snap past a step?** A curved wall can press on the
+  step's outer corner while its end is still a little way off. Here it snaps from within 1% of the
+  wall's chord, and any further is a true jam. So beside a step of 20 units, about 1 slow shot in
+  100 is red with a wall's end only 1 to 2 units from the corner. A wider limit would clear those,
+  but would hide a larger sliver of bubble in the snap.
 
 ## Rules that must always hold
 1. Every bubble keeps its identity. None is lost, created or split, by a swap or otherwise.

@@ -100,11 +100,19 @@ frame that gave them. They arrive at the last frame, where no bubble may have a 
 The last frame is then frame 1 again. Its drawing is the same, byte for byte, and so is its report,
 but for `swaps`. Drop it, and cut back to the start.
 
-That needs the foam to come back joined as it began, with the same neighbors and contacts with the
-outline around each bubble. If it doesn't, no swap is made up to hide that. The last frame shows the
-foam as it arrived, standard error says that the loop doesn't close, and the exit code is 1. Look in
-the frames' lines for a pair that parts and never meets again, or the reverse, and ease the keys
-that lead to it.
+That needs the foam to come back, in the last frame or the one before:
+- **joined as it began,** with the same neighbors and contacts with the outline around each bubble
+- **and in place,** with each bubble's center of area at most a tenth of its frame 1 width from
+  where frame 1 has it. A width is the square root of an area.
+
+If it doesn't, no swap or jump is made up to hide that. The last frame shows the foam as it arrived,
+standard error says that the loop doesn't close, and the exit code is 1. If the foam is only out of
+place, the message names the bubble that's the most widths away:
+
+    foam: the loop doesn't close, since in frame 24 "stray" is 0.14 widths from its place in frame 1
+
+Otherwise, look in the frames' lines for a pair that parts and never meets again, or the reverse.
+Either way, ease the keys that lead to it.
 
 ## Limits
 
@@ -127,13 +135,24 @@ that lead to it.
   half the box jammed in 2, both where areas differed fourfold or more, and among 8 to 40 bubbles
   12 such shots had an unsettled frame. Typically a small bubble is dragged deep into a large one,
   until it meets the far wall.
-- **A loop that swaps often doesn't close,** since going back needn't undo a swap. In 150 random
-  boxes of 8 to 150 bubbles, a loop in which one swelled by a tenth closed in 148. It closed in 122
-  if that bubble doubled, in 35 if it swelled sixfold, and in 70 if it was pinned and moved half a
-  typical bubble's width.
-- **A loop that closes may still jump into its last frame,** if the foam came back joined the same
-  way but lying elsewhere. That happened in 16 of 360 random loops of 2 to 4 bubbles, by up to about
-  a bubble's width, and in none of 360 with 8 or more.
+- **Notches make shots jam more often.** With one of a few bubbles keyed up to fourfold, about 1
+  shot in 10 had a red frame in a star or beside a thin notch, and 1 in 200 beside a step. In under
+  1 in 1,000 beside a thin notch, three walls crowd its tip and leave no room for a swap that's due.
+- **Areas whose total is exactly on the edge of tolerance may not settle,** since any rounding then
+  puts one of them outside it.
+- **A loop that changes much often doesn't close,** since going back needn't undo a swap or a slide.
+  This is how many of 150 random loops of 24 frames closed, when one bubble swelled and shrank back:
+
+  | Scene | By a tenth | Twofold | Sixfold |
+  |-|-|-|-|
+  | 2 to 4 bubbles in a box | 150 | 146 | 116 |
+  | 8 to 150 in a box | 147 | 114 | 28 |
+  | 8 to 40 in a round dish | 150 | 91 | 23 |
+
+  With 8 to 150 in a box, 91 closed if one was pinned and moved half a typical bubble's width. Out
+  of place was the only fault in 72 of the table's 450 loops in a dish, and 10 of its 900 in a box.
+- **A loop that closes may still jump a little into its last frame,** since a bubble counts as in
+  place up to a tenth of its width away. Only its center is measured, and not its shape.
 
 ## What's proved, and what isn't
 
@@ -162,8 +181,9 @@ a crash.
   was just written, and no network of walls is built anew, so neighbors change only by swaps. The
   pairs that go into a frame's line are just those that parted or met, each once and in order.
 - **A loop that exits with 0 has the very same drawing first and last.** Frame 1's foam is reused
-  only for a loop's last frame, and only if the foam has frame 1's neighbors again, there or in the
-  frame before. That doesn't rule out a jump (see Limits).
+  only for a loop's last frame, and only if the foam has come back, there or in the frame before.
+  Each bubble then has frame 1's neighbors, and its center is within a tenth of its width of
+  frame 1's.
 - **Each frame is judged by its own scene,** which has the same outline, names and pinned bubbles.
   A frame that closes a loop has frame 1's scene and verdict. All that's said here of a foam, its
   drawing and its report holds for every frame.
@@ -183,8 +203,9 @@ a crash.
 - Making an outline from the file's corners, which drops repeats and refuses a crossing.
 - Reading keys and refusing bad ones, the areas and centers between keys and on a loop's way back,
   and that a bad frame is refused before anything is written.
-- That a loop closes just when its foam is joined as it began, down to the order of the neighbors
-  and the contacts with the outline, and that its last report is then its first, but for `swaps`.
+- That a loop does close when its foam has come back, and that its last report is then its first,
+  but for `swaps`. Also that it stays open if just the order of the neighbors or the contacts with
+  the outline differ, and which bubble is named when it's out of place.
 - That no result overwrites the scene or another result. It's proved only that the check for this
   runs before anything is written.
 - That passing the check on borders means that no bubble overlaps another or leaves the outline. It
@@ -202,7 +223,7 @@ a crash.
   given when a foam doesn't settle.
 - That the solver finds each bubble's pressure, and starts it near its own center. In an outline
   with gaps it may not start there (see Limits).
-- That foams and shots do settle, that a swap which is due finds room, and that a foam on a saddle
-  isn't at rest. A still seldom swaps, so the tests also keep one foam moving through over 200
-  swaps, and hold most scenes to their first attempt.
+- That foams and shots do settle, that a swap which is due finds room, that a wall's end snaps
+  around corners, and that a foam on a saddle isn't at rest. A still seldom swaps, so the tests also
+  keep one foam moving through over 200 swaps, and hold most scenes to their first attempt.
 - That away from pins, walls meet at 120 degrees and curve by the difference in pressure.
