@@ -650,3 +650,92 @@ test "a slow swell stays settled, though the areas' total is barely within toler
     with scenarios {
   expect_every_frame_settled(barely_filled, 100)
 }
+
+const spanning = """
+  \{"outline": [[0, 0], [300, 0], [300, 100], [0, 100]], "frames": 5, "bubbles": [
+    \{"name": "corner", "area": 1000, "center": [20, 20], "keys": [\{"frame": 5, "area": 10000}]},
+    \{"name": "rest", "area": 29000, "center": [80, 50], "keys": [\{"frame": 5, "area": 20000}]}]}
+  """
+
+test "a bubble that swells out of a corner spans the box, and no line lists its snap"
+    with scenarios {
+  expect_every_frame_settled(spanning, 5)
+}
+
+const onto_a_step = """
+  \{"outline": [[0, 0], [300, 0], [300, 200], [150, 200], [150, 100], [0, 100]], "frames": 4,
+    "bubbles": [
+    \{"name": "corner", "area": 5000, "center": [280, 20], "keys": [\{"frame": 4, "area": 27500}]},
+    \{"name": "rest", "area": 40000, "center": [220, 80], "keys": [\{"frame": 4, "area": 17500}]}]}
+  """
+
+test "a frame is red if a wall's middle presses on a step" with scenarios {
+  with_tool(() => {
+    result = run_command("- --shot shot", input: onto_a_step)
+    expect result.exit_code == 1 and result.stdout == all_settled(3) + "frame 4: not settled\n"
+    expect result.stderr.ends_with("foam: not settled: 1 of 4 frames\n")
+  })
+}
+
+const lost_and_gone = """
+  \{"outline": [[0, 0], [300, 0], [300, 100], [0, 100]], "frames": 2, "bubbles": [
+    \{"name": "hero", "area": 15000, "center": [75, 50], "pinned": true,
+      "keys": [\{"frame": 2, "center": [400, 50]}]},
+    \{"name": "gone", "area": 15000, "center": [225, 50], "keys": [\{"frame": 2, "area": 0}]}]}
+  """
+
+const lost_and_twins = """
+  \{"outline": [[0, 0], [300, 0], [300, 100], [0, 100]], "bubbles": [
+    \{"name": "lost", "area": 10000, "center": [400, 50]},
+    \{"name": "twin", "area": 10000, "center": [150, 50]},
+    \{"name": "twin", "area": 10000, "center": [250, 50]}]}
+  """
+
+test "a scene with several mistakes is refused for the first that's checked" with scenarios {
+  with_tool(() => {
+    expect run_command("- --shot shot", input: lost_and_gone)
+      == refusal(`frame 2: the area of "gone" must be more than 0`)
+    expect run_command("- --out still.svg", input: lost_and_twins)
+      == refusal(`the center of "lost" isn't inside the outline`)
+    expect read_file("shot/0001.svg") is none and read_file("still.svg") is none
+  })
+}
+
+const two_bubbles = """
+  \{"outline": [[0, 0], [300, 0], [300, 100], [0, 100]], "bubbles": [
+    \{"name": "left", "area": 10000, "center": [50, 50]},
+    \{"name": "right", "area": 20000, "center": [200, 50]}]}
+  """
+
+test "a new drawing isn't overwritten by a report that spells its name another way" with scenarios {
+  with_tool(() => {
+    expect run_command("- --out still.svg --report ./still.svg", input: two_bubbles)
+      == refusal("the report would overwrite the drawing")
+    expect saved("still.svg").starts_with("<svg")
+  })
+}
+
+test "a drawing whose folder is missing is named, and nothing is written" with scenarios {
+  with_tool(() => {
+    result = run_command("- --out nowhere/still.svg", input: two_bubbles)
+    expect result.exit_code == 3 and result.stdout == "" and result.stderr.contains("nowhere")
+    expect read_file("nowhere/still.svg") is none
+  })
+}
+
+const pinned_too_near = """
+  \{"outline": [[0, 0], [300, 0], [300, 100], [0, 100]], "bubbles": [
+    \{"name": "hero", "area": 15000, "center": [20, 50], "pinned": true},
+    \{"name": "other", "area": 15000, "center": [225, 50]}]}
+  """
+
+test "a still whose pin can't be held is saved in red" with scenarios {
+  with_tool(() => {
+    expect run_command("- --out still.svg --attempts 2", input: pinned_too_near) == CommandResult {
+      exit_code: 1,
+      stderr: "foam: not settled: \"hero\" couldn't be held on its pin\n",
+    }
+
+    expect saved("still.svg").contains("#c62828")
+  })
+}

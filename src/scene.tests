@@ -176,3 +176,28 @@ test "a loop refuses a key at its last frame, even one that gives frame 1's valu
   expect refusal_of(looping(keyed(key)))
     == `"b" has a key at the last frame, which in a loop is frame 1 again`
 }
+
+test "in frame 1, the total is checked first, and then each bubble's name, center and scaling" {
+  lost_twin = two_bubbles.replace(`"b"`, `"a"`).replace("[3, 0.5]", "[9, 0.5]")
+  expect parse(lost_twin.replace(`"area": 3`, `"area": 7`)) fails Mistake.areas_differ(_, _)
+  expect parse(lost_twin) fails Mistake.repeated_name("a")
+
+  tiny = lost_twin
+    .replace(`"bubbles"`, `"fit_areas": true, "bubbles"`)
+    .replace(`"area": 1,`, `"area": 1e-300,`)
+    .replace(`"area": 3`, `"area": 1e300`)
+  expect parse(tiny) fails Mistake.area_out_of_range("a")
+  expect parse(tiny.replace("[1, 0.5]", "[9, 0.5]")) fails Mistake.center_outside("a")
+}
+
+test "in a later frame, every area is checked first, then the total, and then each bubble" {
+  lost = `{"frame": 2, "area": N, "center": [9, 0.5]}`
+  expect refusal_of(keyed(lost.replace("N", "0"), fit_areas: false))
+    == `frame 2: the area of "b" must be more than 0`
+  expect refusal_of(keyed(lost.replace("N", "7"), fit_areas: false))
+    .starts_with("frame 2: the areas add up to 8")
+  expect refusal_of(keyed(lost.replace("N", "1e300")).replace(`"area": 1,`, `"area": 1e-300,`))
+    == `frame 2: the area of "a" can't be scaled to fit`
+  expect refusal_of(keyed(lost.replace("N", "1e-300")).replace(`"area": 1,`, `"area": 1e300,`))
+    == `frame 2: the center of "b" isn't inside the outline`
+}
