@@ -10,10 +10,11 @@ import io
 import json
 import system
 import ./drawing { Drawing, Palette, depicts }
+import ./looping { Gap, are_comparable }
 import ./pops { Pops, are_pops }
 import ./report { Report, describes }
 import ./scene { Mistake, Scene, is_frame_of }
-import ./settle { Outcome, are_comparable, has_bubbles_of, is_honest }
+import ./settle { Outcome, has_bubbles_of, is_honest }
 
 const flaws_to_list = 5
 
@@ -30,7 +31,7 @@ claim before settle.follow(_, _) {
 
 // Only the latest outcome is drawn and reported, which is the first again once a loop has closed.
 spec fn has_moved_on() -> Bool {
-  settle.follow called and settle.close_loop never returned some(_)
+  settle.follow called and looping.end_loop never returned :closed(_)
 }
 
 claim before Drawing.svg(picture, drawn, _) {

@@ -98,3 +98,9 @@ pub fn spreading(outline: Outline, tip: F64, gap: F64, degrees: F64) -> Foam {
   expect foam.is_sound() and (outline.point_at(tip) - point(4.5, 1.0)).length() < 1e-12
   foam
 }
+
+// The same scene, with other areas.
+pub fn with_areas(take scene: Scene, areas: [F64]) -> Scene {
+  for i, area in areas { scene.bubbles[i].area = area }
+  scene
+}

@@ -14,12 +14,6 @@ pub const default_attempts = 20
 // The smallest share of the way from one frame to the next that's tried as a stage of its own.
 const least_stride = 1.0 / 128.0
 
-// A loop's foam is in place if no bubble has drifted by more than this many of its widths.
-const most_drift = 0.1
-
-// Two drifts that are this close are a tie, since a foam at rest is no more exact than that.
-const tied_drift = 1e-6
-
 pub data Outcome {
   layout: Layout,
   verdict: Verdict,
@@ -128,60 +122,6 @@ fn follow_in_stages(scene: Scene, from: Layout, take reached: Relaxed) -> Outcom
   none
 }
 
-// Ends a loop on its first frame again, given the frame before its last and the foam that was
-// reached from there. It returns none if that would take a jump, or a swap that the foam never
-// made.
-pub fn close_loop(opening: Outcome, earlier: Outcome, reached: Outcome) -> Outcome? {
-  proved require are_comparable(earlier, opening) and are_comparable(reached, opening)
-  claim if result is some(again) { repeats(again, opening) }
-
-  // It's next to the foam that those swaps reached, or else to the one in the frame before.
-  claim if result is some(again) {
-    (is_smooth_cut(reached.layout, again.layout) and again.swaps == reached.swaps)
-      or (is_smooth_cut(earlier.layout, again.layout) and again.swaps == 0)
-  }
-
-  if reached.is_back_to(opening) { return Outcome { ..opening, swaps: reached.swaps } }
-  if earlier.is_back_to(opening) { return Outcome { ..opening, swaps: 0 } }
-  none
-}
-
-pub data Stray { bubble: Int, widths: F64 }
-
-// The bubble that's farthest from its place in a loop's first frame, or the earliest of those that
-// tie. It returns none if the foam is joined another way.
-pub fn farthest_stray(opening: Outcome, reached: Outcome) -> Stray? {
-  proved require are_comparable(reached, opening)
-
-  if not reached.is_joined_like(opening) { return none }
-  drifts = reached.drifts_from(opening)
-  farthest = drifts.max() else panic("a foam has bubbles")
-  bubble = drifts.find_where(drift => drift >= farthest - tied_drift) else panic("one is farthest")
-  Stray { bubble, widths: drifts[bubble] }
-}
-
-fn Outcome.is_back_to(self, opening: Outcome) -> Bool {
-  proved require are_comparable(self, opening)
-
-  @is_joined_like(opening) and @drifts_from(opening).all(drift => drift <= most_drift)
-}
-
-// How far each bubble's center is from where the opening has it, in the widths that it has there.
-fn Outcome.drifts_from(self, opening: Outcome) -> List<F64> {
-  List.filled_by(opening.layout.cells.size, bubble => {
-    home = opening.layout.cells[bubble].border
-    (arc.center(@layout.cells[bubble].border) - arc.center(home)).length() / arc.area(home).sqrt()
-  })
-}
-
-fn Outcome.is_joined_like(self, other: Outcome) -> Bool {
-  proved require are_comparable(self, other)
-  claim if result { have_same_neighbors(@layout, other.layout) }
-
-  (some(ours), some(theirs)) = (@relaxed, other.relaxed) else return true  // It's a lone bubble.
-  ours.foam.network.is_joined_like(theirs.foam.network)
-}
-
 // The scene that's a share of the way from where the bubbles are to where they should be. Areas
 // change by equal factors, since a small bubble feels a step that a large one wouldn't.
 fn partway(from: Layout, to: Scene, share: F64) -> Scene {
@@ -218,39 +158,6 @@ fn Outcome.of(scene: Scene, take relaxed: Relaxed) -> Outcome {
     swaps: relaxed.swaps,
     relaxed,
   }
-}
-
-// Whether an outcome is an earlier one, in all but its count of swaps.
-spec fn repeats(again: Outcome, opening: Outcome) -> Bool {
-  identical(again, Outcome { ..opening, swaps: again.swaps })
-}
-
-// Whether a film can cut from one foam to another with no bubble changing its neighbors, or jumping
-// by more than a tenth of its width.
-spec fn is_smooth_cut(from: Layout, to: Layout) -> Bool {
-  have_same_neighbors(from, to) and every bubble, cell in to.cells {
-    jump = arc.center(from.cells[bubble].border) - arc.center(cell.border)
-    jump.length() / arc.area(cell.border).sqrt() <= 0.1
-  }
-}
-
-// Whether each bubble has the same neighbors in both.
-spec fn have_same_neighbors(one: Layout, other: Layout) -> Bool {
-  one.cells.size == other.cells.size and every bubble, cell in one.cells {
-    every neighbor: Int {
-      cell.neighbors.has(neighbor) == other.cells[bubble].neighbors.has(neighbor)
-    }
-  }
-}
-
-// Whether two outcomes have as many bubbles, and each shows its own foam.
-pub spec fn are_comparable(one: Outcome, other: Outcome) -> Bool {
-  one.layout.cells.size == other.layout.cells.size and is_laid_out(one) and is_laid_out(other)
-}
-
-spec fn is_laid_out(outcome: Outcome) -> Bool {
-  some(foam) = outcome.relaxed?.foam else return outcome.layout.cells.size == 1
-  shows(outcome.layout, foam) and is_unsplit(foam.network)
 }
 
 // Whether an outcome's foam has as many bubbles as a scene, in the same outline.

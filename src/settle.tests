@@ -6,7 +6,9 @@ import ./outline { Outline }
 import ./polygon { point }
 import ./pops
 import ./scene { Bubble }
-import ./samples { flower, letter_l, outline_of, rectangle, scattered, scene_of, slotted }
+import ./samples {
+  flower, letter_l, outline_of, rectangle, scattered, scene_of, slotted, with_areas,
+}
 
 const example: [u8] = embed "../examples/suds.json"
 
@@ -23,11 +25,6 @@ fn settled(scene: Scene, attempts: Int = 1) -> Layout {
   outcome = settle(scene, attempts) else panic("there's no first guess")
   expect_settled(scene, outcome)
   outcome.layout
-}
-
-fn with_areas(take scene: Scene, areas: [F64]) -> Scene {
-  for i, area in areas { scene.bubbles[i].area = area }
-  scene
 }
 
 test "a slanting wall across a strip straightens" {
@@ -384,39 +381,6 @@ test "two walls can rest a hair to either side of a notch's tip" {
   var scene = scattered(flower(), 13, 3.0, 7)
   scene.bubbles[0].is_pinned = true
   expect_rules_in_every_frame(scene, false, [(185, 121), (185, -33), (185, -33)])
-}
-
-// Bubbles of these areas in a row, along a strip that's 1 high.
-fn in_a_row(areas: [F64]) -> Outcome {
-  centers = List.filled_by(areas.size, i => (areas[..i].sum() + areas[i] / 2.0, 0.5))
-  scene = with_areas(scene_of(rectangle(areas.sum(), 1.0), centers), areas)
-  settle(scene) else panic("it has a layout")
-}
-
-test "a loop closes only from a foam that's joined as it began and in place, and counts its swaps" {
-  // The first bubble is 2 wide, and its center moves by half of what it gains.
-  opening = Outcome { ..in_a_row([4.0, 9.0, 9.0]), swaps: 7 }
-  alike = Outcome { ..in_a_row([4.399, 8.601, 9.0]), swaps: 2 }
-  adrift = Outcome { ..in_a_row([4.401, 8.599, 9.0]), swaps: 4 }
-  shuffled = scene_of(rectangle(22.0, 1.0), [(11.0, 0.5), (4.0, 0.5), (18.0, 0.5)])
-  unlike = Outcome { ..settle(shuffled) else panic("it has a layout"), swaps: 3 }
-
-  away = each(unlike, adrift)
-  for (earlier, reached, swaps) in [(away, alike, 2), (alike, alike, 2), (alike, away, 0)] {
-    last = close_loop(opening, earlier, reached) else panic("it closes")
-    expect last.layout.cells == opening.layout.cells and last.swaps == swaps
-  }
-
-  expect close_loop(opening, away, each(unlike, adrift)) is none
-  expect farthest_stray(opening, unlike) is none
-}
-
-test "the farthest stray is measured in widths, and a tie goes to the earlier bubble" {
-  // The first two bubbles both move by 0.5.
-  (areas, farthest) = each(([9.0, 4.0, 4.0], 1), ([4.0, 9.0, 4.0], 0), ([4.0, 4.0 - 1e-7, 4.0], 0))
-  reached = in_a_row([areas[0] + 1.0, areas[1] - 1.0, areas[2]])
-  stray = farthest_stray(in_a_row(areas), reached) else panic("they're joined alike")
-  expect stray.bubble == farthest and stray.widths.is_near(0.25, 1e-6)
 }
 
 // Plays a shot in which the first bubble's share grows by a factor, up to its first red frame.

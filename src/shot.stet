@@ -15,7 +15,7 @@ fn play(options: Options, folder: Path) -> u8 {
       and write_frame never failed _
       and result <= 1
       and (result == 0)
-        == (settle.close_loop never returned none
+        == (looping.end_loop never returned :open(_)
           and every write_frame(outcome: written) returned _ { written.verdict.is_settled() })
   }
 
@@ -49,7 +49,7 @@ fn play(options: Options, folder: Path) -> u8 {
   }
 
   // Only a loop's last frame goes back to the first, and only from where the foam has got to.
-  claim before settle.close_loop(start, earlier, reached) {
+  claim before looping.end_loop(start, earlier, reached) {
     last scene.parse returned parsed
       and parsed.animation is some(animation)
       and animation.is_loop
@@ -92,18 +92,19 @@ fn play(options: Options, folder: Path) -> u8 {
   io.make_folders(folder) catch e { fail Stop { exit: :lost_output, message: "{e}" } }
   write_frame(folder, 1, first, opening, Pops {}, palette)
 
-  var outcome = opening, unsettled = Int(not opening.verdict.is_settled()), is_left_open = false
+  var outcome = opening, unsettled = Int(not opening.verdict.is_settled())
+  var gap: Gap? = none
   for frame in 2..animation.frames + 1 {
     // These say how far the shot has got, which keeps the proof quick.
     invariant write_frame.calls.size == frame - 1 and unsettled >= 0
     invariant (unsettled == 0)
       == every write_frame(outcome: written) returned _ { written.verdict.is_settled() }
     invariant has_bubbles_of(first, outcome) and are_comparable(outcome, opening)
-    invariant is_left_open == (settle.close_loop returned none)
-    invariant frame > animation.frames or settle.close_loop never called
+    invariant (gap is not none) == (looping.end_loop returned :open(_))
+    invariant frame > animation.frames or looping.end_loop never called
 
     // A closed loop's last frame is drawn from the same values as its first.
-    invariant if animation.is_loop and frame > animation.frames and not is_left_open {
+    invariant if animation.is_loop and frame > animation.frames and gap is none {
       last Drawing.svg returned svg
         and svg == Drawing.of(first, opening).svg(first, palette)
         and write(result_path(folder, drawing_name(animation.frames)), svg) returned _
@@ -116,9 +117,9 @@ fn play(options: Options, folder: Path) -> u8 {
     var scene = first.at_frame(animation, frame) catch _ { panic("parsing checked every frame") }
     var next = settle.follow(scene, outcome)
     if animation.is_loop and frame == animation.frames {
-      match settle.close_loop(opening, outcome, next) {
-        some(again) => (scene, next) = (first, again)
-        none => is_left_open = true
+      match looping.end_loop(opening, outcome, next) {
+        :closed(again) => (scene, next) = (first, again)
+        :open(found) => gap = found
       }
     }
 
@@ -127,22 +128,11 @@ fn play(options: Options, folder: Path) -> u8 {
     outcome = next
   }
 
-  gap = if is_left_open { describe_gap(first, animation.frames, opening, outcome) } else { none }
-  finish_shot(animation.frames, unsettled, gap)
-}
-
-// What keeps a loop's last frame from being its first again.
-fn describe_gap(scene: Scene, frame: Int, opening: Outcome, reached: Outcome) -> Text {
-  proved require are_comparable(reached, opening)
-
-  stray = settle.farthest_stray(opening, reached)
-    else return "the walls of frame {frame} aren't joined as in frame 1"
-  name = json.quote(scene.bubbles[stray.bubble].name)
-  "in frame {frame} {name} is {stray.widths.to_fixed(2)} widths from its place in frame 1"
+  finish_shot(first, animation.frames, unsettled, gap)
 }
 
 // There's a gap only if a loop was left open.
-fn finish_shot(frames: Int, unsettled: Int, gap: Text?) -> u8 {
+fn finish_shot(scene: Scene, frames: Int, unsettled: Int, gap: Gap?) -> u8 {
   claim result == if unsettled == 0 and gap is none { 0 } else { 1 }
 
   all = frames.with_noun("frame", "frames")
@@ -150,7 +140,10 @@ fn finish_shot(frames: Int, unsettled: Int, gap: Text?) -> u8 {
 
   var problems = List<Text>()
   if unsettled > 0 { problems.push("not settled: {unsettled} of {all}") }
-  if gap is some(reason) { problems.push("the loop doesn't close, since {reason}") }
+  if gap is some(found) {
+    problems.push("the loop doesn't close, since {found.message(scene, frames)}")
+  }
+
   finish(:unsettled, problems.join("; "))
 }
 
