@@ -1,9 +1,9 @@
 // Draws a foam as SVG, in the artist's own coordinates.
 import markup
 import ./arc { Arc }
+import ./outcome { Outcome }
 import ./polygon { Point }
 import ./scene { Scene, are_names_of }
-import ./settle { Outcome }
 
 const longer_side_pixels = 1000.0
 

@@ -3,6 +3,7 @@ import ./laws
 import ./polygon { point }
 import ./samples { flower, letter_l, rectangle, scattered, scene_of, slotted }
 import ./scene { Bubble }
+import ./settle
 
 fn draw(scene: Scene) -> Text {
   outcome = settle.settle(scene) else panic("it has a layout")

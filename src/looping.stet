@@ -3,8 +3,8 @@ import json
 import ./arc
 import ./layout { Layout, shows }
 import ./network { is_unsplit }
+import ./outcome { Outcome }
 import ./scene { Scene }
-import ./settle { Outcome }
 
 // A loop's foam is in place if no bubble has drifted by more than this many of its widths.
 const most_drift = 0.1

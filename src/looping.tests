@@ -1,4 +1,5 @@
 import ./samples { rectangle, scene_of, with_areas }
+import ./settle
 
 // Bubbles of these areas in a row, along a strip that's 1 high.
 fn in_a_row(areas: [F64]) -> Outcome {

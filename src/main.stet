@@ -10,11 +10,13 @@ import io
 import json
 import system
 import ./drawing { Drawing, Palette, depicts }
+import ./following { has_bubbles_of }
 import ./looping { Gap, are_comparable }
+import ./outcome { Outcome, is_honest }
 import ./pops { Pops, are_pops }
 import ./report { Report, describes }
 import ./scene { Mistake, Scene, is_frame_of }
-import ./settle { Outcome, has_bubbles_of, is_honest }
+import ./settle
 
 const flaws_to_list = 5
 
@@ -25,18 +27,18 @@ claim before settle.settle(given, _) {
 
 // Only a shot takes that foam further. So a still draws and reports the one that gives its exit
 // code.
-claim before settle.follow(_, _) {
+claim before following.follow(_, _) {
   last cli.read<Options> returned given and given.shot is not none
 }
 
 // Only the latest outcome is drawn and reported, which is the first again once a loop has closed.
 spec fn has_moved_on() -> Bool {
-  settle.follow called and looping.end_loop never returned :closed(_)
+  following.follow called and looping.end_loop never returned :closed(_)
 }
 
 claim before Drawing.svg(picture, drawn, _) {
   if has_moved_on() {
-    last settle.follow(given, _) returned outcome
+    last following.follow(given, _) returned outcome
       and identical(drawn, given)
       and depicts(picture, given, outcome)
   } else {
@@ -48,7 +50,7 @@ claim before Drawing.svg(picture, drawn, _) {
 
 claim before Report.json(numbers) {
   if has_moved_on() {
-    last settle.follow(given, _) returned outcome and describes(numbers, given, outcome)
+    last following.follow(given, _) returned outcome and describes(numbers, given, outcome)
   } else {
     last settle.settle(given, _) returned some(outcome) and describes(numbers, given, outcome)
   }

@@ -1,8 +1,8 @@
 // Who parted and who met between two frames, so that the artist can find each pop.
 import json
 import ./layout { Layout }
+import ./outcome { Outcome }
 import ./scene { Scene }
-import ./settle { Outcome }
 
 // The bubble that's earlier in the scene comes first.
 pub type Pair = (Int, Int)

@@ -1,4 +1,5 @@
 import ./samples { rectangle, scattered, scene_of }
+import ./settle
 
 fn settled(scene: Scene) -> Outcome { settle.settle(scene) else panic("it has a layout") }
 

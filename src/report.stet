@@ -1,9 +1,9 @@
 // The foam's numbers as JSON, for scripts that animate it.
 import json { Json }
 import ./arc
+import ./outcome { Outcome }
 import ./polygon { Point }
 import ./scene { Scene, are_names_of }
-import ./settle { Outcome }
 
 pub data Report is Json {
   settled: Bool,

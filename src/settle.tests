@@ -1,6 +1,7 @@
 import math { pi }
 import random
 import ./arc
+import ./following { follow }
 import ./laws
 import ./outline { Outline }
 import ./polygon { point }

@@ -39,8 +39,8 @@ fn play(options: Options, folder: Path) -> u8 {
 
   // It's one foam. Each frame goes on from the one that was just written, toward its own scene.
   claim settle.settle.calls.size <= 1
-  claim before write_frame(frame: frame) { settle.follow.calls.size == frame - 1 }
-  claim before settle.follow(asked, earlier) {
+  claim before write_frame(frame: frame) { following.follow.calls.size == frame - 1 }
+  claim before following.follow(asked, earlier) {
     last write_frame(outcome: written) returned _
       and identical(earlier, written)
       and last scene.parse returned parsed
@@ -55,7 +55,7 @@ fn play(options: Options, folder: Path) -> u8 {
       and animation.is_loop
       and write_frame.calls.size + 1 == animation.frames
       and (last settle.settle returned some(settled) and identical(start, settled))
-      and last settle.follow(_, from) returned followed
+      and last following.follow(_, from) returned followed
       and identical((earlier, reached), (from, followed))
   }
 
@@ -115,7 +115,7 @@ fn play(options: Options, folder: Path) -> u8 {
       and identical(colors, palette)
 
     var scene = first.at_frame(animation, frame) catch _ { panic("parsing checked every frame") }
-    var next = settle.follow(scene, outcome)
+    var next = following.follow(scene, outcome)
     if animation.is_loop and frame == animation.frames {
       match looping.end_loop(opening, outcome, next) {
         :closed(again) => (scene, next) = (first, again)
