@@ -12,15 +12,6 @@ const vanishing_share = 0.01
 // just that angle from being joined and parted forever.
 const wedging_pull = 1.1
 
-// A wall lies along a side that begins within this share of its chord from its end, if the cosine
-// of the angle between them is over the second number.
-const grazing_reach = 0.01
-const grazing_cosine = 0.95
-
-// Peeling slides such a wall's end along by this share of its chord, and keeps this much bulge.
-const peeling_reach = 0.1
-const peeling_bulge = 0.8
-
 // A junction has a station if it's where a wall ends on the outline.
 pub data Place { at: Point, station: F64? = none }
 
@@ -181,49 +172,6 @@ pub fn Foam.is_sound(self) -> Bool {
   @network.has_no_strays()
     and @goes_around_once()
     and every bubble in 0..@network.bubble_count() { @is_whole(bubble) }
-}
-
-// A wall whose end has slid into a square corner lies along the next side, where no small step has
-// room. Real suds would snap around the corner, so this slides each such end on along that side.
-// It returns none if it moved no wall.
-pub fn Foam.peeled(self) -> Foam? {
-  claim if result is some(foam) {
-    identical(foam.network, @network) and identical(foam.outline, @outline)
-  }
-
-  var peeled: Foam? = none
-  for dart in 0..2 * @network.edge_count() {
-    junction = @network.start(dart)
-    station = @places[junction].station else continue
-    if not @network.is_wall(dart) { continue }
-    for sign in [1.0, -1.0] {
-      further = @peeling_station(@wall(dart), station, sign) else continue
-      var trial = copy peeled else self
-      trial.places[junction] = Place.on(@outline, further)
-      trial.bulges[dart / 2] *= peeling_bulge
-      if trial.is_sound() { peeled = trial }
-    }
-  }
-
-  peeled
-}
-
-// Where the end of a wall goes if the wall lies along a side, looking one way from its station.
-// If it does so all the way to a corner that juts in, as at a step, there's no room short of that.
-fn Foam.peeling_station(self, wall: Arc, station: F64, sign: F64) -> F64? {
-  reach = grazing_reach * wall.chord()
-  grazed = try @outline.walk(station, sign * reach)
-    .find_last_where(leg => leg.heading.dot(wall.heading()) > grazing_cosine)
-
-  ahead = @outline.walk(station, sign * wall.chord())
-  if ahead[grazed..].first_where(leg => @outline.heading_into_corner(leg.end) is not none)
-      is some(step) {
-    corner = @outline.point_at(step.end)
-    along = (corner - wall.from).length() / wall.length()
-    if along < 1.0 and (wall.point_along(along) - corner).length() < reach { return step.end }
-  }
-
-  @outline.advanced(station, sign * peeling_reach * wall.chord())
 }
 
 // The bubbles on an edge's two sides and at its two ends.

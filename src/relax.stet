@@ -2,11 +2,12 @@
 import ./arc
 import ./foam { Foam, keeps_bubbles }
 import ./goal { Goal }
+import ./network
 import ./newton { Equations, Step }
 import ./scene { Scene }
+import ./snapping
 import ./sparse { Factors }
 import ./swapping
-import ./network
 
 // A foam is at rest when no force is further out of balance than this share of a wall's tension.
 const resting_imbalance = 1e-6
@@ -35,7 +36,7 @@ pub data Relaxed {
 }
 
 type Relaxation {
-  goal: Goal,
+  goal: read Goal,
   foam: Foam,
   multipliers: List<F64>,
   swaps: Int = 0,
@@ -73,23 +74,28 @@ pub fn resume(scene: Scene, earlier: Relaxed) -> Relaxed {
   relaxed = relax_from(scene, earlier.foam, multipliers, goal)
   if relaxed.is_at_rest { return relaxed }
 
-  var stuck = copy relaxed
-  for _ in 0..most_snaps {
-    peeled = stuck.foam.peeled() else break
-    freed = relax_from(scene, peeled, copy multipliers, copy goal)
-    stuck = Relaxed { ..freed, swaps: stuck.swaps + freed.swaps }
-    if stuck.is_at_rest { return stuck }
-  }
-
-  relaxed
+  // A snap is a jump, which is only worth making if it frees the foam. Otherwise this is a true
+  // jam, so the frame shows the wall where it stuck, and the next one goes on from there.
+  snap_to_rest(scene, relaxed, multipliers, goal) else relaxed
 }
 
-fn relax_from(
-  scene: Scene,
-  take foam: Foam,
-  take multipliers: List<F64>,
-  take goal: Goal,
-) -> Relaxed {
+// Snaps a stuck foam's walls around their corners and relaxes it again, until it comes to rest. It
+// returns none if it never does.
+fn snap_to_rest(scene: Scene, stuck: Relaxed, multipliers: [F64], goal: Goal) -> Relaxed? {
+  claim if result is some(relaxed) { keeps_bubbles(stuck.foam, relaxed.foam) }
+
+  var foam = stuck.foam, swaps = stuck.swaps
+  for _ in 0..most_snaps {
+    relaxed = relax_from(scene, try snapping.snap(foam), multipliers, goal)
+    swaps += relaxed.swaps
+    if relaxed.is_at_rest { return Relaxed { ..relaxed, swaps } }
+    foam = relaxed.foam
+  }
+
+  none
+}
+
+fn relax_from(scene: Scene, take foam: Foam, multipliers: [F64], goal: Goal) -> Relaxed {
   claim keeps_bubbles(old foam, result.foam)
 
   var state = Relaxation {
