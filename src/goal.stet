@@ -6,7 +6,7 @@
 import ./arc
 import ./foam { Foam }
 import ./polygon { Point, point }
-import ./scene { Scene }
+import ./scene { Scene, Tolerance, is_within_tolerance }
 
 // The weight of an error in area against wall length, when two states are compared.
 const area_penalty = 100.0
@@ -24,12 +24,15 @@ const pin_slack = 0.004
 pub data Pin { at: Point, first_hold: Int }
 
 pub type Goal {
-  pub readonly areas: List<F64>,
+  pub readonly areas: List<F64>,     // These are the ones to aim for, which fill the outline.
   pub readonly pins: Map<Int, Pin>,  // These are found by their bubbles.
 
   // The areas add up to the outline's, so holding all the others holds this one too. It's the
   // largest, which feels their errors least, and its pressure stays at 0.
   pub readonly unheld: Int,
+
+  asked_areas: List<F64>,
+  tolerance: Tolerance,
 }
 
 pub fn Goal.new(scene: Scene) -> Goal {
@@ -41,7 +44,13 @@ pub fn Goal.new(scene: Scene) -> Goal {
     }
   }
 
-  Goal { areas, pins, unheld: areas.find_max_by(area => area) else panic("a scene has bubbles") }
+  Goal {
+    areas,
+    pins,
+    unheld: areas.find_max_by(area => area) else panic("a scene has bubbles"),
+    asked_areas: scene.bubbles.map(bubble => bubble.area),
+    tolerance: scene.tolerance,
+  }
 }
 
 pub fn Goal.hold_count(self) -> Size { @areas.size + 2 * @pins.size }
@@ -61,6 +70,15 @@ pub fn Goal.worst(self, errors: [F64]) -> F64 {
   var worst = 0.0
   for bubble, area in @areas { worst = max(worst, errors[bubble].abs() / area) }
   worst
+}
+
+// Whether the areas are near enough to stop. Each has to be within a tenth of the tolerance of its
+// aim. Filling the outline may have used up nearly all of the tolerance, so each also has to pass
+// the verdict's test against the area that was asked for.
+pub fn Goal.accepts_areas(self, foam: Foam, errors: [F64]) -> Bool {
+  @worst(errors) <= @tolerance / 10.0 and every bubble, asked in @asked_areas {
+    is_within_tolerance(arc.area(foam.border(bubble)), asked, @tolerance)
+  }
 }
 
 // How far a bubble is from its pin, rounded off within the slack. The spring's energy is its

@@ -1,9 +1,9 @@
 // Shortens a foam's walls by damped Newton steps, while it holds the goal.
-import ./arc
 import ./foam { Foam, keeps_bubbles }
 import ./goal { Goal }
 import ./network
 import ./newton { Equations, Step }
+import ./progress { Progress }
 import ./scene { Scene }
 import ./snapping
 import ./sparse { Factors }
@@ -14,14 +14,6 @@ const resting_imbalance = 1e-6
 
 const least_drag = 1e-6
 const most_drag = 1e6
-
-// Relaxing gives up after this many steps in a row that get nowhere.
-const patience = 40
-
-// A jammed foam can creep on almost forever. So a gain counts only once it comes to this share of
-// the smallest bubble's width, and there's a limit that's far above the steps a foam needs.
-const least_gain_share = 1e-4
-const most_steps = 2000
 
 // A wall's end can snap around one corner and into another, but a jam can send it back forever.
 const most_snaps = 4
@@ -43,12 +35,16 @@ type Relaxation {
   drag: F64 = 0.1,  // This acts on every edge.
   // Each edge has its own extra drag, so that one hard spot can't stall the rest.
   cautions: List<F64>,
-  turns: List<Turns>,  // There's one for each edge.
+  cooldowns: List<Cooldown>,  // There's one for each edge.
 }
 
 // A swap upsets the areas, and putting them right can shrink the new edge before it has begun to
 // grow. So each time that an edge is swapped again, it's left alone for one step more.
-data Turns { taken: Int = 0, steps_to_wait: Int = 0 }
+data Cooldown { swaps: Int = 0, steps_left: Int = 0 }
+
+fn Cooldown.restart(edit self) { (@swaps, @steps_left) = (@swaps + 1, @swaps) }
+fn Cooldown.count_down(edit self) { @steps_left -= 1 }
+fn Cooldown.is_over(self) -> Bool { @steps_left <= 0 }
 
 // The foam has to be sound, and it stays so.
 pub fn relax(scene: Scene, take foam: Foam) -> Relaxed {
@@ -59,7 +55,7 @@ pub fn relax(scene: Scene, take foam: Foam) -> Relaxed {
   claim network.Network.of never called
 
   goal = Goal(scene)
-  relax_from(scene, foam, List.filled(goal.hold_count(), 0.0), goal)
+  relax_from(goal, foam, List.filled(goal.hold_count(), 0.0))
 }
 
 // Goes on from an earlier frame. Its forces carry over, so a foam that's still at rest doesn't
@@ -71,22 +67,22 @@ pub fn resume(scene: Scene, earlier: Relaxed) -> Relaxed {
   goal = Goal(scene)
   base = earlier.pressures[goal.unheld]
   multipliers = earlier.pressures.map(pressure => pressure - base) + earlier.pulls
-  relaxed = relax_from(scene, earlier.foam, multipliers, goal)
+  relaxed = relax_from(goal, earlier.foam, multipliers)
   if relaxed.is_at_rest { return relaxed }
 
   // A snap is a jump, which is only worth making if it frees the foam. Otherwise this is a true
   // jam, so the frame shows the wall where it stuck, and the next one goes on from there.
-  snap_to_rest(scene, relaxed, multipliers, goal) else relaxed
+  snap_to_rest(goal, relaxed, multipliers) else relaxed
 }
 
 // Snaps a stuck foam's walls around their corners and relaxes it again, until it comes to rest. It
 // returns none if it never does.
-fn snap_to_rest(scene: Scene, stuck: Relaxed, multipliers: [F64], goal: Goal) -> Relaxed? {
+fn snap_to_rest(goal: Goal, stuck: Relaxed, multipliers: [F64]) -> Relaxed? {
   claim if result is some(relaxed) { keeps_bubbles(stuck.foam, relaxed.foam) }
 
   var foam = stuck.foam, swaps = stuck.swaps
   for _ in 0..most_snaps {
-    relaxed = relax_from(scene, try snapping.snap(foam), multipliers, goal)
+    relaxed = relax_from(goal, try snapping.snap(foam), multipliers)
     swaps += relaxed.swaps
     if relaxed.is_at_rest { return Relaxed { ..relaxed, swaps } }
     foam = relaxed.foam
@@ -95,75 +91,73 @@ fn snap_to_rest(scene: Scene, stuck: Relaxed, multipliers: [F64], goal: Goal) ->
   none
 }
 
-fn relax_from(scene: Scene, take foam: Foam, multipliers: [F64], goal: Goal) -> Relaxed {
+fn relax_from(goal: Goal, take foam: Foam, multipliers: [F64]) -> Relaxed {
   claim keeps_bubbles(old foam, result.foam)
 
   var state = Relaxation {
     cautions: List.filled(foam.bulges.size, 0.0),
-    turns: List.filled(foam.bulges.size, Turns {}),
+    cooldowns: List.filled(foam.bulges.size, Cooldown {}),
     multipliers,
     goal,
     foam,
   }
 
-  is_at_rest = state.run(scene)
+  is_at_rest = state.run()
   Relaxed {
-    pressures: state.multipliers[..scene.bubbles.size],
-    pulls: state.multipliers[scene.bubbles.size..],
+    pressures: state.multipliers[..goal.areas.size],
+    pulls: state.multipliers[goal.areas.size..],
     foam: state.foam,
     is_at_rest,
     swaps: state.swaps,
   }
 }
 
-// The best that's been reached so far, to tell slow progress from none.
-data Progress {
-  least_gain: F64,
-  error: F64 = F64.infinity(),
-  merit: F64 = F64.infinity(),
-  imbalance: F64 = F64.infinity(),  // This is from the last step that got somewhere.
-  steps: Int = 0,
-  idle_steps: Int = 0,
-}
-
-fn Progress.note(edit self, error: F64, merit: F64, imbalance: F64) {
-  @steps += 1
-  @idle_steps += 1
-  if error < 0.9 * @error { (@error, @idle_steps) = (error, 0) }
-  if error < 0.01 and merit + @least_gain < @merit { (@merit, @idle_steps) = (merit, 0) }
-
-  // A pin that pulls hard comes to rest slowly, long after the gains are too small to count.
-  if @idle_steps == 0 or imbalance < 0.1 * @imbalance { (@imbalance, @idle_steps) = (imbalance, 0) }
-}
-
 // Returns whether the foam came to rest.
-fn Relaxation.run(edit self, scene: Scene) -> Bool {
+fn Relaxation.run(edit self) -> Bool {
   claim keeps_bubbles(old @foam, @foam)
 
-  smallest = @goal.areas.min() else panic("a foam has bubbles")
-  var progress = Progress { least_gain: least_gain_share * smallest.sqrt() }
-  while progress.idle_steps < patience and progress.steps < most_steps {
+  var progress = Progress(@goal.areas)
+  while not progress.should_give_up() {
     equations = Equations(@foam, @goal, @multipliers)
-    error = @goal.worst(equations.errors)
     imbalance = equations.imbalance(@foam, @goal)
-    is_balanced = imbalance <= resting_imbalance and error <= scene.tolerance / 10.0
-    progress.note(error, @goal.merit(@foam, equations.errors, @multipliers), imbalance)
-    if is_balanced and @has_areas_of(scene) and @is_stable(equations) {
+    merit = @goal.merit(@foam, equations.errors, @multipliers)
+    progress.note(@goal.worst(equations.errors), merit, imbalance)
+    if @is_at_rest(equations, imbalance) {
       if not @swap_vanished(_ => true) { return true }
     } else {
-      // An edge that was just swapped is still short, but it's growing, and should be left to.
-      before = List.filled_by(@cautions.size, edge => @foam.length(2 * edge))
-      if not @advance(equations) { break }
-      is_ready = List.filled_by(@cautions.size, edge => {
-        @foam.length(2 * edge) < before[edge] and @turns[edge].steps_to_wait <= 0
-      })
-
-      for edit turns in @turns { turns.steps_to_wait -= 1 }
-      _ = @swap_vanished(edge => is_ready[edge])
+      if not @advance_and_swap(equations) { break }
     }
   }
 
   false
+}
+
+fn Relaxation.is_at_rest(self, equations: Equations, imbalance: F64) -> Bool {
+  imbalance <= resting_imbalance
+    and @goal.accepts_areas(@foam, equations.errors)
+    and @is_stable(equations)
+}
+
+// A balanced foam may still be at a saddle, from which the least push would shorten its walls.
+fn Relaxation.is_stable(self, equations: Equations) -> Bool {
+  equations.factor(@foam, @cautions.map(_ => 1e-3)) is not none
+}
+
+// Takes one step, and swaps the edges that vanish in it. Returns false if there's no step to take.
+fn Relaxation.advance_and_swap(edit self, equations: Equations) -> Bool {
+  claim keeps_bubbles(old @foam, @foam)
+
+  before = List.filled_by(@cautions.size, edge => @foam.length(2 * edge))
+  if not @advance(equations) { return false }
+
+  // An edge that was just swapped is still short, but it's growing, and should be left to.
+  is_ready = List.filled_by(@cautions.size, edge => {
+    @foam.length(2 * edge) < before[edge] and @cooldowns[edge].is_over()
+  })
+
+  for edit cooldown in @cooldowns { cooldown.count_down() }
+  _ = @swap_vanished(edge => is_ready[edge])
+  true
 }
 
 // Returns whether any edge was swapped.
@@ -176,22 +170,12 @@ fn Relaxation.swap_vanished(edit self, is_ready: fn(Int) -> Bool) -> Bool {
         and @foam.has_vanished(2 * edge, @goal.areas)
         and swapping.try_swap(edit @foam, edge) {
       @cautions[edge] = 0.0
-      @turns[edge] = Turns { taken: @turns[edge].taken + 1, steps_to_wait: @turns[edge].taken }
+      @cooldowns[edge].restart()
       @swaps += 1
     }
   }
 
   @swaps > before
-}
-
-// The goal's areas fill the outline, so they may have used up nearly all of the scene's tolerance.
-fn Relaxation.has_areas_of(self, scene: Scene) -> Bool {
-  every bubble in 0..scene.bubbles.size { scene.tolerates(bubble, arc.area(@foam.border(bubble))) }
-}
-
-// A balanced foam may still be at a saddle, from which the least push would shorten its walls.
-fn Relaxation.is_stable(self, equations: Equations) -> Bool {
-  equations.factor(@foam, @cautions.map(_ => 1e-3)) is not none
 }
 
 // Takes one step, or learns to be more careful next time. Returns false if no care would help.

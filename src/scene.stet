@@ -268,9 +268,9 @@ spec fn is_as_given(file: SceneFile, entry: BubbleEntry, bubble: Bubble) -> Bool
     and (file.fit_areas or identical(bubble.area, entry.area))
 }
 
-// Whether a bubble may have this area. A NaN fails the test, as it should.
-pub fn Scene.tolerates(self, bubble: Int, area: F64) -> Bool {
-  (area - @bubbles[bubble].area).abs() <= @tolerance * @bubbles[bubble].area
+// Whether an area is near enough to the one that was asked for. A NaN fails the test, as it should.
+pub fn is_within_tolerance(area: F64, asked: F64, tolerance: Tolerance) -> Bool {
+  (area - asked).abs() <= tolerance * asked
 }
 
 // The areas to aim for. They share out any difference between the bubbles' total and the outline's

@@ -4,7 +4,7 @@ import json
 import ./arc
 import ./layout { Layout }
 import ./network { outside }
-import ./scene { Scene }
+import ./scene { Scene, is_within_tolerance }
 
 // A pinned bubble's center may be this share of its width from the pin.
 const pin_tolerance = 0.01
@@ -32,7 +32,8 @@ pub fn judge(scene: Scene, layout: Layout, is_at_rest: Bool) -> Verdict {
 
   var flaws = List<Flaw>()
   for i, bubble in scene.bubbles {
-    if not scene.tolerates(i, arc.area(layout.cells[i].border)) { flaws.push(:wrong_area(i)) }
+    area = arc.area(layout.cells[i].border)
+    if not is_within_tolerance(area, bubble.area, scene.tolerance) { flaws.push(:wrong_area(i)) }
     if bubble.is_pinned {
       // A NaN fails this test too.
       offset = arc.center(layout.cells[i].border) - bubble.center
