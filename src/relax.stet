@@ -190,7 +190,9 @@ fn Relaxation.advance(edit self, equations: Equations) -> Bool {
   })
 
   merit = @goal.merit(@foam, equations.errors, multipliers)
-  for attempt in 0..4 {
+
+  // Each time that a step fails, it's cut back to a third.
+  for cutbacks in 0..4 {
     (trial, errors) = @corrected(equations, factors, step, share)
     broken = List.filled_by(@goal.areas.size, bubble => bubble).filter(b => not trial.is_whole(b))
 
@@ -203,7 +205,7 @@ fn Relaxation.advance(edit self, equations: Equations) -> Bool {
       }
 
       @foam = trial
-      if attempt == 0 { @drag = max(@drag / 3.0, least_drag) }
+      if cutbacks == 0 { @drag = max(@drag / 3.0, least_drag) }
       return true
     }
 

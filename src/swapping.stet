@@ -3,7 +3,7 @@ import ./foam { Foam, Place }
 import ./network { Network, is_swap, outside, twin }
 
 // One way to lay out a swap.
-data Trial {
+data Placement {
   length: F64 = 1.0,  // The share of the edge's length that the new one gets.
   bulge: F64 = 1.0,   // The share of their bulges that the walls at its ends keep.
   // How far along the stretch of outline that's lost or gained the single wall ends, from 0 to 1.
@@ -12,13 +12,13 @@ data Trial {
 
 // A swap tries these in turn. Two walls that lean together would cross once they're joined, unless
 // they're flattened. And a wall on the tip of a notch would cut across it, unless it stays there.
-const trials = [
-  Trial {},
-  Trial { length: 0.3 },
-  Trial { length: 0.1 },
-  Trial { bulge: 0.5 },
-  Trial { foot: 0.0 },
-  Trial { foot: 1.0 },
+const placements = [
+  Placement {},
+  Placement { length: 0.3 },
+  Placement { length: 0.1 },
+  Placement { bulge: 0.5 },
+  Placement { foot: 0.0 },
+  Placement { foot: 1.0 },
 ]
 
 // Swaps an edge, and lays the new one across the old one. Returns false, and leaves the foam as it
@@ -72,13 +72,13 @@ pub fn try_swap(edit foam: Foam, edge: Int) -> Bool {
     foam.network.turn(twin(dart)),
     foam.network.next(twin(dart)),
   ]
-  for way in trials {
+  for placement in placements {
     var trial = copy foam
-    (start, end) = new_places(foam, dart, way)
+    (start, end) = new_places(foam, dart, placement)
     trial.network.swap(dart)
     trial.places[trial.network.start(dart)] = start
     trial.places[trial.network.end(dart)] = end
-    for side in sides { trial.bulges[side / 2] *= way.bulge }
+    for side in sides { trial.bulges[side / 2] *= placement.bulge }
     trial.bulges[edge] = 0.0
     if around.all(bubble => trial.is_whole(bubble)) and trial.goes_around_once() {
       foam = trial
@@ -96,20 +96,21 @@ spec fn shares_junction(network: Network, edge: Int, other: Int) -> Bool {
 }
 
 // Where a dart's start and end go when it's swapped. Its end moves off to the old dart's left.
-fn new_places(foam: Foam, dart: Int, way: Trial) -> (Place, Place) {
-  (outline, length) = (foam.outline, foam.length(dart) * way.length)
+fn new_places(foam: Foam, dart: Int, placement: Placement) -> (Place, Place) {
+  (outline, length) = (foam.outline, foam.length(dart) * placement.length)
   if foam.network.behind(dart) == outside {
     // A junction has run into the outline, and two walls now end there.
     station = foam.station(foam.network.start(dart))
     return (
-      Place.on(outline, outline.advanced(station, length * (1.0 - way.foot))),
-      Place.on(outline, outline.advanced(station, -length * way.foot)),
+      Place.on(outline, outline.advanced(station, length * (1.0 - placement.foot))),
+      Place.on(outline, outline.advanced(station, -length * placement.foot)),
     )
   }
 
   if foam.network.right(dart) == outside {
     // Two walls have met on the outline, and lift off it as a junction.
-    foot = Place.on(outline, outline.advanced(foam.stretch(dart).0, foam.length(dart) * way.foot))
+    foot =
+      Place.on(outline, outline.advanced(foam.stretch(dart).0, foam.length(dart) * placement.foot))
     return (foot, Place { at: foot.at + foam.pull_to_left(dart).normalize_or_zero() * length })
   }
 
