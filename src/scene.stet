@@ -130,36 +130,70 @@ fn scene_from(file: SceneFile) -> Scene {
   outline = Outline.through(corners) else fail Mistake.bad_outline
   if file.bubbles.is_empty() { fail Mistake.no_bubbles }
 
-  total = file.bubbles.sum(entry => F64(entry.area))
-  room = outline.area()
-  if not file.fit_areas { refuse_unless_filled(total, room, file.tolerance) }
+  bubbles = file.bubbles.map(entry => Bubble {
+    name: entry.name,
+    area: entry.area,
+    center: point(entry.center[0], entry.center[1]),
+    is_pinned: entry.pinned,
+  })
 
-  var bubbles = List<Bubble>(), names = Set<Text>()
-  for at, entry in file.bubbles {
-    invariant bubbles.size == at and bubbles.all_distinct(bubble => bubble.name)
-    invariant every i, bubble in bubbles {
-      names.has(bubble.name) and is_as_given(file, file.bubbles[i], bubble)
-    }
+  checked_frame(Scene { outline, bubbles, tolerance: file.tolerance }, file.fit_areas)
+}
 
-    center = point(entry.center[0], entry.center[1])
-    if names.has(entry.name) { fail Mistake.repeated_name(entry.name) }
-    if not polygon.contains(outline.corners, center) { fail Mistake.center_outside(entry.name) }
-    names.add(entry.name)
-    area = if file.fit_areas { fitted(entry.name, entry.area / total, room) } else { entry.area }
-    bubbles.push(Bubble { name: entry.name, area, center, is_pinned: entry.pinned })
+// Checks what a still or a frame asks for, and scales its areas if they're to be fitted. Of several
+// mistakes, the user is told of the first, so the order of these checks shows.
+//
+// A later frame passes frame 1's bubbles as `passed`. Its names, and any center that hasn't moved,
+// are known to be good, and checking them again in each of thousands of frames would be slow.
+fn checked_frame(take scene: Scene, fit_areas: Bool, passed: [Bubble] = []) -> Scene {
+  claim if succeeds { is_as_asked(old scene, fit_areas, result) }
+  claim if succeeds and passed.is_empty() { result.bubbles.all_distinct(bubble => bubble.name) }
+
+  if scene.bubbles.first_where(bubble => not bubble.area > 0.0) is some(bubble) {
+    fail Mistake.no_area(bubble.name)
   }
 
-  Scene { outline, bubbles, tolerance: file.tolerance }
+  (total, room) = (scene.bubbles.sum(bubble => bubble.area), scene.outline.area())
+  if not fit_areas and not (room / total - 1.0).abs() <= scene.tolerance {
+    fail Mistake.areas_differ(total, room)
+  }
+
+  var names = Set<Text>()
+  for i, edit bubble in scene.bubbles {
+    // `names` has those so far, and they all differ.
+    invariant if passed.is_empty() {
+      scene.bubbles[..i].all_distinct(done => done.name)
+        and every done in scene.bubbles[..i] { names.has(done.name) }
+    }
+
+    if passed.is_empty() {
+      if names.has(bubble.name) { fail Mistake.repeated_name(bubble.name) }
+      names.add(bubble.name)
+    }
+
+    is_new_center = passed.is_empty() or bubble.center != passed[i].center
+    if is_new_center and not polygon.contains(scene.outline.corners, bubble.center) {
+      fail Mistake.center_outside(bubble.name)
+    }
+
+    if fit_areas {
+      bubble.area = bubble.area / total * room
+      if not bubble.area > 0.0 { fail Mistake.area_out_of_range(bubble.name) }
+    }
+  }
+
+  scene
 }
 
-fn refuse_unless_filled(total: F64, room: F64, tolerance: F64) {
-  if not (room / total - 1.0).abs() <= tolerance { fail Mistake.areas_differ(total, room) }
-}
-
-fn fitted(name: Str, share: F64, room: F64) -> F64 {
-  area = share * room
-  if not area > 0.0 { fail Mistake.area_out_of_range(name) }
-  area
+// Whether a scene is the one that was asked for, but for any scaling of its areas.
+spec fn is_as_asked(asked: Scene, fit_areas: Bool, scene: Scene) -> Bool {
+  identical(scene.outline, asked.outline)
+    and identical(scene.tolerance, asked.tolerance)
+    and scene.bubbles.size == asked.bubbles.size
+    and every i, bubble in scene.bubbles {
+      identical(bubble, Bubble { ..asked.bubbles[i], area: bubble.area })
+        and (fit_areas or identical(bubble.area, asked.bubbles[i].area))
+    }
 }
 
 fn animation_from(file: SceneFile) -> Animation? {
@@ -212,27 +246,18 @@ fn motion_from(entry: BubbleEntry, frames: Int, is_loop: Bool) -> Motion {
   motion
 }
 
-// What a later frame asks for. It's checked like frame 1, in all that keys can change.
+// What a later frame asks for.
 pub fn Scene.at_frame(self, animation: Animation, frame: Int) -> Scene {
   claim if succeeds { is_frame_of(self, animation, frame, result) }
 
-  areas = animation.motions.map(motion => motion.area.at(frame))
-  if areas.find_where(area => not area > 0.0) is some(i) { fail Mistake.no_area(@bubbles[i].name) }
-  (total, room) = (areas.sum(), @outline.area())
-  if not animation.fit_areas { refuse_unless_filled(total, room, @tolerance) }
-
   bubbles = List.filled_by(@bubbles.size, i => {
-    (first, motion) = (@bubbles[i], animation.motions[i])
+    motion = animation.motions[i]
     center = point(motion.x.at(frame), motion.y.at(frame))
-    if center != first.center and not polygon.contains(@outline.corners, center) {
-      fail Mistake.center_outside(first.name)
-    }
-
-    area = if animation.fit_areas { fitted(first.name, areas[i] / total, room) } else { areas[i] }
-    Bubble { ..first, area, center }
+    Bubble { ..@bubbles[i], area: motion.area.at(frame), center }
   })
 
-  Scene { outline: @outline, bubbles, tolerance: @tolerance }
+  asked = Scene { outline: @outline, bubbles, tolerance: @tolerance }
+  checked_frame(asked, animation.fit_areas, passed: @bubbles)
 }
 
 // A frame has the same outline and bubbles, with the areas and centers that their keys give it.
