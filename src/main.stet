@@ -12,17 +12,19 @@ import system
 import ./drawing { Drawing, Palette, depicts }
 import ./following { has_bubbles_of }
 import ./looping { Gap, are_comparable }
+import ./mistake { Mistake }
 import ./outcome { Outcome, is_honest }
 import ./pops { Pops, are_pops }
 import ./report { Report, describes }
-import ./scene { Mistake, Scene, is_frame_of }
+import ./scene { Scene, is_frame_of }
+import ./scene_file
 import ./settle
 
 const flaws_to_list = 5
 
 // Only the scene that was read is settled, and only once.
 claim before settle.settle(given, _) {
-  settle.settle never called and last scene.parse returned parsed and identical(given, parsed)
+  settle.settle never called and last scene_file.parse returned parsed and identical(given, parsed)
 }
 
 // Only a shot takes that foam further. So a still draws and reports the one that gives its exit
@@ -92,7 +94,7 @@ table Exit    | code: u8 {
 data Stop { exit: Exit, message: Text }
 
 fn read_scene(options: Options) -> Scene {
-  scene.parse(io.reader_or_stdin(options.scene.path()).read_all()) catch e {
+  scene_file.parse(io.reader_or_stdin(options.scene.path()).read_all()) catch e {
     message = match e {
       Mistake(mistake) => mistake.message()
       json.Error(reason) => "{reason}"

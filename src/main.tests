@@ -136,7 +136,7 @@ test "a scene that needs several swaps settles at the first attempt" with scenar
     expect found.bubbles.map(bubble => bubble.name) == List.filled_by(30, i => "b{i}")
   })
 
-  given = scene.parse(source)
+  given = scene_file.parse(source)
   layout = (settle.settle(given, attempts: 1) else panic("it settled")).layout
   laws.expect_tiling(given, layout)
   laws.expect_areas(given, layout)

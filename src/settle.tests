@@ -7,6 +7,7 @@ import ./outline { Outline }
 import ./polygon { point }
 import ./pops
 import ./scene { Bubble }
+import ./scene_file
 import ./samples {
   flower, letter_l, outline_of, rectangle, scattered, scene_of, slotted, with_areas,
 }
@@ -187,7 +188,7 @@ test "a very tight tolerance is met, and one that floats can't meet is owned up 
 }
 
 test "a layout that's already close keeps every bubble near its center" {
-  var scene = scene.parse(example)
+  var scene = scene_file.parse(example)
   first = settle(scene) else panic("there's no first guess")
   expect first.verdict.is_settled()
   for i, edit bubble in scene.bubbles {
@@ -204,7 +205,7 @@ test "a layout that's already close keeps every bubble near its center" {
 const creeping: [u8] = embed "../test/creeping.json"
 
 test "a jam that keeps creeping forward is given up on" {
-  scene = scene.parse(creeping)
+  scene = scene_file.parse(creeping)
   outcome = settle(scene) else panic("there's no first guess")
   laws.expect_tiling(scene, outcome.layout)
   laws.expect_areas(scene, outcome.layout)
@@ -214,7 +215,7 @@ test "a jam that keeps creeping forward is given up on" {
 const grazes = embed "../test/grazes/"
 
 test "no wall grazes the outline, whether or not the foam settles" {
-  scene = scene.parse(grazes[each(0..3)].1)
+  scene = scene_file.parse(grazes[each(0..3)].1)
   outcome = settle(scene, attempts: each(1..=3)) else panic("there's no first guess")
   laws.expect_tiling(scene, outcome.layout)
 }
@@ -223,7 +224,7 @@ test "no wall grazes the outline, whether or not the foam settles" {
 const nearly_closed: [u8] = embed "../test/nearly_closed.json"
 
 test "no wall catches where an outline closes" {
-  scene = scene.parse(nearly_closed)
+  scene = scene_file.parse(nearly_closed)
   circle = Outline.through(scene.outline.corners[..21]) else panic("it's a simple polygon")
   outcome = settle(scene) else panic("there's no first guess")
   expect_settled(Scene { ..scene, outline: circle }, outcome)

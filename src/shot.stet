@@ -9,7 +9,7 @@ fn play(options: Options, folder: Path) -> u8 {
   // It gets to the end only once every frame is written, and gives 0 only if they all settled
   // and no loop was left open.
   claim if succeeds {
-    last scene.parse returned parsed
+    last scene_file.parse returned parsed
       and parsed.animation is some(animation)
       and write_frame.calls.size == animation.frames
       and write_frame never failed _
@@ -21,7 +21,7 @@ fn play(options: Options, folder: Path) -> u8 {
 
   // A loop that gives 0 saves the very same text as its first drawing and as its last.
   claim if succeeds and result == 0 {
-    last scene.parse returned parsed
+    last scene_file.parse returned parsed
       and parsed.animation is some(animation)
       and (not animation.is_loop
         or (last Drawing.svg returned svg
@@ -43,14 +43,14 @@ fn play(options: Options, folder: Path) -> u8 {
   claim before following.follow(asked, earlier) {
     last write_frame(outcome: written) returned _
       and identical(earlier, written)
-      and last scene.parse returned parsed
+      and last scene_file.parse returned parsed
       and parsed.animation is some(animation)
       and is_frame_of(parsed, animation, write_frame.calls.size + 1, asked)
   }
 
   // Only a loop's last frame goes back to the first, and only from where the foam has got to.
   claim before looping.end_loop(start, earlier, reached) {
-    last scene.parse returned parsed
+    last scene_file.parse returned parsed
       and parsed.animation is some(animation)
       and animation.is_loop
       and write_frame.calls.size + 1 == animation.frames
@@ -74,7 +74,7 @@ fn play(options: Options, folder: Path) -> u8 {
 
   // Nothing is made or written until that's known to overwrite nothing, and there's a foam.
   claim before io.make_folders(_, _) {
-    last scene.parse returned parsed
+    last scene_file.parse returned parsed
       and parsed.animation is some(animation)
       and refuse_overwriting_in(folder, animation.frames, options) returned _
       and last settle.settle returned some(_)
