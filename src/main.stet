@@ -2,7 +2,7 @@
 // foam SCENE --shot FOLDER [--attempts N]
 //
 // Reads a scene, settles its foam and writes the drawing, or does so for every frame of a shot.
-part shot
+part overwriting, shot
 
 import cli
 import file_details
@@ -93,6 +93,8 @@ table Exit    | code: u8 {
 
 data Stop { exit: Exit, message: Text }
 
+fn lost_output(error: io.Error) -> Stop { Stop { exit: :lost_output, message: "{error}" } }
+
 fn read_scene(options: Options) -> Scene {
   scene_file.parse(io.reader_or_stdin(options.scene.path()).read_all()) catch e {
     message = match e {
@@ -105,33 +107,10 @@ fn read_scene(options: Options) -> Scene {
   }
 }
 
-fn refuse_if_same(first: Path?, second: Path?, message: Str) {
-  (some(one), some(other)) = (first, second) else return
-  is_same = io.is_same_file(one, other) catch e { fail Stop { exit: :lost_output, message: "{e}" } }
-  if is_same { fail Stop { exit: :bad_input, message } }
-}
-
-// A stream counts only if it's redirected to a file, since one terminal is often both.
-fn if_redirected(stream: Path) -> Path? {
-  found = io.stat(stream) catch e { fail Stop { exit: :lost_output, message: "{e}" } }
-  if found?.kind is some(:file) { stream } else { none }
-}
-
-fn refuse_overwriting(options: Options) {
-  scene = options.scene.path() else if_redirected("/dev/stdin")
-  drawing = options.out?.path() else if_redirected("/dev/stdout")
-  report = options.report?.path()
-  refuse_if_same(scene, drawing, "the drawing would overwrite the scene")
-  refuse_if_same(scene, report, "the report would overwrite the scene")
-  refuse_if_same(drawing, report, "the report would overwrite the drawing")
-}
-
 fn write(file: Path?, text: Str) {
   claim if succeeds { io.save_or_print(out: file) returned _ }
 
-  io.save_or_print(file, add => add(text)) catch e {
-    fail Stop { exit: :lost_output, message: "{e}" }
-  }
+  io.save_or_print(file, add => add(text)) catch e { fail lost_output(e) }
 }
 
 fn settle_afresh(scene: Scene, options: Options) -> Outcome {
@@ -169,7 +148,7 @@ fn run(options: Options) -> u8 {
   }
 
   claim write.calls.size <= if options.report is none { 1 } else { 2 }
-  claim before write(_, _) { refuse_overwriting(options) returned _ }
+  claim before write(_, _) { refuse_still_overwriting(options) returned _ }
 
   claim if fails stop { stop.exit.code != 0 }
   claim before finish(_, message) {
@@ -178,11 +157,11 @@ fn run(options: Options) -> u8 {
   }
 
   scene = read_scene(options)
-  refuse_overwriting(options)
+  refuse_still_overwriting(options)
   outcome = settle_afresh(scene, options)
   write(options.out?.path(), Drawing.of(scene, outcome).svg(scene, Palette.of(scene, outcome)))
   if options.report is some(file) {
-    refuse_overwriting(options)  // A new drawing can only be compared now that it exists.
+    refuse_still_overwriting(options)  // A new drawing can only be compared now that it exists.
     write(file.path(), Report.of(scene, outcome).json())
   }
 

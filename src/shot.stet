@@ -76,7 +76,7 @@ fn play(options: Options, folder: Path) -> u8 {
   claim before io.make_folders(_, _) {
     last scene_file.parse returned parsed
       and parsed.animation is some(animation)
-      and refuse_overwriting_in(folder, animation.frames, options) returned _
+      and refuse_shot_overwriting(folder, animation.frames, options) returned _
       and last settle.settle returned some(_)
   }
 
@@ -86,10 +86,10 @@ fn play(options: Options, folder: Path) -> u8 {
   animation = first.animation
     else fail Stop { exit: :bad_input, message: `--shot needs a scene that gives "frames"` }
 
-  refuse_overwriting_in(folder, animation.frames, options)
+  refuse_shot_overwriting(folder, animation.frames, options)
   opening = settle_afresh(first, options)
   palette = Palette.of(first, opening)
-  io.make_folders(folder) catch e { fail Stop { exit: :lost_output, message: "{e}" } }
+  io.make_folders(folder) catch e { fail lost_output(e) }
   write_frame(folder, 1, first, opening, Pops {}, palette)
 
   var outcome = opening, unsettled = Int(not opening.verdict.is_settled())
@@ -176,43 +176,4 @@ fn write_frame(
   if not outcome.verdict.is_settled() {
     Log.line("foam: frame {frame}: {system.unquoted_line(summary(scene, outcome))}")
   }
-}
-
-// There may be 20,000 results, so they're looked up by identity instead of compared in pairs.
-fn refuse_overwriting_in(folder: Path, frames: Int, options: Options) {
-  var owners = Map<(Int, Int), Text>()
-  scene = options.scene.path() else if_redirected("/dev/stdin")
-  if scene is some(file) { reserve(edit owners, file, "the scene") }
-  if if_redirected("/dev/stdout") is some(file) { reserve(edit owners, file, "standard output") }
-  for frame in 1..=frames {
-    for name in [drawing_name(frame), report_name(frame)] {
-      reserve(edit owners, result_path(folder, name), name)
-    }
-  }
-}
-
-// Refuses if the file already has an owner.
-fn reserve(edit owners: Map<(Int, Int), Text>, file: Path, owner: Str) {
-  (found, is_dangling) = {
-    target = io.stat(file)
-    (target, target is none and file_details.metadata(file, follow: false) is not none)
-  } catch e {
-    // What's out of reach can't be overwritten, and the shot will stop when it gets there.
-    if e.reason is :denied { return }
-    fail Stop { exit: :lost_output, message: "{e}" }
-  }
-
-  if is_dangling {
-    fail Stop {
-      exit: :bad_input,
-      message: "{owner} is a link to a file that isn't there yet, so it could overwrite another result",
-    }
-  }
-
-  some(stat) = found else return
-  if owners.get((stat.device, stat.inode)) is some(earlier) {
-    fail Stop { exit: :bad_input, message: "{owner} would overwrite {earlier}" }
-  }
-
-  owners[(stat.device, stat.inode)] = owner
 }

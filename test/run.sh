@@ -23,3 +23,15 @@ test "$code" = 2
 code=0
 "$PROGRAM" scene.json --report both > both 2> err || code=$?
 test "$code" = 2
+
+# A report that can't be looked at stops a still at once, unless there's nothing yet to overwrite.
+ln -s knot knot
+code=0
+"$PROGRAM" scene.json --out new.svg --report knot 2> err || code=$?
+test "$code" = 3
+test ! -e new.svg
+
+code=0
+cat scene.json | "$PROGRAM" - --out new.svg --report knot 2> err || code=$?
+test "$code" = 3
+grep -q 'Settled foam' new.svg
