@@ -2,7 +2,8 @@
 // foam SCENE --shot FOLDER [--attempts N]
 //
 // Reads a scene, settles its foam and writes the drawing, or does so for every frame of a shot.
-part overwriting, shot
+// Those two jobs are `draw_still` and `play_shot`, and this file has what they share.
+part overwriting, shot, still
 
 import cli
 import file_details
@@ -133,41 +134,6 @@ fn summary(scene: Scene, outcome: Outcome) -> Text {
   "not settled: {reasons.join("; ")}"
 }
 
-fn run(options: Options) -> u8 {
-  // It gets to the end only once the drawing is written, and then the verdict picks the exit code.
-  claim if succeeds {
-    (last Drawing.svg returned svg and write(options.out?.path(), svg) returned _)
-      and last settle.settle(given, _) returned some(outcome)
-      and is_honest(given, outcome)
-      and result == if outcome.verdict.is_settled() { 0 } else { 1 }
-  }
-
-  // The report is written if it's asked for, and neither result is written anywhere else.
-  claim if succeeds and options.report is some(file) {
-    last Report.json returned numbers and write(file.path(), numbers) returned _
-  }
-
-  claim write.calls.size <= if options.report is none { 1 } else { 2 }
-  claim before write(_, _) { refuse_still_overwriting(options) returned _ }
-
-  claim if fails stop { stop.exit.code != 0 }
-  claim before finish(_, message) {
-    last settle.settle returned some(outcome)
-      and message.starts_with("settled") == outcome.verdict.is_settled()
-  }
-
-  scene = read_scene(options)
-  refuse_still_overwriting(options)
-  outcome = settle_afresh(scene, options)
-  write(options.out?.path(), Drawing.of(scene, outcome).svg(scene, Palette.of(scene, outcome)))
-  if options.report is some(file) {
-    refuse_still_overwriting(options)  // A new drawing can only be compared now that it exists.
-    write(file.path(), Report.of(scene, outcome).json())
-  }
-
-  finish(if outcome.verdict.is_settled() { :settled } else { :unsettled }, summary(scene, outcome))
-}
-
 fn finish(exit: Exit, message: Str) -> u8 {
   io.report(exit.code, "foam: {system.unquoted_line(message)}")
 }
@@ -185,17 +151,17 @@ fn main() -> u8 {
     or cli.read<Options> failed _
     or (last cli.read<Options> returned given
       and (given.shot is none
-        or (given.shot is some(place) and play(given, place.path()) returned 0)))
+        or (given.shot is some(place) and play_shot(given, place.path()) returned 0)))
 
-  claim every run returned code { result == code }
-  claim every play returned code { result == code }
-  claim if run failed _ or play failed _ { result != 0 }
+  claim every draw_still returned code { result == code }
+  claim every play_shot returned code { result == code }
+  claim if draw_still failed _ or play_shot failed _ { result != 0 }
 
   options = cli.read<Options>("foam") catch e { return cli.report(e) }
   (if options.shot is some(folder) {
-    play(options, folder.path())
+    play_shot(options, folder.path())
   } else {
-    run(options)
+    draw_still(options)
   }) catch stop {
     finish(stop.exit, stop.message)
   }

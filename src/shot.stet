@@ -1,11 +1,11 @@
-// Plays a scene's frames as one foam, and saves each in a folder.
+// Plays a scene's frames as one foam, and saves each in a folder. This is the job with --shot.
 part of main
 
 fn drawing_name(frame: Int) -> Text { "{frame.zero_pad(4)}.svg" }
 fn report_name(frame: Int) -> Text { "{frame.zero_pad(4)}.json" }
 fn result_path(folder: Path, name: Str) -> Path { "{folder}/{name}" }
 
-fn play(options: Options, folder: Path) -> u8 {
+fn play_shot(options: Options, folder: Path) -> u8 {
   // It gets to the end only once every frame is written, and gives 0 only if they all settled
   // and no loop was left open.
   claim if succeeds {
