@@ -3,10 +3,10 @@ import ./laws
 import ./polygon { point }
 import ./samples { flower, letter_l, rectangle, scattered, scene_of, slotted }
 import ./scene { Bubble }
-import ./settle
+import ./solving { outcome_of }
 
 fn draw(scene: Scene) -> Text {
-  outcome = settle.settle(scene) else panic("it has a layout")
+  outcome = outcome_of(scene)
   Drawing.of(scene, outcome).svg(scene, Palette.of(scene, outcome))
 }
 
@@ -65,7 +65,7 @@ test "the SVG has every wall, and each bubble's own shape and label, settled or 
     scene.bubbles[0] = Bubble { ..scene.bubbles[0], center: point(0.01, 0.01), is_pinned: true }
   }
 
-  outcome = settle.settle(scene, attempts: 1) else panic("it has a layout")
+  outcome = outcome_of(scene, attempts: 1)
   drawing = Drawing.of(scene, outcome).svg(scene, Palette.of(scene, outcome))
   expect drawing.contains("<title>Settled foam</title>") == is_settled
   expect drawing.contains("<title>Foam that did not settle</title>") != is_settled
@@ -113,7 +113,7 @@ test "each label is on its own bubble, and clear of its border" (
 ) {
   outline = [rectangle(3.0, 2.0), letter_l(), slotted(), flower()][Int(shape) % 4]
   scene = scattered(outline, count, if is_uneven { 100.0 } else { 2.0 }, seed)
-  outcome = settle.settle(scene) else panic("it has a layout")
+  outcome = outcome_of(scene)
   spots = read_label_spots(Drawing.of(scene, outcome).svg(scene, Palette.of(scene, outcome)))
   for i, cell in outcome.layout.cells {
     border = laws.traced(cell.border)

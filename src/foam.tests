@@ -1,9 +1,5 @@
 import ./samples { outline_of, rectangle, scene_of, spreading }
-import ./start
-
-fn guess(outline: Outline, centers: [(F64, F64)]) -> Foam {
-  start.first_guess(scene_of(outline, centers), 0) else panic("there's no first guess")
-}
+import ./solving { guess }
 
 // Gives a straight wall a new length by moving its end, which can't be on the outline.
 fn shorten(edit foam: Foam, dart: Int, length: F64) {
@@ -13,7 +9,7 @@ fn shorten(edit foam: Foam, dart: Int, length: F64) {
 }
 
 test "a wall is due below 1% of the width of the smallest bubble at its sides and ends" {
-  before = guess(rectangle(2.0, 2.0), [(0.7, 1.0), (1.3, 1.0), (1.0, 0.1), (1.0, 1.9)])
+  before = guess(scene_of(rectangle(2.0, 2.0), [(0.7, 1.0), (1.3, 1.0), (1.0, 0.1), (1.0, 1.9)]))
   var areas = [100.0; 4]
   smallest = each(0..4)
   areas[smallest] = 4.0
@@ -34,7 +30,7 @@ test "a wall is due below 1% of the width of the smallest bubble at its sides an
 }
 
 test "a wall from outline to outline isn't due, however short" {
-  foam = guess(rectangle(1000.0, 0.001), [(250.0, 0.0005), (750.0, 0.0005)])
+  foam = guess(scene_of(rectangle(1000.0, 0.001), [(250.0, 0.0005), (750.0, 0.0005)]))
   expect foam.network.is_wall(0) and foam.is_short(0, [0.5, 0.5])
   expect not foam.has_vanished(0, [0.5, 0.5])
 }

@@ -2,8 +2,23 @@
 import random
 import ./arc { Arc }
 import ./layout { Layout }
+import ./outcome { Outcome }
 import ./polygon { Point, point }
 import ./scene { Scene }
+
+// The foam was called settled, and keeps every rule for that.
+pub fn expect_settled(scene: Scene, outcome: Outcome) {
+  expect outcome.verdict.flaws == []
+  expect_tiling(scene, outcome.layout)
+  expect_areas(scene, outcome.layout)
+  expect_no_swap_due(scene, outcome.layout)
+}
+
+// It also has soap's angles and curves, which a pin or a notch may bend.
+pub fn expect_settled_soap(scene: Scene, outcome: Outcome) {
+  expect_settled(scene, outcome)
+  expect_soap(scene, outcome.layout)
+}
 
 // A polygon that's close enough to a border to measure it without the formulas for arcs.
 pub fn traced(border: [Arc], pieces: Int = 64) -> List<Point> {
@@ -109,7 +124,7 @@ fn least_length(scene: Scene, layout: Layout, ends: [Point]) -> F64 {
 }
 
 // No wall, and no contact with the outline, is short enough to be swapped.
-pub fn expect_no_swap_due(scene: Scene, layout: Layout) {
+fn expect_no_swap_due(scene: Scene, layout: Layout) {
   for wall in layout.walls {
     ends = [wall.arc.from, wall.arc.to]
     expect wall.arc.length() >= least_length(scene, layout, ends)

@@ -1,11 +1,11 @@
 import ./samples { rectangle, scene_of, with_areas }
-import ./settle
+import ./solving { outcome_of }
 
 // Bubbles of these areas in a row, along a strip that's 1 high.
 fn in_a_row(areas: [F64]) -> Outcome {
   centers = List.filled_by(areas.size, i => (areas[..i].sum() + areas[i] / 2.0, 0.5))
   scene = with_areas(scene_of(rectangle(areas.sum(), 1.0), centers), areas)
-  settle.settle(scene) else panic("it has a layout")
+  outcome_of(scene)
 }
 
 test "a loop closes only from a foam that's joined as it began and in place, and counts its swaps" {
@@ -14,7 +14,7 @@ test "a loop closes only from a foam that's joined as it began and in place, and
   alike = Outcome { ..in_a_row([4.399, 8.601, 9.0]), swaps: 2 }
   adrift = Outcome { ..in_a_row([4.401, 8.599, 9.0]), swaps: 4 }
   shuffled = scene_of(rectangle(22.0, 1.0), [(11.0, 0.5), (4.0, 0.5), (18.0, 0.5)])
-  unlike = Outcome { ..settle.settle(shuffled) else panic("it has a layout"), swaps: 3 }
+  unlike = Outcome { ..outcome_of(shuffled), swaps: 3 }
 
   away = each(unlike, adrift)
   for (earlier, reached, swaps) in [(away, alike, 2), (alike, alike, 2), (alike, away, 0)] {

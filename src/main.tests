@@ -2,6 +2,7 @@
 import math
 import server/scenarios { CommandResult, read_file, run_command, write_file }
 import ./laws
+import ./solving { outcome_of }
 
 const one_bubble = `{"outline": [[0, 0], [2, 0], [0, 1]], "bubbles": [{"name": "a", "area": 1, "center": [0.5, 0.3]}]}`
 
@@ -137,10 +138,7 @@ test "a scene that needs several swaps settles at the first attempt" with scenar
   })
 
   given = scene_file.parse(source)
-  layout = (settle.settle(given, attempts: 1) else panic("it settled")).layout
-  laws.expect_tiling(given, layout)
-  laws.expect_areas(given, layout)
-  laws.expect_no_swap_due(given, layout)
+  laws.expect_settled(given, outcome_of(given, attempts: 1))
 }
 
 fn saved(path: Str) -> Text { read_file(path) else panic("it was saved") }

@@ -17,9 +17,11 @@ pub fn rectangle(width: F64, height: F64) -> Outline {
 }
 
 // A square of side 2 with one quarter missing.
-pub fn letter_l() -> Outline {
-  outline_of([(0.0, 0.0), (2.0, 0.0), (2.0, 1.0), (1.0, 1.0), (1.0, 2.0), (0.0, 2.0)])
+pub fn l_corners() -> List<Point> {
+  points([(0.0, 0.0), (2.0, 0.0), (2.0, 1.0), (1.0, 1.0), (1.0, 2.0), (0.0, 2.0)])
 }
+
+pub fn letter_l() -> Outline { Outline.through(l_corners()) else panic("an L is simple") }
 
 // Bubbles scattered at random, whose areas differ by a factor of up to `spread`.
 pub fn scattered(outline: Outline, count: Int, spread: F64, seed: Int) -> Scene {

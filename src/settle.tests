@@ -6,28 +6,14 @@ import ./laws
 import ./outline { Outline }
 import ./polygon { point }
 import ./pops
-import ./scene { Bubble }
-import ./scene_file
 import ./samples {
   flower, letter_l, outline_of, rectangle, scattered, scene_of, slotted, with_areas,
 }
+import ./scene { Bubble }
+import ./scene_file
+import ./solving { outcome_of, settled }
 
 const example: [u8] = embed "../examples/suds.json"
-
-fn expect_settled(scene: Scene, outcome: Outcome) {
-  expect outcome.verdict.flaws == []
-  laws.expect_tiling(scene, outcome.layout)
-  laws.expect_areas(scene, outcome.layout)
-  laws.expect_no_swap_due(scene, outcome.layout)
-  laws.expect_soap(scene, outcome.layout)
-}
-
-// One attempt is the default here, so that a later one can't hide a first that went wrong.
-fn settled(scene: Scene, attempts: Int = 1) -> Layout {
-  outcome = settle(scene, attempts) else panic("there's no first guess")
-  expect_settled(scene, outcome)
-  outcome.layout
-}
 
 test "a slanting wall across a strip straightens" {
   layout = settled(with_areas(scene_of(rectangle(4.0, 1.0), [(1.0, 0.2), (2.0, 0.8)]), [1.5, 2.5]))
@@ -79,9 +65,9 @@ test "any bubbles settle in a convex outline" (
 
   // About one first attempt in 600 jams. It has to keep the rules too.
   scene = scattered(outline, count, if is_uneven { 1000.0 } else { 2.0 }, seed)
-  first = settle(scene, attempts: 1) else panic("there's no first guess")
+  first = outcome_of(scene, attempts: 1)
   if first.verdict.is_settled() {
-    expect_settled(scene, first)
+    laws.expect_settled_soap(scene, first)
   } else {
     laws.expect_tiling(scene, first.layout)
     _ = settled(scene, default_attempts)
@@ -103,11 +89,8 @@ test "pinned bubbles stay where they would otherwise drift from" {
   expect (arc.center(free.cells[0].border) - spots[0]).length() > 0.02
 
   for i in 0..2 { scene.bubbles[i].is_pinned = true }
-  outcome = settle(scene) else panic("there's no first guess")
-  expect outcome.verdict.is_settled()
-  laws.expect_tiling(scene, outcome.layout)
-  laws.expect_areas(scene, outcome.layout)
-  laws.expect_no_swap_due(scene, outcome.layout)
+  outcome = outcome_of(scene)
+  laws.expect_settled(scene, outcome)
   for i, spot in spots {
     offset = polygon.mass(laws.traced(outcome.layout.cells[i].border), spot).center()
     expect offset.length() < 0.01 * scene.bubbles[i].area.sqrt()
@@ -117,7 +100,7 @@ test "pinned bubbles stay where they would otherwise drift from" {
 test "a pin that asks for the impossible gives way, and the areas still hold" {
   var scene = scene_of(rectangle(4.0, 1.0), [(0.2, 0.5), (3.0, 0.5)])
   scene.bubbles[0].is_pinned = true
-  outcome = settle(scene) else panic("there's no first guess")
+  outcome = outcome_of(scene)
   expect outcome.verdict.flaws == [:off_pin(0)]
   laws.expect_tiling(scene, outcome.layout)
   laws.expect_areas(scene, outcome.layout)
@@ -154,26 +137,21 @@ test "two walls can leave the tip of a sharp notch side by side" {
     (0.0, 2.0),
   ])
   scene = with_areas(scene_of(notched, [(0.7, 1.6), (2.3, 1.6), (1.5, 0.5)]), [1.475, 1.475, 3.0])
-  outcome = settle(scene) else panic("there's no first guess")
-  expect outcome.verdict.is_settled() and outcome.layout.wall_length().is_near(3.0, 0.01)
+  outcome = outcome_of(scene)
+  laws.expect_settled(scene, outcome)
+  expect outcome.layout.wall_length().is_near(3.0, 0.01)
   expect outcome.layout.cells.map(cell => cell.neighbors) == [[2], [2], [0, 1]]
-  laws.expect_no_swap_due(scene, outcome.layout)
-  laws.expect_tiling(scene, outcome.layout)
 }
 
 test "a foam that jams is still a tiling, and settles from another start" {
   var jams = 0
   for seed in 0..4 {
     scene = scattered(flower(), 12, 2.0, seed)
-    first = settle(scene, attempts: 1) else panic("there's no first guess")
+    first = outcome_of(scene, attempts: 1)
     laws.expect_tiling(scene, first.layout)
     jams += Int(not first.verdict.is_settled())
 
-    last = settle(scene) else panic("there's no first guess")
-    expect last.verdict.is_settled()
-    laws.expect_tiling(scene, last.layout)
-    laws.expect_areas(scene, last.layout)
-    laws.expect_no_swap_due(scene, last.layout)
+    laws.expect_settled(scene, outcome_of(scene))
   }
 
   expect jams > 0
@@ -181,15 +159,15 @@ test "a foam that jams is still a tiling, and settles from another start" {
 
 test "a very tight tolerance is met, and one that floats can't meet is owned up to" {
   scene = scattered(rectangle(3.0, 2.0), 12, 10.0, 1)
-  tight = settle(Scene { ..scene, tolerance: 1e-13 }, attempts: 1) else panic("it has a layout")
+  tight = outcome_of(Scene { ..scene, tolerance: 1e-13 }, attempts: 1)
   expect tight.verdict.is_settled()
-  hopeless = settle(Scene { ..scene, tolerance: 1e-20 }, attempts: 1) else panic("it has a layout")
+  hopeless = outcome_of(Scene { ..scene, tolerance: 1e-20 }, attempts: 1)
   expect hopeless.verdict.flaws.any(flaw => flaw is :wrong_area(_))
 }
 
 test "a layout that's already close keeps every bubble near its center" {
   var scene = scene_file.parse(example)
-  first = settle(scene) else panic("there's no first guess")
+  first = outcome_of(scene)
   expect first.verdict.is_settled()
   for i, edit bubble in scene.bubbles {
     center = arc.center(first.layout.cells[i].border)
@@ -197,7 +175,7 @@ test "a layout that's already close keeps every bubble near its center" {
     bubble.center = center
   }
 
-  again = settle(scene) else panic("there's no first guess")
+  again = outcome_of(scene)
   expect again.layout.cells.map(cell => cell.neighbors)
     == first.layout.cells.map(cell => cell.neighbors)
 }
@@ -206,7 +184,7 @@ const creeping: [u8] = embed "../test/creeping.json"
 
 test "a jam that keeps creeping forward is given up on" {
   scene = scene_file.parse(creeping)
-  outcome = settle(scene) else panic("there's no first guess")
+  outcome = outcome_of(scene)
   laws.expect_tiling(scene, outcome.layout)
   laws.expect_areas(scene, outcome.layout)
 }
@@ -216,7 +194,7 @@ const grazes = embed "../test/grazes/"
 
 test "no wall grazes the outline, whether or not the foam settles" {
   scene = scene_file.parse(grazes[each(0..3)].1)
-  outcome = settle(scene, attempts: each(1..=3)) else panic("there's no first guess")
+  outcome = outcome_of(scene, attempts: each(1..=3))
   laws.expect_tiling(scene, outcome.layout)
 }
 
@@ -226,8 +204,8 @@ const nearly_closed: [u8] = embed "../test/nearly_closed.json"
 test "no wall catches where an outline closes" {
   scene = scene_file.parse(nearly_closed)
   circle = Outline.through(scene.outline.corners[..21]) else panic("it's a simple polygon")
-  outcome = settle(scene) else panic("there's no first guess")
-  expect_settled(Scene { ..scene, outline: circle }, outcome)
+  outcome = outcome_of(scene)
+  laws.expect_settled_soap(Scene { ..scene, outline: circle }, outcome)
 }
 
 test "a wall's end catches on the tip of a hairline crack" {
@@ -251,12 +229,12 @@ fn neighbors_in(outcome: Outcome) -> List<List<Int>> {
 
 test "a small change to one bubble moves the next frame's foam only a little" {
   scene = scattered(rectangle(3.0, 2.0), 150, 3.0, each(0..3))
-  first = settle(scene) else panic("there's no first guess")
+  first = outcome_of(scene)
   var areas = scene.bubbles.map(bubble => bubble.area)
   areas[0] *= 1.005
   grown = with_areas(scene, areas.map(area => area * 6.0 / areas.sum()))
   next = follow(grown, first)
-  expect_settled(grown, next)
+  laws.expect_settled_soap(grown, next)
   expect next.swaps == 0 and neighbors_in(next) == neighbors_in(first)
   for i, cell in next.layout.cells {
     move = arc.center(cell.border) - arc.center(first.layout.cells[i].border)
@@ -283,23 +261,20 @@ test "a foam goes on from a frame whose pin couldn't be held" {
   scene.bubbles[0].is_pinned = true
   var impossible = copy scene
   impossible.bubbles[0].center.x = 0.2
-  second = follow(impossible, settle(scene) else panic("there's no first guess"))
+  second = follow(impossible, outcome_of(scene))
   expect second.verdict.flaws == [:off_pin(0)]
-  expect_settled(scene, follow(scene, second))
+  laws.expect_settled_soap(scene, follow(scene, second))
 }
 
 test "a pin that leaps across the foam in one frame gets there, and every swap is counted" {
   var scene = scattered(rectangle(3.0, 2.0), 60, 2.0, each(0..3))
   scene.bubbles[0] = Bubble { ..scene.bubbles[0], center: point(0.75, 1.0), is_pinned: true }
-  first = settle(scene) else panic("there's no first guess")
+  first = outcome_of(scene)
   scene.bubbles[0].center.x = 2.25
   expect not relax.resume(scene, first.relaxed else panic("it has walls")).is_at_rest
 
   next = follow(scene, first)
-  expect next.verdict.is_settled()
-  laws.expect_tiling(scene, next.layout)
-  laws.expect_areas(scene, next.layout)
-  laws.expect_no_swap_due(scene, next.layout)
+  laws.expect_settled(scene, next)
   expect (arc.center(next.layout.cells[0].border) - point(2.25, 1.0)).length() < 0.004
 
   // A swap makes at most one new pair, which is listed from both sides.
@@ -312,13 +287,13 @@ test "a wall's end goes around the corner of a box as its bubble swells" {
   // A quarter of a disc reaches the next corner at an area of pi / 4, and then spans the box.
   frames = each(1, 7, 40)
   start = scene_of(rectangle(3.0, 1.0), [(0.2, 0.2), (0.8, 0.5)])
-  var outcome = settle(with_areas(start, [0.1, 2.9])) else panic("there's no first guess")
+  var outcome = outcome_of(with_areas(start, [0.1, 2.9]))
   expect outcome.layout.wall_length().is_near((0.1 * pi).sqrt(), 1e-6)
   for frame in 1..=frames {
     area = 0.1 + 0.9 * F64(frame) / F64(frames)
     scene = with_areas(start, [area, 3.0 - area])
     outcome = follow(scene, outcome)
-    expect_settled(scene, outcome)
+    laws.expect_settled_soap(scene, outcome)
   }
 
   expect outcome.layout.wall_length().is_near(1.0, 1e-6)
@@ -338,14 +313,11 @@ fn expect_rules_in_every_frame(take scene: Scene, is_soap: Bool, steps: Steps) {
     if next.layout.walls.any(wall => wall.arc.chord() < 1e-9 * scene.outline.perimeter()) {
       expect next.verdict.flaws.any(flaw => flaw is :swap_due(_, _))
       laws.expect_cover(scene, next.layout)
+    } else if next.verdict.is_settled() {
+      laws.expect_settled(scene, next)
+      if is_soap { laws.expect_soap(scene, next.layout) }
     } else {
       laws.expect_tiling(scene, next.layout)
-    }
-
-    if next.verdict.is_settled() {
-      laws.expect_areas(scene, next.layout)
-      laws.expect_no_swap_due(scene, next.layout)
-      if is_soap { laws.expect_soap(scene, next.layout) }
     }
 
     changes = pops.Pops.between(outcome.layout, next.layout)
@@ -388,7 +360,7 @@ test "two walls can rest a hair to either side of a notch's tip" {
 // Plays a shot in which the first bubble's share grows by a factor, up to its first red frame.
 // Returns that frame's flaws, or an empty list if every frame settled.
 fn first_flaws(start: Scene, swell: F64, frames: Int) -> List<verdict.Flaw> {
-  var outcome = settle(start) else panic("there's no first guess")
+  var outcome = outcome_of(start)
   expect outcome.verdict.is_settled()
   for frame in 1..frames {
     var scene = copy start
@@ -485,7 +457,7 @@ test "a frame whose pin holds isn't given up on while it's coming to rest" {
   var scene = scattered(rectangle(3.0, 2.0), 3 + seed % 6, 3.0, seed)
   home = arc.center(settled(scene, default_attempts).cells[0].border)
   scene.bubbles[0] = Bubble { ..scene.bubbles[0], center: home, is_pinned: true }
-  var outcome = settle(scene) else panic("there's no first guess")
+  var outcome = outcome_of(scene)
 
   // The pin creeps toward a side, and pulls ever harder until it gives way.
   stride = point(F64(seed).cos(), F64(seed).sin()) * 0.01
@@ -515,7 +487,7 @@ test "a foam follows a slow swell within tolerance, however nearly its total mis
     bubble.area /= 1.0 + if is_overfull { -miss } else { miss }
   }
 
-  var outcome = settle(scene) else panic("there's no first guess")
+  var outcome = outcome_of(scene)
   expect outcome.verdict.flaws == []
   shift = scene.tolerance * F64(pace) / 1000.0
   for _ in 0..10 {

@@ -1,7 +1,5 @@
-import ./arc
 import ./samples { rectangle, scattered, scene_of, slotted }
-
-fn guess(scene: Scene) -> Foam { first_guess(scene, 0) else panic("there's no first guess") }
+import ./solving { guess }
 
 test "the first guess has about the right areas" {
   scene = scattered(rectangle(3.0, 2.0), each(2, 3, 20), 20.0, each(0..4))

@@ -1,14 +1,15 @@
 import ./laws
 import ./layout { Layout }
+import ./outcome { Outcome }
 import ./relax
 import ./samples { letter_l, outline_of, rectangle, scattered, scene_of, spreading }
 import ./scene { Scene }
-import ./start
+import ./solving { guess }
 import ./verdict
 
 test "a swap of any kind leaves a sound foam, and moves only the edge's own junctions" {
   scene = scattered(rectangle(3.0, 2.0), 12, 3.0, 1)
-  before = start.first_guess(scene, 0) else panic("there's no first guess")
+  before = guess(scene)
   var kinds = Set<(Bool, Int)>()
   for edge in 0..before.bulges.size {
     var foam = copy before
@@ -32,7 +33,7 @@ test "a swap of any kind leaves a sound foam, and moves only the edge's own junc
 
 test "a swap that has no room is refused, and changes nothing" {
   scene = scattered(rectangle(3.0, 2.0), 12, 3.0, 1)
-  var before = start.first_guess(scene, 0) else panic("there's no first guess")
+  var before = guess(scene)
   for edit bulge in before.bulges { bulge = 3.0 }  // Every wall now loops across its neighbors.
   edge = each(0..before.bulges.size)
   var foam = copy before
@@ -51,7 +52,7 @@ test "a bubble lifts off the outline, though its walls lean together there" {
 test "a wall that shrinks to nothing is swapped" {
   // Bubbles 0 and 1 start out touching, between 2 and 3. As they shrink, 2 and 3 meet.
   var scene = scene_of(rectangle(2.0, 2.0), [(0.7, 1.0), (1.3, 1.0), (1.0, 0.1), (1.0, 1.9)])
-  foam = start.first_guess(scene, 0) else panic("there's no first guess")
+  foam = guess(scene)
   for i, area in [0.2, 0.2, 1.8, 1.8] { scene.bubbles[i].area = area }
   relaxed = relax.relax(scene, foam)
   before = Layout.of(foam, scene.filling_areas(), relaxed.pressures)
@@ -81,7 +82,7 @@ test "any run of swaps keeps the bubbles tiling, and trades one contact for anot
   seed: u8,
 ) {
   scene = scattered(if is_notched { letter_l() } else { rectangle(3.0, 2.0) }, 8, 3.0, seed)
-  var foam = start.first_guess(scene, 0) else panic("there's no first guess")
+  var foam = guess(scene)
   var expected = contacts(foam)
   for choice in choices {
     dart = 2 * (Int(choice) % foam.network.edge_count())
@@ -101,7 +102,7 @@ test "any run of swaps keeps the bubbles tiling, and trades one contact for anot
 
 test "a swap never pushes one wall's end past another" {
   scene = scattered(rectangle(3.0, 2.0), 8, 3.0, 7)
-  var foam = start.first_guess(scene, 0) else panic("there's no first guess")
+  var foam = guess(scene)
   expect try_swap(edit foam, 10) and try_swap(edit foam, 0)
   laws.expect_tiling(scene, Layout.of(foam, scene.filling_areas(), scene.bubbles.map(_ => 0.0)))
 }
@@ -141,25 +142,23 @@ test "a foam that's kept on the move makes every kind of swap, and keeps every l
   var tally = Tally {}, jams = 0
   for seed in 0..6 {
     still = scattered(outline, 20, 1.0, seed)
-    var foam = start.first_guess(still, 0) else panic("there's no first guess")
+    var foam = guess(still)
     for frame in 0..40 {
       scene = breathing(still, frame)
       relaxed = relax.relax(scene, foam)
       layout = Layout.of(relaxed.foam, scene.filling_areas(), relaxed.pressures)
       expect relaxed.foam.is_sound()
-      laws.expect_tiling(scene, layout)
 
       // Two walls can meet in their middles and jam, but no swap that's due may be what's stuck.
       expect layout.swaps_due == []
       if not relaxed.is_at_rest {
+        laws.expect_tiling(scene, layout)
         jams += 1
         break
       }
 
-      expect verdict.judge(scene, layout, true).is_settled()
-      laws.expect_areas(scene, layout)
-      laws.expect_no_swap_due(scene, layout)
-      laws.expect_soap(scene, layout)
+      outcome = Outcome { layout, verdict: verdict.judge(scene, layout, true) }
+      laws.expect_settled_soap(scene, outcome)
       tally.note(foam, relaxed.foam)
       foam = relaxed.foam
     }

@@ -1,11 +1,11 @@
 import ./foam { Foam }
 import ./samples { rectangle, scene_of }
-import ./start
+import ./solving { guess }
 
 fn halves() -> Scene { scene_of(rectangle(2.0, 1.0), [(0.5, 0.5), (1.5, 0.5)]) }
 
 fn lay_out(scene: Scene, change: fn(edit Foam)) -> Layout {
-  var foam = start.first_guess(scene, 0) else panic("there's no first guess")
+  var foam = guess(scene)
   change(edit foam)
   Layout.of(foam, scene.filling_areas(), scene.bubbles.map(_ => 1.0))
 }
