@@ -14,6 +14,29 @@ fn refusal(message: Str) -> CommandResult {
   CommandResult { exit_code: 2, stderr: "foam: {message}\n" }
 }
 
+fn saved(path: Str) -> Text { read_file(path) else panic("it was saved") }
+
+fn saved_report(path: Str) -> Report { json.decode<Report>(saved(path)) }
+
+fn report_of(frame: Int) -> Report { saved_report("shot/{frame.zero_pad(4)}.json") }
+
+fn drawing_of(frame: Int) -> Text { saved("shot/{frame.zero_pad(4)}.svg") }
+
+// The lines of a shot whose frames all settle. `pops` has each change of neighbors, with its frame.
+fn settled_lines(frames: Int, pops: [(Int, Str)] = []) -> Text {
+  var lines = List.filled_by(frames, i => "frame {i + 1}: settled")
+  for (frame, pop) in pops { lines[frame - 1].add("; {pop}") }
+  lines.join("\n") + "\n"
+}
+
+// Plays a shot into the folder that `report_of` and `drawing_of` read. It has to exit with 0.
+fn expect_settled_shot(source: Str, frames: Int, pops: [(Int, Str)] = []) {
+  expect run_command("- --shot shot", input: source) == CommandResult {
+    stdout: settled_lines(frames, pops),
+    stderr: "foam: settled {frames.with_noun("frame", "frames")}\n",
+  }
+}
+
 test "the drawing is printed, or saved" with scenarios {
   with_tool(() => {
     printed = run_command("-", input: one_bubble)
@@ -74,7 +97,7 @@ const three_bubbles = """
 test "the report has each bubble's area, pressure and neighbors" with scenarios {
   with_tool(() => {
     expect run_command("- -o foam.svg --report foam.json", input: three_bubbles).exit_code == 0
-    found = json.decode<Report>(read_file("foam.json") else panic("it was saved"))
+    found = saved_report("foam.json")
     expect found.settled and found.problems == []
     expect found.bubbles.map(bubble => bubble.neighbors) == [["left"], ["small", "right"], ["left"]]
 
@@ -93,7 +116,7 @@ test "the report doesn't overwrite the drawing" with scenarios {
   with_tool(() => {
     expect run_command("one.json -o both --report both")
       == refusal("the report would overwrite the drawing")
-    expect (read_file("both") else "").starts_with("<svg")
+    expect saved("both").starts_with("<svg")
 
     write_file("old.svg", "old")
     expect run_command("one.json -o old.svg --report old.svg")
@@ -112,7 +135,7 @@ test "the exit code, the message, the drawing and the report all give one verdic
   with_tool(() => {
     result =
       run_command("- --attempts 1 --report r.json", input: three_bubbles.replace(before, after))
-    found = json.decode<Report>(read_file("r.json") else panic("it was saved"))
+    found = saved_report("r.json")
     is_settled = problem == ""
     expect result.exit_code == if is_settled { 0 } else { 1 }
     expect result.stderr.starts_with(if is_settled { "foam: settled" } else { "foam: not settled" })
@@ -132,24 +155,13 @@ test "a scene that needs several swaps settles at the first attempt" with scenar
     write_file("s.json", source)
     expect run_command("s.json --attempts 1 -o s.svg --report r.json")
       == CommandResult { stderr: "foam: settled 30 bubbles after {swaps} swaps\n" }
-    found = json.decode<Report>(read_file("r.json") else panic("it was saved"))
+    found = saved_report("r.json")
     expect found.swaps == swaps
     expect found.bubbles.map(bubble => bubble.name) == List.filled_by(30, i => "b{i}")
   })
 
   given = scene_file.parse(source)
   laws.expect_settled(given, outcome_of(given, attempts: 1))
-}
-
-fn saved(path: Str) -> Text { read_file(path) else panic("it was saved") }
-
-fn report_of(frame: Int) -> Report { json.decode<Report>(saved("shot/{report_name(frame)}")) }
-
-fn drawing_of(frame: Int) -> Text { saved("shot/{drawing_name(frame)}") }
-
-// The lines of a shot whose frames all settle, given what's added to each.
-fn settled_lines(endings: [Str]) -> Text {
-  List.filled_by(endings.size, i => "frame {i + 1}: settled{endings[i]}\n").join("")
 }
 
 const parting = """
@@ -164,10 +176,7 @@ const parting = """
 
 test "a shot is one foam, which remembers where it has been" with scenarios {
   with_tool(() => {
-    expect run_command("- --shot shot", input: parting) == CommandResult {
-      stdout: settled_lines(["", "", "", `; "a" and "b" part`, "", "", `; "a" and "b" meet`, ""]),
-      stderr: "foam: settled 8 frames\n",
-    }
+    expect_settled_shot(parting, 8, [(4, `"a" and "b" part`), (7, `"a" and "b" meet`)])
 
     reports = List.filled_by(8, i => report_of(i + 1))
     expect reports[1..].map(found => found.swaps) == [0, 0, 1, 0, 0, 1, 0]
@@ -199,11 +208,7 @@ const ace = """
   """
 
 test "a pop's names are quoted, and in the scene's order" with scenarios {
-  with_tool(() => {
-    result = run_command("- --shot shot", input: ace)
-    expect result.exit_code == 0
-    expect result.stdout == settled_lines(["", `; "zed" and "the \"ace\"" part`, ""])
-  })
+  with_tool(() => expect_settled_shot(ace, 3, [(2, `"zed" and "the \"ace\"" part`)]))
 }
 
 test "a pressure has one color throughout a shot" with scenarios {
@@ -242,8 +247,7 @@ const sliding = """
 test "a pinned bubble follows its keys, and other files are left alone" with scenarios {
   with_tool(() => {
     for name in ["0002.svg", "0005.svg", "notes"] { write_file("shot/{name}", "old") }
-    result = run_command("- --shot shot", input: sliding)
-    expect result.exit_code == 0 and result.stdout == settled_lines(["", "", "", ""])
+    expect_settled_shot(sliding, 4)
     for i, x in [130.0, 150.0, 170.0, 170.0] {
       expect report_of(i + 1).bubbles[1].center[0].is_near(x, 1.0)
     }
@@ -283,7 +287,7 @@ test "a frame that doesn't settle is drawn in red, and the shot goes on" with sc
 
     for frame in 1..=3 {
       expect saved("new/shot/000{frame}.svg").contains("#c62828") == (frame == 2)
-      expect json.decode<Report>(saved("new/shot/000{frame}.json")).settled == (frame != 2)
+      expect saved_report("new/shot/000{frame}.json").settled == (frame != 2)
     }
 
     expect run_command("- --out still.svg", input: straining)
@@ -410,7 +414,7 @@ test "a bad loop is refused, with or without --shot, and nothing is written" wit
 
 fn expect_first_again(frame: Int, swaps: Int) {
   expect drawing_of(frame) == drawing_of(1)
-  expect saved("shot/{report_name(frame)}") == Report { ..report_of(1), swaps }.json()
+  expect saved("shot/{frame.zero_pad(4)}.json") == Report { ..report_of(1), swaps }.json()
 }
 
 const sliding_and_back = """
@@ -423,10 +427,7 @@ const sliding_and_back = """
 
 test "a loop goes back to its start, and ends on the drawing that it began with" with scenarios {
   with_tool(() => {
-    expect run_command("- --shot shot", input: sliding_and_back) == CommandResult {
-      stdout: settled_lines(["", "", "", "", "", "", ""]),
-      stderr: "foam: settled 7 frames\n",
-    }
+    expect_settled_shot(sliding_and_back, 7)
 
     for i, x in [130.0, 150.0, 170.0, 160.0, 150.0, 140.0, 130.0] {
       expect report_of(i + 1).bubbles[1].center[0].is_near(x, 1.0)
@@ -440,8 +441,7 @@ test "a loop goes back to its start, and ends on the drawing that it began with"
 test "a shot whose loop is false may have a key at its last frame, and stays there" with scenarios {
   source = sliding_and_back.replace(`"frames": 7, "loop": true`, `"frames": 3, "loop": false`)
   with_tool(() => {
-    result = run_command("- --shot shot", input: source)
-    expect result.exit_code == 0 and result.stdout == settled_lines(["", "", ""])
+    expect_settled_shot(source, 3)
     expect report_of(3).bubbles[1].center[0].is_near(170.0, 1.0)
   })
 }
@@ -455,10 +455,7 @@ const parting_and_back = """
 
 test "the swap that closes a loop is listed and counted" with scenarios {
   with_tool(() => {
-    expect run_command("- --shot shot", input: parting_and_back) == CommandResult {
-      stdout: settled_lines(["", "", "", `; "a" and "b" part`, "", "", "", `; "a" and "b" meet`]),
-      stderr: "foam: settled 8 frames\n",
-    }
+    expect_settled_shot(parting_and_back, 8, [(4, `"a" and "b" part`), (8, `"a" and "b" meet`)])
 
     expect_first_again(8, swaps: 1)
   })
@@ -470,7 +467,7 @@ test "a loop isn't closed by a swap that the foam never made" with scenarios {
   with_tool(() => {
     expect run_command("- --shot shot", input: source) == CommandResult {
       exit_code: 1,
-      stdout: settled_lines(["", "", "", `; "a" and "b" part`, "", "", "", ""]),
+      stdout: settled_lines(8, [(4, `"a" and "b" part`)]),
       stderr: "foam: the loop doesn't close, since the walls of frame 8 aren't joined as in frame 1\n",
     }
 
@@ -518,16 +515,13 @@ test "a loop of one frame is just that frame, and one of two shows it twice" wit
   still = each(one_bubble, three_bubbles, free.utf8_lossy())
   source = still.replace(`"bubbles"`, `"loop": true, "frames": ` + "{frames}" + `, "bubbles"`)
   with_tool(() => {
-    result = run_command("- --shot shot", input: source)
-    expect result.exit_code == 0 and result.stdout == settled_lines(List.filled(frames, ""))
+    expect_settled_shot(source, frames)
     expect drawing_of(1) == run_command("- --report r.json", input: still).stdout
     expect saved("shot/0001.json") == saved("r.json")
     if frames == 2 { expect_first_again(2, swaps: 0) }
     expect read_file("shot/000{frames + 1}.svg") is none
   })
 }
-
-fn all_settled(frames: Int) -> Text { settled_lines(List.filled(frames, "")) }
 
 const jumping = """
   \{"outline": [[0, 0], [300, 0], [300, 200], [0, 200]], "fit_areas": true, "frames": 24,
@@ -552,7 +546,7 @@ test "a loop that comes back out of place doesn't close, and names the farthest 
   with_tool(() => {
     expect run_command("- --shot shot", input: source) == CommandResult {
       exit_code: 1,
-      stdout: all_settled(24),
+      stdout: settled_lines(24),
       stderr: "foam: the loop doesn't close, since in frame 24 {stray} widths from its place in frame 1\n",
     }
 
@@ -574,8 +568,7 @@ const nearly_back = """
 
 test "a loop that comes back 0.08 widths from its place closes" with scenarios {
   with_tool(() => {
-    expect run_command("- --shot shot", input: nearly_back)
-      == CommandResult { stdout: all_settled(24), stderr: "foam: settled 24 frames\n" }
+    expect_settled_shot(nearly_back, 24)
     expect_first_again(24, swaps: 0)
   })
 }
@@ -589,12 +582,7 @@ const over_a_notch = """
   """
 
 test "two bubbles meet over the tip of a notch" with scenarios {
-  with_tool(() => {
-    expect run_command("- --shot shot", input: over_a_notch) == CommandResult {
-      stdout: all_settled(24).replace("10: settled", `10: settled; "a" and "b" meet`),
-      stderr: "foam: settled 24 frames\n",
-    }
-  })
+  with_tool(() => expect_settled_shot(over_a_notch, 24, [(10, `"a" and "b" meet`)]))
 }
 
 const past_a_step = """
@@ -612,16 +600,9 @@ const past_a_small_step = """
     \{"name": "c", "area": 4, "center": [140, 170]}]}
   """
 
-fn expect_every_frame_settled(source: Str, frames: Int) {
-  with_tool(() => {
-    expect run_command("- --shot shot", input: source)
-      == CommandResult { stdout: all_settled(frames), stderr: "foam: settled {frames} frames\n" }
-  })
-}
-
 test "a wall's end snaps around a square corner beside a step" with scenarios {
   (source, frames) = each((past_a_step, 100), (past_a_small_step, 24))
-  expect_every_frame_settled(source, frames)
+  with_tool(() => expect_settled_shot(source, frames))
 }
 
 const nudged_pin = """
@@ -635,7 +616,7 @@ const nudged_pin = """
   """
 
 test "a pin that moves a little leaves every frame settled" with scenarios {
-  expect_every_frame_settled(nudged_pin, 24)
+  with_tool(() => expect_settled_shot(nudged_pin, 24))
 }
 
 const barely_filled = """
@@ -646,7 +627,7 @@ const barely_filled = """
 
 test "a slow swell stays settled, though the areas' total is barely within tolerance"
     with scenarios {
-  expect_every_frame_settled(barely_filled, 100)
+  with_tool(() => expect_settled_shot(barely_filled, 100))
 }
 
 const spanning = """
@@ -657,7 +638,7 @@ const spanning = """
 
 test "a bubble that swells out of a corner spans the box, and no line lists its snap"
     with scenarios {
-  expect_every_frame_settled(spanning, 5)
+  with_tool(() => expect_settled_shot(spanning, 5))
 }
 
 const onto_a_step = """
@@ -670,7 +651,7 @@ const onto_a_step = """
 test "a frame is red if a wall's middle presses on a step" with scenarios {
   with_tool(() => {
     result = run_command("- --shot shot", input: onto_a_step)
-    expect result.exit_code == 1 and result.stdout == all_settled(3) + "frame 4: not settled\n"
+    expect result.exit_code == 1 and result.stdout == settled_lines(3) + "frame 4: not settled\n"
     expect result.stderr.ends_with("foam: not settled: 1 of 4 frames\n")
   })
 }
