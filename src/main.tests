@@ -4,33 +4,33 @@ import server/scenarios { CommandResult, read_file, run_command, write_file }
 import ./laws
 import ./solving { outcome_of }
 
-const one_bubble = `{"outline": [[0, 0], [2, 0], [0, 1]], "bubbles": [{"name": "a", "area": 1, "center": [0.5, 0.3]}]}`
+pub const one_bubble = `{"outline": [[0, 0], [2, 0], [0, 1]], "bubbles": [{"name": "a", "area": 1, "center": [0.5, 0.3]}]}`
 
-fn with_tool(steps: fn()) {
+pub fn with_tool(steps: fn()) {
   scenarios.run(main, autostart: false, files: [("one.json", one_bubble)], steps)
 }
 
-fn refusal(message: Str) -> CommandResult {
+pub fn refusal(message: Str) -> CommandResult {
   CommandResult { exit_code: 2, stderr: "foam: {message}\n" }
 }
 
-fn saved(path: Str) -> Text { read_file(path) else panic("it was saved") }
+pub fn saved(path: Str) -> Text { read_file(path) else panic("it was saved") }
 
-fn saved_report(path: Str) -> Report { json.decode<Report>(saved(path)) }
+pub fn saved_report(path: Str) -> Report { json.decode<Report>(saved(path)) }
 
-fn report_of(frame: Int) -> Report { saved_report("shot/{frame.zero_pad(4)}.json") }
+pub fn report_of(frame: Int) -> Report { saved_report("shot/{frame.zero_pad(4)}.json") }
 
-fn drawing_of(frame: Int) -> Text { saved("shot/{frame.zero_pad(4)}.svg") }
+pub fn drawing_of(frame: Int) -> Text { saved("shot/{frame.zero_pad(4)}.svg") }
 
 // The lines of a shot whose frames all settle. `pops` has each change of neighbors, with its frame.
-fn settled_lines(frames: Int, pops: [(Int, Str)] = []) -> Text {
+pub fn settled_lines(frames: Int, pops: [(Int, Str)] = []) -> Text {
   var lines = List.filled_by(frames, i => "frame {i + 1}: settled")
   for (frame, pop) in pops { lines[frame - 1].add("; {pop}") }
   lines.join("\n") + "\n"
 }
 
 // Plays a shot into the folder that `report_of` and `drawing_of` read. It has to exit with 0.
-fn expect_settled_shot(source: Str, frames: Int, pops: [(Int, Str)] = []) {
+pub fn expect_settled_shot(source: Str, frames: Int, pops: [(Int, Str)] = []) {
   expect run_command("- --shot shot", input: source) == CommandResult {
     stdout: settled_lines(frames, pops),
     stderr: "foam: settled {frames.with_noun("frame", "frames")}\n",
@@ -87,7 +87,7 @@ test "a foam that doesn't settle is drawn, but never called settled" with scenar
   })
 }
 
-const three_bubbles = """
+pub const three_bubbles = """
   \{"outline": [[0, 0], [4, 0], [4, 2], [0, 2]], "tolerance": 0.0001, "fit_areas": true, "bubbles": [
     \{"name": "small", "area": 1, "center": [0.3, 0.3]},
     \{"name": "left", "area": 7, "center": [1, 1], "pinned": false},
@@ -146,11 +146,11 @@ test "the exit code, the message, the drawing and the report all give one verdic
 }
 
 // These made the most swaps of some thousands of random scenes.
-const free: [u8] = embed "../test/swaps/free.json"
-const pinned: [u8] = embed "../test/swaps/pinned.json"
+pub const free_swaps: [u8] = embed "../test/swaps/free.json"
+const pinned_swaps: [u8] = embed "../test/swaps/pinned.json"
 
 test "a scene that needs several swaps settles at the first attempt" with scenarios {
-  (source, swaps) = each((free, 5), (pinned, 7))
+  (source, swaps) = each((free_swaps, 5), (pinned_swaps, 7))
   with_tool(() => {
     write_file("s.json", source)
     expect run_command("s.json --attempts 1 -o s.svg --report r.json")
@@ -364,212 +364,6 @@ test "a shot never overwrites its scene, and writes nothing if it would" with sc
     write_file("shot/0005.json", sliding)
     expect run_command("shot/0005.json --shot shot").exit_code == 0
     expect saved("shot/0005.json") == sliding
-  })
-}
-
-const cutting_back = """
-  \{"outline": [[0, 0], [600, 0], [600, 150], [250, 150], [250, 400], [0, 400]], "frames": 7,
-    "loop": true, "fit_areas": true, "bubbles": [
-    \{"name": "hero", "area": 1, "center": [500, 75], "pinned": true,
-      "keys": [\{"frame": 2, "center": [100, 75]}, \{"frame": 3, "center": [100, 355]}]},
-    \{"name": "rest", "area": 4, "center": [120, 120]}]}
-  """
-
-const out_of_step = """
-  \{"outline": [[0, 0], [300, 0], [300, 100], [0, 100]], "frames": 4, "loop": true, "bubbles": [
-    \{"name": "left", "area": 10000, "center": [50, 50],
-      "keys": [\{"frame": 2, "area": 14000}, \{"frame": 3, "area": 14000}]},
-    \{"name": "right", "area": 20000, "center": [200, 50], "keys": [\{"frame": 2, "area": 16000}]}]}
-  """
-
-const keyed_too_late = """
-  \{"outline": [[0, 0], [300, 0], [300, 100], [0, 100]], "frames": 4, "loop": true,
-    "fit_areas": true, "bubbles": [
-    \{"name": "early", "area": 1, "center": [75, 50], "keys": [\{"frame": 3, "area": 2}]},
-    \{"name": "tardy", "area": 1, "center": [225, 50], "keys": [\{"frame": 4, "area": 1}]}]}
-  """
-
-const frameless = """
-  \{"outline": [[0, 0], [300, 0], [300, 100], [0, 100]], "loop": true, "bubbles": [
-    \{"name": "left", "area": 10000, "center": [50, 50]},
-    \{"name": "right", "area": 20000, "center": [200, 50]}]}
-  """
-
-test "a bad loop is refused, with or without --shot, and nothing is written" with scenarios {
-  command = each("- --shot shot", "- --out shot/0001.svg")
-  with_tool(() => {
-    write_file("shot/0001.svg", "old")
-    expect run_command(command, input: cutting_back)
-      == refusal(`frame 5: the center of "hero" isn't inside the outline`)
-    expect run_command(command, input: out_of_step) == refusal(
-      `frame 3: the areas add up to 32000, but the outline holds 30000. To scale them, add "fit_areas": true`
-    )
-    expect run_command(command, input: keyed_too_late)
-      == refusal(`"tardy" has a key at the last frame, which in a loop is frame 1 again`)
-    expect run_command(command, input: frameless)
-      == refusal(`the scene gives "loop", but has no "frames"`)
-    expect drawing_of(1) == "old" and read_file("shot/0001.json") is none
-  })
-}
-
-fn expect_first_again(frame: Int, swaps: Int) {
-  expect drawing_of(frame) == drawing_of(1)
-  expect saved("shot/{frame.zero_pad(4)}.json") == Report { ..report_of(1), swaps }.json()
-}
-
-const sliding_and_back = """
-  \{"outline": [[0, 0], [300, 0], [300, 100], [0, 100]], "frames": 7, "loop": true, "bubbles": [
-    \{"name": "left", "area": 8000, "center": [40, 50], "keys": [\{"frame": 3, "area": 12000}]},
-    \{"name": "hero", "area": 10000, "center": [130, 50], "pinned": true,
-      "keys": [\{"frame": 3, "center": [170, 50]}]},
-    \{"name": "right", "area": 12000, "center": [240, 50], "keys": [\{"frame": 3, "area": 8000}]}]}
-  """
-
-test "a loop goes back to its start, and ends on the drawing that it began with" with scenarios {
-  with_tool(() => {
-    expect_settled_shot(sliding_and_back, 7)
-
-    for i, x in [130.0, 150.0, 170.0, 160.0, 150.0, 140.0, 130.0] {
-      expect report_of(i + 1).bubbles[1].center[0].is_near(x, 1.0)
-    }
-
-    expect_first_again(7, swaps: 0)
-    expect run_command("-", input: sliding_and_back).stdout == drawing_of(1)
-  })
-}
-
-test "a shot whose loop is false may have a key at its last frame, and stays there" with scenarios {
-  source = sliding_and_back.replace(`"frames": 7, "loop": true`, `"frames": 3, "loop": false`)
-  with_tool(() => {
-    expect_settled_shot(source, 3)
-    expect report_of(3).bubbles[1].center[0].is_near(170.0, 1.0)
-  })
-}
-
-const parting_and_back = """
-  \{"outline": [[0, 0], [200, 0], [200, 200], [0, 200]], "frames": 8, "loop": true, "bubbles": [
-    \{"name": "a", "area": 8400, "center": [50, 30], "keys": [\{"frame": 4, "area": 1200}]},
-    \{"name": "b", "area": 8400, "center": [150, 30], "keys": [\{"frame": 4, "area": 1200}]},
-    \{"name": "c", "area": 23200, "center": [100, 130], "keys": [\{"frame": 4, "area": 37600}]}]}
-  """
-
-test "the swap that closes a loop is listed and counted" with scenarios {
-  with_tool(() => {
-    expect_settled_shot(parting_and_back, 8, [(4, `"a" and "b" part`), (8, `"a" and "b" meet`)])
-
-    expect_first_again(8, swaps: 1)
-  })
-}
-
-test "a loop isn't closed by a swap that the foam never made" with scenarios {
-  // At this size, "a" and "b" stay together if they start so, but don't meet again once parted.
-  source = parting_and_back.replace("8400", "6000").replace("23200", "28000")
-  with_tool(() => {
-    expect run_command("- --shot shot", input: source) == CommandResult {
-      exit_code: 1,
-      stdout: settled_lines(8, [(4, `"a" and "b" part`)]),
-      stderr: "foam: the loop doesn't close, since the walls of frame 8 aren't joined as in frame 1\n",
-    }
-
-    last = report_of(8)
-    expect report_of(1).bubbles[0].neighbors == ["b", "c"] and last.bubbles[0].neighbors == ["c"]
-    expect last.settled and last.swaps == 0 and last.bubbles[0].area.is_near(6000.0, 6.0)
-    expect run_command("- --out still.svg", input: source).exit_code == 0
-  })
-}
-
-const straining_and_back = """
-  \{"outline": [[0, 0], [300, 0], [300, 100], [0, 100]], "frames": 3, "loop": true, "bubbles": [
-    \{"name": "hero", "area": 15000, "center": [75, 50], "pinned": true,
-      "keys": [\{"frame": 2, "center": [20, 50]}]},
-    \{"name": "other", "area": 15000, "center": [225, 50]}]}
-  """
-
-test "a loop closes after a frame that didn't settle" with scenarios {
-  with_tool(() => {
-    expect run_command("- --shot shot", input: straining_and_back) == CommandResult {
-      exit_code: 1,
-      stdout: "frame 1: settled\nframe 2: not settled\nframe 3: settled\n",
-      stderr: "foam: frame 2: not settled: \"hero\" couldn't be held on its pin\n"
-        + "foam: not settled: 1 of 3 frames\n",
-    }
-
-    expect_first_again(3, swaps: 0)
-  })
-}
-
-test "a loop whose first frame didn't settle ends on that frame too" with scenarios {
-  source = straining_and_back
-    .replace(`[20, 50]}`, `[75, 50]}`)
-    .replace(`[75, 50], "pinned"`, `[20, 50], "pinned"`)
-  with_tool(() => {
-    result = run_command("- --shot shot", input: source)
-    expect result.exit_code == 1 and result.stderr.ends_with("not settled: 2 of 3 frames\n")
-    expect result.stdout == "frame 1: not settled\nframe 2: settled\nframe 3: not settled\n"
-    expect_first_again(3, swaps: 0)
-  })
-}
-
-test "a loop of one frame is just that frame, and one of two shows it twice" with scenarios {
-  frames = each(1, 2)
-  still = each(one_bubble, three_bubbles, free.utf8_lossy())
-  source = still.replace(`"bubbles"`, `"loop": true, "frames": ` + "{frames}" + `, "bubbles"`)
-  with_tool(() => {
-    expect_settled_shot(source, frames)
-    expect drawing_of(1) == run_command("- --report r.json", input: still).stdout
-    expect saved("shot/0001.json") == saved("r.json")
-    if frames == 2 { expect_first_again(2, swaps: 0) }
-    expect read_file("shot/000{frames + 1}.svg") is none
-  })
-}
-
-const jumping = """
-  \{"outline": [[0, 0], [300, 0], [300, 200], [0, 200]], "fit_areas": true, "frames": 24,
-    "loop": true, "bubbles": [
-    \{"name": "big", "area": 4, "center": [252, 72], "keys": [\{"frame": 12, "area": 2}]},
-    \{"name": "drifter", "area": 2, "center": [204, 151], "keys": [\{"frame": 12, "area": 4}]},
-    \{"name": "swell", "area": 3, "center": [26, 63], "keys": [\{"frame": 12, "area": 9}]}]}
-  """
-
-const straying = """
-  \{"outline": [[60, 0], [240, 0], [300, 60], [300, 140], [240, 200], [60, 200], [0, 140], [0, 60]],
-    "fit_areas": true, "frames": 24, "loop": true, "bubbles": [
-    \{"name": "stray", "area": 4, "center": [256, 58], "keys": [\{"frame": 12, "area": 8}]},
-    \{"name": "b", "area": 2, "center": [60, 142]},
-    \{"name": "c", "area": 2, "center": [76, 90]},
-    \{"name": "d", "area": 5, "center": [145, 120]}]}
-  """
-
-test "a loop that comes back out of place doesn't close, and names the farthest bubble"
-    with scenarios {
-  (source, stray) = each((jumping, `"drifter" is 0.69`), (straying, `"stray" is 0.14`))
-  with_tool(() => {
-    expect run_command("- --shot shot", input: source) == CommandResult {
-      exit_code: 1,
-      stdout: settled_lines(24),
-      stderr: "foam: the loop doesn't close, since in frame 24 {stray} widths from its place in frame 1\n",
-    }
-
-    // The last frame goes on from the one before, with no jump.
-    for i, bubble in report_of(24).bubbles {
-      before = report_of(23).bubbles[i].center
-      expect (bubble.center[0] - before[0]).hypot(bubble.center[1] - before[1]) < 10.0
-    }
-  })
-}
-
-const nearly_back = """
-  \{"outline": [[0, 0], [300, 0], [300, 200], [150, 200], [150, 180], [0, 180]], "fit_areas": true,
-    "frames": 24, "loop": true, "bubbles": [
-    \{"name": "a", "area": 5, "center": [220, 144], "keys": [\{"frame": 12, "area": 10}]},
-    \{"name": "b", "area": 3, "center": [59, 105]},
-    \{"name": "c", "area": 4, "center": [187, 131]}]}
-  """
-
-test "a loop that comes back 0.08 widths from its place closes" with scenarios {
-  with_tool(() => {
-    expect_settled_shot(nearly_back, 24)
-    expect_first_again(24, swaps: 0)
   })
 }
 
