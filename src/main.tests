@@ -236,26 +236,13 @@ test "a pressure has one color throughout a shot" with scenarios {
   })
 }
 
-const sliding = """
+pub const sliding = """
   \{"outline": [[0, 0], [300, 0], [300, 100], [0, 100]], "frames": 4, "bubbles": [
     \{"name": "left", "area": 8000, "center": [40, 50], "keys": [\{"frame": 3, "area": 12000}]},
     \{"name": "hero", "area": 10000, "center": [130, 50], "pinned": true,
       "keys": [\{"frame": 2, "area": 10000}, \{"frame": 3, "center": [170, 50]}]},
     \{"name": "right", "area": 12000, "center": [240, 50], "keys": [\{"frame": 3, "area": 8000}]}]}
   """
-
-test "a pinned bubble follows its keys, and other files are left alone" with scenarios {
-  with_tool(() => {
-    for name in ["0002.svg", "0005.svg", "notes"] { write_file("shot/{name}", "old") }
-    expect_settled_shot(sliding, 4)
-    for i, x in [130.0, 150.0, 170.0, 170.0] {
-      expect report_of(i + 1).bubbles[1].center[0].is_near(x, 1.0)
-    }
-
-    expect drawing_of(4) == drawing_of(3) and drawing_of(2).starts_with("<svg")
-    expect drawing_of(5) == "old" and saved("shot/notes") == "old"
-  })
-}
 
 test "keys that scale every area alike leave the drawing as it was" with scenarios {
   keyed = three_bubbles
@@ -292,17 +279,6 @@ test "a frame that doesn't settle is drawn in red, and the shot goes on" with sc
 
     expect run_command("- --out still.svg", input: straining)
       == CommandResult { stderr: "foam: settled 2 bubbles after 0 swaps\n" }
-  })
-}
-
-test "a lone bubble is judged by each frame's pin, from an unsettled first frame on"
-    with scenarios {
-  lone = one_bubble
-    .replace(`"bubbles"`, `"frames": 2, "bubbles"`)
-    .replace("0.3]", `0.3], "pinned": true, "keys": [{"frame": 2, "center": [0.667, 0.333]}]`)
-  with_tool(() => {
-    result = run_command("- --shot shot", input: lone)
-    expect result.exit_code == 1 and result.stdout == "frame 1: not settled\nframe 2: settled\n"
   })
 }
 
@@ -399,20 +375,6 @@ test "a wall's end snaps around a square corner beside a step" with scenarios {
   with_tool(() => expect_settled_shot(source, frames))
 }
 
-const nudged_pin = """
-  \{"outline": [[0, 0], [300, 0], [300, 200], [0, 200]], "fit_areas": true, "frames": 24,
-    "bubbles": [
-    \{"name": "hero", "area": 2, "center": [45, 100], "pinned": true,
-      "keys": [\{"frame": 24, "center": [55, 100]}]},
-    \{"name": "b", "area": 1, "center": [255, 155]},
-    \{"name": "c", "area": 1, "center": [255, 45]},
-    \{"name": "d", "area": 3, "center": [150, 100]}]}
-  """
-
-test "a pin that moves a little leaves every frame settled" with scenarios {
-  with_tool(() => expect_settled_shot(nudged_pin, 24))
-}
-
 const barely_filled = """
   \{"outline": [[0, 0], [300, 0], [300, 100], [0, 100]], "frames": 100, "bubbles": [
     \{"name": "a", "area": 15000, "center": [75, 50], "keys": [\{"frame": 100, "area": 15100}]},
@@ -493,22 +455,5 @@ test "a drawing whose folder is missing is named, and nothing is written" with s
     result = run_command("- --out nowhere/still.svg", input: two_bubbles)
     expect result.exit_code == 3 and result.stdout == "" and result.stderr.contains("nowhere")
     expect read_file("nowhere/still.svg") is none
-  })
-}
-
-const pinned_too_near = """
-  \{"outline": [[0, 0], [300, 0], [300, 100], [0, 100]], "bubbles": [
-    \{"name": "hero", "area": 15000, "center": [20, 50], "pinned": true},
-    \{"name": "other", "area": 15000, "center": [225, 50]}]}
-  """
-
-test "a still whose pin can't be held is saved in red" with scenarios {
-  with_tool(() => {
-    expect run_command("- --out still.svg --attempts 2", input: pinned_too_near) == CommandResult {
-      exit_code: 1,
-      stderr: "foam: not settled: \"hero\" couldn't be held on its pin\n",
-    }
-
-    expect saved("still.svg").contains("#c62828")
   })
 }

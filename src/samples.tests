@@ -106,3 +106,6 @@ pub fn with_areas(take scene: Scene, areas: [F64]) -> Scene {
   for i, area in areas { scene.bubbles[i].area = area }
   scene
 }
+
+// How many bubbles a generated scene has.
+pub type Count = Int where 1 <= it <= 20

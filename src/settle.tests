@@ -5,13 +5,13 @@ import ./following { follow }
 import ./laws
 import ./outline { Outline }
 import ./polygon { point }
-import ./pops
 import ./samples {
-  flower, letter_l, outline_of, rectangle, scattered, scene_of, slotted, with_areas,
+  Count, flower, letter_l, outline_of, rectangle, scattered, scene_of, slotted, with_areas,
 }
-import ./scene { Bubble }
 import ./scene_file
-import ./solving { outcome_of, settled }
+import ./solving {
+  Steps, expect_rules_in_every_frame, first_flaws, neighbors_in, outcome_of, settled,
+}
 
 const example: [u8] = embed "../examples/suds.json"
 
@@ -49,8 +49,6 @@ test "centers on a circle settle, though every wall would meet in the middle" {
   _ = settled(scene_of(rectangle(2.0, 2.0), centers))
 }
 
-type Count = Int where 1 <= it <= 20
-
 test "any bubbles settle in a convex outline" (
   count: Count,
   is_uneven: Bool,
@@ -79,31 +77,6 @@ test "the artist's units don't matter" {
   plain = settled(scattered(rectangle(3.0, 2.0), 10, 10.0, 1))
   scaled = settled(scattered(rectangle(3.0 * scale, 2.0 * scale), 10, 10.0, 1))
   expect (scaled.wall_length() / scale).is_near(plain.wall_length(), 1e-6)
-}
-
-test "pinned bubbles stay where they would otherwise drift from" {
-  var scene = scattered(rectangle(3.0, 2.0), 30, 3.0, each(0..3))
-  spots = [point(1.0, 0.8), point(2.1, 1.2)]
-  for i, spot in spots { scene.bubbles[i].center = spot }
-  free = settled(scene)
-  expect (arc.center(free.cells[0].border) - spots[0]).length() > 0.02
-
-  for i in 0..2 { scene.bubbles[i].is_pinned = true }
-  outcome = outcome_of(scene)
-  laws.expect_settled(scene, outcome)
-  for i, spot in spots {
-    offset = polygon.mass(laws.traced(outcome.layout.cells[i].border), spot).center()
-    expect offset.length() < 0.01 * scene.bubbles[i].area.sqrt()
-  }
-}
-
-test "a pin that asks for the impossible gives way, and the areas still hold" {
-  var scene = scene_of(rectangle(4.0, 1.0), [(0.2, 0.5), (3.0, 0.5)])
-  scene.bubbles[0].is_pinned = true
-  outcome = outcome_of(scene)
-  expect outcome.verdict.flaws == [:off_pin(0)]
-  laws.expect_tiling(scene, outcome.layout)
-  laws.expect_areas(scene, outcome.layout)
 }
 
 test "a wall's end catches on a corner that juts in" {
@@ -223,10 +196,6 @@ test "a wall's end catches on the tip of a hairline crack" {
   expect [wall.arc.from, wall.arc.to].has(point(1.5, 1.0))
 }
 
-fn neighbors_in(outcome: Outcome) -> List<List<Int>> {
-  outcome.layout.cells.map(cell => cell.neighbors)
-}
-
 test "a small change to one bubble moves the next frame's foam only a little" {
   scene = scattered(rectangle(3.0, 2.0), 150, 3.0, each(0..3))
   first = outcome_of(scene)
@@ -256,33 +225,6 @@ test "a settled foam that's asked for the same again doesn't move at all" (
   expect again.layout.cells == first.layout.cells and again.layout.walls == first.layout.walls
 }
 
-test "a foam goes on from a frame whose pin couldn't be held" {
-  var scene = scene_of(rectangle(4.0, 1.0), [(1.0, 0.5), (3.0, 0.5)])
-  scene.bubbles[0].is_pinned = true
-  var impossible = copy scene
-  impossible.bubbles[0].center.x = 0.2
-  second = follow(impossible, outcome_of(scene))
-  expect second.verdict.flaws == [:off_pin(0)]
-  laws.expect_settled_soap(scene, follow(scene, second))
-}
-
-test "a pin that leaps across the foam in one frame gets there, and every swap is counted" {
-  var scene = scattered(rectangle(3.0, 2.0), 60, 2.0, each(0..3))
-  scene.bubbles[0] = Bubble { ..scene.bubbles[0], center: point(0.75, 1.0), is_pinned: true }
-  first = outcome_of(scene)
-  scene.bubbles[0].center.x = 2.25
-  expect not relax.resume(scene, first.relaxed else panic("it has walls")).is_at_rest
-
-  next = follow(scene, first)
-  laws.expect_settled(scene, next)
-  expect (arc.center(next.layout.cells[0].border) - point(2.25, 1.0)).length() < 0.004
-
-  // A swap makes at most one new pair, which is listed from both sides.
-  before = neighbors_in(first)
-  gains = List.filled_by(60, i => next.layout.cells[i].neighbors.count(b => not before[i].has(b)))
-  expect 10 <= gains.sum() <= 2 * next.swaps
-}
-
 test "a wall's end goes around the corner of a box as its bubble swells" {
   // A quarter of a disc reaches the next corner at an area of pi / 4, and then spans the box.
   frames = each(1, 7, 40)
@@ -297,33 +239,6 @@ test "a wall's end goes around the corner of a box as its bubble swells" {
   }
 
   expect outcome.layout.wall_length().is_near(1.0, 1e-6)
-}
-
-// Each step picks a bubble, and makes it up to four times as large or as small.
-type Steps = List<(u8, i8)> where it.size <= 6
-
-fn expect_rules_in_every_frame(take scene: Scene, is_soap: Bool, steps: Steps) {
-  var outcome = settle(scene, attempts: 2) else return
-  for (choice, swell) in steps {
-    scene.bubbles[Int(choice) % scene.bubbles.size].area *= 4.0.pow(F64(swell) / 128.0)
-    scene = with_areas(scene, scene.filling_areas())
-    next = follow(scene, outcome)
-
-    // A jam can press a junction so close to the outline that its shape can't show it's inside.
-    if next.layout.walls.any(wall => wall.arc.chord() < 1e-9 * scene.outline.perimeter()) {
-      expect next.verdict.flaws.any(flaw => flaw is :swap_due(_, _))
-      laws.expect_cover(scene, next.layout)
-    } else if next.verdict.is_settled() {
-      laws.expect_settled(scene, next)
-      if is_soap { laws.expect_soap(scene, next.layout) }
-    } else {
-      laws.expect_tiling(scene, next.layout)
-    }
-
-    changes = pops.Pops.between(outcome.layout, next.layout)
-    expect max(changes.parted.size, changes.met.size) <= next.swaps
-    outcome = next
-  }
 }
 
 test "every frame keeps the rules for one foam, whether or not the one before settled" (
@@ -345,31 +260,10 @@ test "a frame that jams on a notch, with a junction against the outline, is stil
   expect_rules_in_every_frame(scattered(flower(), 5, 3.0, 2), false, steps)
 }
 
-test "a pinned bubble that's nearly all one wall has its area" {
-  var scene = scattered(slotted(), 8, 3.0, 4103)
-  scene.bubbles[0].is_pinned = true
-  expect_rules_in_every_frame(scene, false, [(0, 72), (122, 107), (122, 105)])
-}
-
 test "two walls can rest a hair to either side of a notch's tip" {
   var scene = scattered(flower(), 13, 3.0, 7)
   scene.bubbles[0].is_pinned = true
   expect_rules_in_every_frame(scene, false, [(185, 121), (185, -33), (185, -33)])
-}
-
-// Plays a shot in which the first bubble's share grows by a factor, up to its first red frame.
-// Returns that frame's flaws, or an empty list if every frame settled.
-fn first_flaws(start: Scene, swell: F64, frames: Int) -> List<verdict.Flaw> {
-  var outcome = outcome_of(start)
-  expect outcome.verdict.is_settled()
-  for frame in 1..frames {
-    var scene = copy start
-    scene.bubbles[0].area *= 1.0 + (swell - 1.0) * F64(frame) / F64(frames - 1)
-    outcome = follow(with_areas(scene, scene.filling_areas()), outcome)
-    if not outcome.verdict.is_settled() { break }
-  }
-
-  outcome.verdict.flaws
 }
 
 test "a swap that's due on the tip of a notch is made, however sharp the notch" {
@@ -449,27 +343,6 @@ test "a wall whose middle presses on a step's corner stays jammed" {
   // This is a quarter of a circle around (3, 0), which meets that corner at an area of 2.55.
   tall = with_areas(scene_of(stepped(1.0, 1, 1, false), [(2.8, 0.2), (2.2, 0.8)]), [0.5, 4.0])
   expect first_flaws(tall, 10.0, 24) == [] and first_flaws(tall, 11.0, 24).has(:still_moving)
-}
-
-test "a frame whose pin holds isn't given up on while it's coming to rest" {
-  set_time_limit(120s)
-  seed = each(0..30)
-  var scene = scattered(rectangle(3.0, 2.0), 3 + seed % 6, 3.0, seed)
-  home = arc.center(settled(scene, default_attempts).cells[0].border)
-  scene.bubbles[0] = Bubble { ..scene.bubbles[0], center: home, is_pinned: true }
-  var outcome = outcome_of(scene)
-
-  // The pin creeps toward a side, and pulls ever harder until it gives way.
-  stride = point(F64(seed).cos(), F64(seed).sin()) * 0.01
-  for _ in 0..60 {
-    scene.bubbles[0].center += stride
-    outcome = follow(scene, outcome)
-    if outcome.verdict.is_settled() { continue }
-
-    // It may be off its pin, or jammed, but more time wouldn't have helped.
-    expect not follow(scene, outcome).verdict.is_settled()
-    break
-  }
 }
 
 test "a foam follows a slow swell within tolerance, however nearly its total misses" (
