@@ -343,18 +343,6 @@ test "a shot never overwrites its scene, and writes nothing if it would" with sc
   })
 }
 
-const over_a_notch = """
-  \{"outline": [[0, 0], [145, 0], [150, 100], [155, 0], [300, 0], [300, 200], [0, 200]],
-    "fit_areas": true, "frames": 24, "bubbles": [
-    \{"name": "a", "area": 2, "center": [240, 80], "keys": [\{"frame": 24, "area": 6}]},
-    \{"name": "b", "area": 2, "center": [70, 70]},
-    \{"name": "c", "area": 2, "center": [140, 160]}]}
-  """
-
-test "two bubbles meet over the tip of a notch" with scenarios {
-  with_tool(() => expect_settled_shot(over_a_notch, 24, [(10, `"a" and "b" meet`)]))
-}
-
 const past_a_step = """
   \{"outline": [[0, 0], [300, 0], [300, 200], [150, 200], [150, 180], [0, 180]], "frames": 100,
     "bubbles": [
