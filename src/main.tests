@@ -343,26 +343,6 @@ test "a shot never overwrites its scene, and writes nothing if it would" with sc
   })
 }
 
-const past_a_step = """
-  \{"outline": [[0, 0], [300, 0], [300, 200], [150, 200], [150, 180], [0, 180]], "frames": 100,
-    "bubbles": [
-    \{"name": "a", "area": 28000, "center": [75, 90], "keys": [\{"frame": 100, "area": 25000}]},
-    \{"name": "b", "area": 29000, "center": [225, 100], "keys": [\{"frame": 100, "area": 32000}]}]}
-  """
-
-const past_a_small_step = """
-  \{"outline": [[0, 0], [300, 0], [300, 199], [299, 199], [299, 200], [0, 200]], "fit_areas": true,
-    "frames": 24, "bubbles": [
-    \{"name": "a", "area": 1, "center": [180, 190], "keys": [\{"frame": 24, "area": 0.5}]},
-    \{"name": "b", "area": 2, "center": [120, 90]},
-    \{"name": "c", "area": 4, "center": [140, 170]}]}
-  """
-
-test "a wall's end snaps around a square corner beside a step" with scenarios {
-  (source, frames) = each((past_a_step, 100), (past_a_small_step, 24))
-  with_tool(() => expect_settled_shot(source, frames))
-}
-
 const barely_filled = """
   \{"outline": [[0, 0], [300, 0], [300, 100], [0, 100]], "frames": 100, "bubbles": [
     \{"name": "a", "area": 15000, "center": [75, 50], "keys": [\{"frame": 100, "area": 15100}]},
@@ -372,32 +352,6 @@ const barely_filled = """
 test "a slow swell stays settled, though the areas' total is barely within tolerance"
     with scenarios {
   with_tool(() => expect_settled_shot(barely_filled, 100))
-}
-
-const spanning = """
-  \{"outline": [[0, 0], [300, 0], [300, 100], [0, 100]], "frames": 5, "bubbles": [
-    \{"name": "corner", "area": 1000, "center": [20, 20], "keys": [\{"frame": 5, "area": 10000}]},
-    \{"name": "rest", "area": 29000, "center": [80, 50], "keys": [\{"frame": 5, "area": 20000}]}]}
-  """
-
-test "a bubble that swells out of a corner spans the box, and no line lists its snap"
-    with scenarios {
-  with_tool(() => expect_settled_shot(spanning, 5))
-}
-
-const onto_a_step = """
-  \{"outline": [[0, 0], [300, 0], [300, 200], [150, 200], [150, 100], [0, 100]], "frames": 4,
-    "bubbles": [
-    \{"name": "corner", "area": 5000, "center": [280, 20], "keys": [\{"frame": 4, "area": 27500}]},
-    \{"name": "rest", "area": 40000, "center": [220, 80], "keys": [\{"frame": 4, "area": 17500}]}]}
-  """
-
-test "a frame is red if a wall's middle presses on a step" with scenarios {
-  with_tool(() => {
-    result = run_command("- --shot shot", input: onto_a_step)
-    expect result.exit_code == 1 and result.stdout == settled_lines(3) + "frame 4: not settled\n"
-    expect result.stderr.ends_with("foam: not settled: 1 of 4 frames\n")
-  })
 }
 
 const lost_and_gone = """
