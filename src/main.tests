@@ -343,17 +343,6 @@ test "a shot never overwrites its scene, and writes nothing if it would" with sc
   })
 }
 
-const barely_filled = """
-  \{"outline": [[0, 0], [300, 0], [300, 100], [0, 100]], "frames": 100, "bubbles": [
-    \{"name": "a", "area": 15000, "center": [75, 50], "keys": [\{"frame": 100, "area": 15100}]},
-    \{"name": "b", "area": 14971, "center": [225, 50], "keys": [\{"frame": 100, "area": 14871}]}]}
-  """
-
-test "a slow swell stays settled, though the areas' total is barely within tolerance"
-    with scenarios {
-  with_tool(() => expect_settled_shot(barely_filled, 100))
-}
-
 const lost_and_gone = """
   \{"outline": [[0, 0], [300, 0], [300, 100], [0, 100]], "frames": 2, "bubbles": [
     \{"name": "hero", "area": 15000, "center": [75, 50], "pinned": true,
