@@ -3,38 +3,11 @@
 # the same shot keyed back to its start by hand, which shows where its foam really goes.
 import collections
 import copy
-import json
 import math
-import os
-import pathlib
 import random
 import re
-import subprocess
-import tempfile
 
-BOX = [[0, 0], [1500, 0], [1500, 1000], [0, 1000]]
-
-Frame = collections.namedtuple("Frame", "drawing report line")
-
-
-def play(scene):
-    with tempfile.TemporaryDirectory(dir=".") as folder:
-        run = subprocess.run(
-            [os.environ["PROGRAM"], "-", "--shot", folder],
-            input=json.dumps(scene),
-            capture_output=True,
-            text=True,
-        )
-        frames = [
-            Frame(
-                pathlib.Path(folder, f"{frame:04}.svg").read_bytes(),
-                json.loads(pathlib.Path(folder, f"{frame:04}.json").read_text()),
-                line,
-            )
-            for frame, line in enumerate(run.stdout.splitlines(), 1)
-        ]
-    assert len(frames) == scene["frames"], run.stderr
-    return run, frames
+from shooting import HEIGHT, WIDTH, Frame, longest_shot, play, random_bubbles, shot_in_box
 
 
 def keyed_back(loop):
@@ -71,9 +44,9 @@ def rings(frame):
 
 # How far around the box it is from one point to another, or infinity if that one's inside.
 def lap(start, end):
-    if min(end[0], end[1], 1500 - end[0], 1000 - end[1]) > 1e-9:
+    if min(end[0], end[1], WIDTH - end[0], HEIGHT - end[1]) > 1e-9:
         return math.inf
-    first, second = (math.atan2(y - 500, x - 750) for x, y in (start, end))
+    first, second = (math.atan2(y - HEIGHT / 2, x - WIDTH / 2) for x, y in (start, end))
     return (second - first) % math.tau
 
 
@@ -124,20 +97,13 @@ def check(loop):
 
 def random_loop(seed, count, frames):
     rng = random.Random(seed)
-    bubbles = [
-        {
-            "name": f"b{i}",
-            "area": 3 ** rng.random(),
-            "center": [1500 * rng.random(), 1000 * rng.random()],
-        }
-        for i in range(count)
-    ]
+    bubbles = random_bubbles(rng, count)
     key = {"frame": rng.randrange(2, frames), "area": bubbles[0]["area"] * 6 ** rng.uniform(-1, 1)}
     bubbles[0]["keys"] = [key]
     if rng.random() < 0.5:
         bubbles[0].update(center=[600, 500], pinned=True)
         key["center"] = [rng.uniform(400, 800), rng.uniform(400, 600)]
-    return {"outline": BOX, "fit_areas": True, "frames": frames, "loop": True, "bubbles": bubbles}
+    return shot_in_box(bubbles, frames) | {"loop": True}
 
 
 def small_loop(seed):
@@ -153,10 +119,5 @@ assert check(random_loop(12417, 6, 12)) == "closed early"
 assert check(small_loop(1487)) == "open"
 assert check(small_loop(337)) == "open"
 
-pair = [
-    {"name": "a", "area": 1, "center": [400, 500], "keys": [{"frame": 5000, "area": 2}]},
-    {"name": "b", "area": 1, "center": [1100, 500]},
-]
-longest = {"outline": BOX, "fit_areas": True, "frames": 9999, "loop": True, "bubbles": pair}
-run, frames = play(longest)
+run, frames = play(longest_shot(doubled_at=5000) | {"loop": True})
 assert run.returncode == 0 and frames[-1].drawing == frames[0].drawing != frames[4999].drawing

@@ -1,51 +1,27 @@
 #!/usr/bin/env python3
-# Plays the ticket's ordinary shots, and the longest one, with the built program, $PROGRAM. It
-# checks each frame's files against that frame's keys, and the lines against the files.
-import json
+# Plays ordinary shots, in which a pinned bubble crosses the foam or swells, and the longest one,
+# with the built program, $PROGRAM. It checks each frame's files against that frame's keys, and the
+# lines against the files.
 import math
-import os
-import pathlib
 import random
-import subprocess
 
-BOX = [[0, 0], [1500, 0], [1500, 1000], [0, 1000]]
-
-
-def play(scene, folder):
-    run = subprocess.run(
-        [os.environ["PROGRAM"], "-", "--shot", folder],
-        input=json.dumps(scene),
-        stdout=subprocess.PIPE,
-        text=True,
-        check=True,
-    )
-    assert len(os.listdir(folder)) == 2 * scene["frames"]
-    return run.stdout.splitlines()
+from shooting import HEIGHT, WIDTH, longest_shot, play, random_bubbles, shot_in_box
 
 
-def check_ordinary(folder, seed, start, end, swell):
-    rng = random.Random(seed)
-    bubbles = [
-        {
-            "name": f"b{i}",
-            "area": 3 ** rng.random(),
-            "center": [1500 * rng.random(), 1000 * rng.random()],
-        }
-        for i in range(150)
-    ]
+def check_ordinary(seed, start, end, swell):
+    bubbles = random_bubbles(random.Random(seed), 150)
     key = {"frame": 100, "area": 2 * swell, "center": [end, 500]}
     bubbles[75].update(area=2, center=[start, 500], pinned=True, keys=[key])
-    lines = play({"outline": BOX, "fit_areas": True, "frames": 100, "bubbles": bubbles}, folder)
-    assert len(lines) == 100
+    run, frames = play(shot_in_box(bubbles, 100))
+    assert run.returncode == 0, run.stderr
 
     before = None
-    for frame, line in enumerate(lines, 1):
-        report = json.loads(pathlib.Path(folder, f"{frame:04}.json").read_text())
-        assert "Settled foam" in pathlib.Path(folder, f"{frame:04}.svg").read_text()
+    for frame, (drawing, report, line) in enumerate(frames, 1):
+        assert b"Settled foam" in drawing
         done = (frame - 1) / 99
         shares = [bubble["area"] for bubble in bubbles]
         shares[75] *= 1 + (swell - 1) * done
-        scale = 1500 * 1000 / sum(shares)
+        scale = WIDTH * HEIGHT / sum(shares)
         for bubble, share, found in zip(bubbles, shares, report["bubbles"], strict=True):
             assert found["name"] == bubble["name"]
             assert abs(found["area"] / (share * scale) - 1) <= 0.001
@@ -62,18 +38,14 @@ def check_ordinary(folder, seed, start, end, swell):
         )
         assert max(len(parted), len(met)) <= report["swaps"]
         before = pairs
-    assert any("meet" in line for line in lines)
+    assert any("meet" in frame.line for frame in frames)
 
 
 for seed in range(2):
-    check_ordinary(f"crossing-{seed}", seed, start=375, end=1125, swell=1)
-    check_ordinary(f"swelling-{seed}", seed, start=750, end=750, swell=4)
+    check_ordinary(seed, start=375, end=1125, swell=1)
+    check_ordinary(seed, start=750, end=750, swell=4)
 
-pair = [
-    {"name": "a", "area": 1, "center": [400, 500], "keys": [{"frame": 9999, "area": 2}]},
-    {"name": "b", "area": 1, "center": [1100, 500]},
-]
-lines = play({"outline": BOX, "fit_areas": True, "frames": 9999, "bubbles": pair}, "longest")
-assert lines == [f"frame {frame}: settled" for frame in range(1, 10000)]
-last = json.loads(pathlib.Path("longest/9999.json").read_text())
-assert abs(last["bubbles"][0]["area"] / 1e6 - 1) <= 0.001
+run, frames = play(longest_shot(doubled_at=9999))
+assert run.returncode == 0, run.stderr
+assert [frame.line for frame in frames] == [f"frame {frame}: settled" for frame in range(1, 10000)]
+assert abs(frames[-1].report["bubbles"][0]["area"] / 1e6 - 1) <= 0.001
