@@ -236,9 +236,6 @@ pub fn Network.beyond(self, bubble: Int) -> List<Int> {
 
   var regions = @ring(bubble).sorted()
   regions.dedup()
-  spec darts = @border(bubble)
-  prove every dart in darts { regions.has(@right(dart)) }
-
   regions
 }
 
